@@ -1,0 +1,53 @@
+// Dots and straight cuts. Everything here is a whole number, so "on the line" means exactly on it.
+
+pub type Coordinate = Int where -500 <= it <= 500
+
+// The origin is the middle of the map, and y points down.
+pub data Dot { key id: Int, x: Coordinate, y: Coordinate }
+
+pub table Kind | singular: Str | plural: Str {
+  cat          | "cat"         | "cats"
+  dog          | "dog"         | "dogs"
+}
+
+// The dots on the map, or on one piece of it.
+pub data Crowd { cats: List<Dot> = [], dogs: List<Dot> = [] }
+
+pub fn Crowd.of_kind(self, kind: Kind) -> [Dot] {
+  match kind {
+    :cat => @cats
+    :dog => @dogs
+  }
+}
+
+pub fn Crowd.size(self) -> Int { @cats.size + @dogs.size }
+
+// This is wide enough for every direction that the search can reach, as search.stet proves.
+pub type Component = Int where -32_768 <= it <= 32_768
+
+// The way that a cut faces, which is square to the line itself. Its length doesn't matter.
+pub data Direction { x: Component, y: Component } where x != 0 or y != 0
+
+// How far along a direction a dot is. It's doubled, so that a cut fits halfway between any two.
+pub type Height = Int where -100_000_000 <= it <= 100_000_000
+
+pub fn Direction.height(self, dot: Dot) -> Height { 2 * (@x * dot.x + @y * dot.y) }
+
+// The straight line through all the points that have one height.
+pub data Cut { facing: Direction, level: Height }
+
+pub type Side = behind | ahead
+
+// The side that a dot is strictly on, or none if it's on the line.
+pub fn Cut.side_of(self, dot: Dot) -> Side? {
+  height = @facing.height(dot)
+  if height < @level { :behind } else if height > @level { :ahead } else { none }
+}
+
+// The brief's first rule, for one kind: at most half are strictly on each side.
+pub fn Cut.halves(self, dots: [Dot]) -> Bool {
+  2 * dots.count(dot => @facing.height(dot) < @level) <= dots.size
+    and 2 * dots.count(dot => @facing.height(dot) > @level) <= dots.size
+}
+
+pub fn Cut.halves_both(self, crowd: Crowd) -> Bool { @halves(crowd.cats) and @halves(crowd.dogs) }
