@@ -12,8 +12,7 @@ pub fn hold(crowd: Crowd, facing: Direction) -> Blade {
   claim result.cut.facing == facing
   claim result.cut.halves(crowd.cats)
   claim (result.heavy_side is none) == result.cut.halves(crowd.dogs)
-  claim if result.heavy_side == :ahead { leads(crowd.dogs, crowd.cats, facing) }
-  claim if result.heavy_side == :behind { leads(crowd.cats, crowd.dogs, facing) }
+  claim if result.heavy_side is some(side) { leans(crowd, facing, side) }
 
   cats = middle(crowd.cats, facing)
   dogs = middle(crowd.dogs, facing)
@@ -36,6 +35,14 @@ pub fn hold(crowd: Crowd, facing: Direction) -> Blade {
   }
 
   Blade { cut: Cut { facing, level: cats.center() }, heavy_side }
+}
+
+// No cut that faces this way can work, because the dogs are further to one side than the cats.
+pub spec fn leans(crowd: Crowd, facing: Direction, side: Side) -> Bool {
+  match side {
+    :ahead => leads(crowd.dogs, crowd.cats, facing)
+    :behind => leads(crowd.cats, crowd.dogs, facing)
+  }
 }
 
 // Some level has most of `front` above it, and most of `back` no higher than it.

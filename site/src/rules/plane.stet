@@ -22,7 +22,7 @@ pub fn Crowd.of_kind(self, kind: Kind) -> [Dot] {
 
 pub fn Crowd.size(self) -> Int { @cats.size + @dogs.size }
 
-// This is wide enough for every direction that the search can reach, as search.stet proves.
+// This is wide enough for every direction that the search can reach, as theorem.stet proves.
 pub type Component = Int where -32_768 <= it <= 32_768
 
 // The way that a cut faces, which is square to the line itself. Its length doesn't matter.
@@ -37,6 +37,10 @@ pub fn Direction.height(self, dot: Dot) -> Height { 2 * (@x * dot.x + @y * dot.y
 pub data Cut { facing: Direction, level: Height }
 
 pub type Side = behind | ahead
+
+pub fn Side.other(self) -> Side {
+  if self == :behind { :ahead } else { :behind }
+}
 
 // The side that a dot is strictly on, or none if it's on the line.
 pub fn Cut.side_of(self, dot: Dot) -> Side? {
