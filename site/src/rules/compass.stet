@@ -31,3 +31,17 @@ pub spec fn are_neighbors(a: Direction, b: Direction) -> Bool {
 pub proof fn spokes_are_neighbors(spoke: Spoke) {
   claim are_neighbors(direction_of(spoke), direction_of((spoke + 1) % full_turn))
 }
+
+pub fn nearest_spoke(degrees: F64) -> Spoke {
+  claim never panics
+
+  quarter = (degrees / 90.0).floor()
+  slope = (degrees - 90.0 * quarter).to_radians()
+  along = slope.sin() / (slope.sin() + slope.cos())
+  steps = ((quarter + along) * F64(quarter_turn)).round().to_int_clamped()
+  steps.floor_mod(full_turn)
+}
+
+test "each spoke is the nearest to its own angle" (spoke: Spoke) {
+  expect nearest_spoke(direction_of(spoke).degrees()) == spoke
+}

@@ -28,6 +28,9 @@ pub type Component = Int where -32_768 <= it <= 32_768
 // The way that a cut faces, which is square to the line itself. Its length doesn't matter.
 pub data Direction { x: Component, y: Component } where x != 0 or y != 0
 
+// The angle clockwise from the east.
+pub fn Direction.degrees(self) -> F64 { F64(@y).atan2(F64(@x)).to_degrees() }
+
 // How far along a direction a dot is. It's doubled, so that a cut fits halfway between any two.
 pub type Height = Int where -100_000_000 <= it <= 100_000_000
 

@@ -1,0 +1,69 @@
+// A piece of the map, and how one piece is cut in two.
+import ./compass { Spoke }
+import ./plane { Crowd, Cut, Direction, Dot, Side }
+import ./search { find_cut }
+import ./shares { share_out }
+
+// A cut that bounds a shard, and the side of it that the shard is on.
+pub data Edge { cut: Cut, side: Side }
+
+pub fn Edge.admits(self, dot: Dot) -> Bool { @cut.side_of(dot) != @side.other() }
+
+// `edges` has the cuts that made it, the first one first.
+pub type Shard { pub readonly crowd: Crowd, pub readonly edges: List<Edge> }
+  // A shard's dots are inside it, or on its edge.
+  claim every edge in @edges {
+    (every dot in @crowd.cats { edge.admits(dot) })
+      and (every dot in @crowd.dogs { edge.admits(dot) })
+  }
+
+pub fn whole(crowd: Crowd) -> Shard { Shard { crowd, edges: [] } }
+
+// One cut, with the piece that it divided and the directions that its search tried.
+pub type Split {
+  pub readonly piece: Shard,
+  pub readonly cut: Cut,
+  pub readonly tries: List<Direction>,
+  pub readonly behind: Shard,
+  pub readonly ahead: Shard,
+}
+  // At most half of either kind is strictly on each side.
+  claim @cut.halves_both(@piece.crowd)
+  // The two shares of each kind differ by at most one, and so do their totals.
+  claim (@behind.crowd.cats.size - @ahead.crowd.cats.size).abs() <= 1
+  claim (@behind.crowd.dogs.size - @ahead.crowd.dogs.size).abs() <= 1
+  claim (@behind.crowd.size() - @ahead.crowd.size()).abs() <= 1
+  // No dot is lost or doubled.
+  claim is_permutation(@behind.crowd.cats + @ahead.crowd.cats, @piece.crowd.cats)
+  claim is_permutation(@behind.crowd.dogs + @ahead.crowd.dogs, @piece.crowd.dogs)
+  // The halves are the two sides of that cut.
+  claim @behind.edges == @piece.edges + [Edge { cut: @cut, side: :behind }]
+  claim @ahead.edges == @piece.edges + [Edge { cut: @cut, side: :ahead }]
+
+pub fn Split.new(piece: Shard) -> Split {
+  claim identical(result.piece, piece)
+
+  search = find_cut(piece.crowd, first_spoke(piece))
+  cut = search.cut
+
+  // A spare cat and a spare dog go opposite ways, which keeps the totals even too.
+  cats = share_out(piece.crowd.cats, cut, :behind)
+  dogs = share_out(piece.crowd.dogs, cut, :ahead)
+  behind = piece.part(Edge { cut, side: :behind }, Crowd { cats: cats.behind, dogs: dogs.behind })
+  ahead = piece.part(Edge { cut, side: :ahead }, Crowd { cats: cats.ahead, dogs: dogs.ahead })
+  Split { piece, cut, tries: search.tries, behind, ahead }
+}
+
+fn Shard.part(self, edge: Edge, crowd: Crowd) -> Shard {
+  proved require every dot in crowd.cats { @crowd.cats.has(dot) and edge.admits(dot) }
+  proved require every dot in crowd.dogs { @crowd.dogs.has(dot) and edge.admits(dot) }
+
+  Shard { crowd, edges: @edges + [edge] }
+}
+
+// Where several cuts would do, the search takes the first that it meets. So it starts a little
+// before square to the piece's newest edge, which makes for panes and not strips.
+pub fn first_spoke(piece: Shard) -> Spoke {
+  newest = piece.edges.last() else return 0
+  compass.nearest_spoke(newest.cut.facing.degrees() + 60.0)
+}
