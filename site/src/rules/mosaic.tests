@@ -1,0 +1,39 @@
+import ./samples { Cell, cramped, crowd_at, is_halved }
+
+fn sizes(mosaic: Mosaic) -> List<(Int, Int)> {
+  mosaic.shards.map(part => (Int(part.crowd.cats.size), Int(part.crowd.dogs.size)))
+}
+
+test "five cats and three dogs make four shards of two" {
+  cats = [(-300, 10), (-280, 90), (-200, -40), (-350, -100), (20, 5)]
+  mosaic = cut_up(crowd_at(cats, [(300, 300), (310, 250), (100, -400)]), 2)
+  expect sizes(mosaic) == [(2, 0), (1, 1), (1, 1), (1, 1)]
+}
+
+test "an empty map is cut into empty shards" {
+  expect sizes(cut_up(Crowd {}, 2)) == [(0, 0), (0, 0), (0, 0), (0, 0)]
+}
+
+test "a heap of dots on one spot is shared evenly" {
+  spot: List<(Int, Int)> = [(7, 7)]
+  expect sizes(cut_up(crowd_at(spot.repeat(16), spot.repeat(8)), 3)).all(size => size == (2, 1))
+}
+
+test "every round halves its pieces, and keeps each dot once" (
+  cats: List<(Cell, Cell)>,
+  dogs: List<(Cell, Cell)>,
+  rounds: Rounds,
+) {
+  crowd = cramped(cats, dogs)
+  mosaic = cut_up(crowd, rounds)
+  for split in mosaic.splits {
+    expect is_halved(split.cut, split.piece.crowd.cats)
+    expect is_halved(split.cut, split.piece.crowd.dogs)
+  }
+
+  dots = mosaic.shards.flat_map(part => part.crowd.cats + part.crowd.dogs)
+  expect dots.sorted_by(dot => dot.id) == crowd.cats + crowd.dogs
+}
+
+expect [0, 3, 4, 7, 8, 31, 32, 500].map(dots => Int(rounds_possible(dots)))
+  == [1, 1, 2, 2, 3, 4, 5, 5]
