@@ -31,6 +31,16 @@ pub data Direction { x: Component, y: Component } where x != 0 or y != 0
 // The angle clockwise from the east.
 pub fn Direction.degrees(self) -> F64 { F64(@y).atan2(F64(@x)).to_degrees() }
 
+pub fn Direction.from_degrees(degrees: F64) -> Direction {
+  x = (4096.0 * degrees.to_radians().cos()).round().to_int_clamped(-4096, 4096)
+  y = (4096.0 * degrees.to_radians().sin()).round().to_int_clamped(-4096, 4096)
+
+  // Both are zero only if the angle isn't a number.
+  if x == 0 and y == 0 { Direction { x: 1, y: 0 } } else { Direction { x, y } }
+}
+
+pub fn Direction.length(self) -> F64 { F64(@x * @x + @y * @y).sqrt() }
+
 // How far along a direction a dot is. It's doubled, so that a cut fits halfway between any two.
 pub type Height = Int where -100_000_000 <= it <= 100_000_000
 
@@ -49,6 +59,10 @@ pub fn Side.other(self) -> Side {
 pub fn Cut.side_of(self, dot: Dot) -> Side? {
   height = @facing.height(dot)
   if height < @level { :behind } else if height > @level { :ahead } else { none }
+}
+
+pub fn Cut.distance_to(self, dot: Dot) -> F64 {
+  F64((@facing.height(dot) - @level).abs()) / (2.0 * @facing.length())
 }
 
 // The brief's first rule, for one kind: at most half are strictly on each side.

@@ -2,6 +2,7 @@
 import ./compass { Spoke }
 import ./plane { Crowd, Cut, Direction, Dot, Side }
 import ./search { find_cut }
+import ./settle { settle }
 import ./shares { share_out }
 
 // A cut that bounds a shard, and the side of it that the shard is on.
@@ -44,7 +45,7 @@ pub fn Split.new(piece: Shard) -> Split {
   claim identical(result.piece, piece)
 
   search = find_cut(piece.crowd, first_spoke(piece))
-  cut = search.cut
+  cut = settle(piece.crowd, search.cut)
 
   // A spare cat and a spare dog go opposite ways, which keeps the totals even too.
   cats = share_out(piece.crowd.cats, cut, :behind)
