@@ -1,0 +1,21 @@
+import ../rules/plane { Dot }
+
+// A place in the picture, or a step from one place to another. The rules never use these.
+pub data Point { x: F64 = 0.0, y: F64 = 0.0 }
+pub Point is vector
+
+pub fn of_dot(dot: Dot) -> Point { Point { x: F64(dot.x), y: F64(dot.y) } }
+
+pub fn polar(length: F64, degrees: F64) -> Point { Point { x: length }.turned(degrees) }
+
+pub fn Point.length(self) -> F64 { (@x * @x + @y * @y).sqrt() }
+
+pub fn Point.limited_to(self, length: F64) -> Point {
+  if @length() <= length { self } else { self * (length / @length()) }
+}
+
+// Turns it clockwise about the origin.
+pub fn Point.turned(self, degrees: F64) -> Point {
+  (sin, cos) = (degrees.to_radians().sin(), degrees.to_radians().cos())
+  Point { x: @x * cos - @y * sin, y: @x * sin + @y * cos }
+}
