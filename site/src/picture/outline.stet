@@ -1,0 +1,73 @@
+// The shapes of the shards. These only decide what's drawn, and never which shard has a dot.
+import ../map/point { Point }
+import ../rules/plane { Cut }
+import ../rules/shard { Edge }
+
+pub const window_radius = 445.0
+
+// Corners this near to a cut count as on it. A cut can run along a piece's own edge, and one half
+// is then a hairline, which still has dots and has to be drawn.
+const tolerance = 0.000_001
+
+// A convex polygon, with its corners in clockwise order.
+pub data Outline { corners: List<Point> }
+
+pub fn within(edges: [Edge]) -> Outline {
+  var shape = Outline { corners: List.filled_by(90, i => point.polar(window_radius, F64(4 * i))) }
+  for edge in edges { shape = shape.clipped(edge) }
+  shape
+}
+
+pub fn Outline.clipped(self, edge: Edge) -> Outline {
+  sign = if edge.side == :ahead { 1.0 } else { -1.0 }
+  var kept = List<Point>()
+  for (from, to) in @sides() {
+    (here, there) = (sign * offset(edge.cut, from), sign * offset(edge.cut, to))
+    if here >= -tolerance { kept.push(from) }
+    if min(here, there) < -tolerance and max(here, there) > tolerance {
+      kept.push(from + (to - from) * (here / (here - there)))
+    }
+  }
+
+  Outline { corners: kept }
+}
+
+// The two ends of a cut, where it crosses this shape.
+pub fn Outline.chord(self, cut: Cut) -> (Point, Point)? {
+  on_cut = @clipped(Edge { cut, side: :ahead }).clipped(Edge { cut, side: :behind }).corners
+  first = try on_cut.min_by(corner => along(cut, corner))
+  last = try on_cut.max_by(corner => along(cut, corner))
+  (first, last)
+}
+
+pub fn Outline.area(self) -> F64 { @sides().sum(((from, to)) => cross(from, to)) / 2.0 }
+
+// The point that it would balance on.
+pub fn Outline.center(self) -> Point {
+  var total = Point {}
+  if @area() < 0.01 {
+    for corner in @corners { total += corner / F64(@corners.size) }
+    return total
+  }
+
+  for (from, to) in @sides() { total += (from + to) * cross(from, to) }
+  total / (6.0 * @area())
+}
+
+// As an SVG polygon's `points`.
+pub fn Outline.points(self) -> Text {
+  @corners.map(corner => "{corner.x.to_fixed(1)},{corner.y.to_fixed(1)}").join(" ")
+}
+
+fn Outline.sides(self) -> List<(Point, Point)> {
+  List.filled_by(@corners.size, i => (@corners[i], @corners[(i + 1) % @corners.size]))
+}
+
+// How far ahead of a cut a point is.
+fn offset(cut: Cut, at: Point) -> F64 {
+  (F64(cut.facing.x) * at.x + F64(cut.facing.y) * at.y - F64(cut.level) / 2.0) / cut.facing.length()
+}
+
+fn along(cut: Cut, at: Point) -> F64 { F64(cut.facing.x) * at.y - F64(cut.facing.y) * at.x }
+
+fn cross(a: Point, b: Point) -> F64 { a.x * b.y - a.y * b.x }

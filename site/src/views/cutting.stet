@@ -1,0 +1,38 @@
+// The buttons that cut and mend, and the sentence that says what the shards hold.
+import icons { Icon }
+import ../rules/mosaic { most_rounds }
+import ../rules/plane { Kind }
+import ../state/editor
+
+pub view Cutting() {
+  live shard_count = editor.window.shards.size
+
+  <section class="cutting" aria-label="Cutting">
+    <p class="summary" role="status">
+      <strong>"{@shard_count} shards"</strong>
+      ", each with "
+      <span class="cat">{share(:cat)}</span>
+      " and "
+      <span class="dog">{share(:dog)}</span>
+    </p>
+    <div class="buttons">
+      <button class="primary" disabled={not editor.can_cut} on.click={editor.cut_again()}>
+        <Icon name={icons.slice}/>"Cut again"
+      </button>
+      <button disabled={editor.rounds == 1} on.click={editor.mend()}>"Mend"</button>
+    </div>
+    if not editor.can_cut and editor.rounds < most_rounds {
+      <p class="hint">
+        "It takes {2 * @shard_count} dots to fill {2 * @shard_count} shards. Add some to cut again."
+      </p>
+    }
+  </section>
+}
+
+// Such as "3 cats" or "1 or 2 dogs". It's read off the shards, and not worked out by dividing.
+fn share(kind: Kind) -> Text {
+  counts = editor.window.shards.map(part => part.crowd.of_kind(kind).size).sorted()
+  (fewest, most) = (counts[0], counts[counts.size - 1])
+  phrase = most.with_noun(kind.singular, kind.plural)
+  if fewest == most { phrase } else { "{fewest} or {phrase}" }
+}

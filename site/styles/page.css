@@ -1,0 +1,56 @@
+/* The layout of the page, and the panel beside the window. */
+body { background: var(--night); color: var(--ink) }
+
+.app {
+  display: grid;
+  grid-template: "tools stage title" auto "tools stage panel" 1fr / auto minmax(0, auto) 24rem;
+  justify-content: center;
+  gap: 1rem 2rem;
+  min-height: 100dvh;
+  padding: 1.25rem 1.5rem;
+  background: radial-gradient(60rem 40rem at 38% 45%, #2a2145, transparent 70%), var(--night);
+}
+
+.app > header { grid-area: title }
+.app > header p { margin: 0.5rem 0 0; color: var(--faint) }
+h1 { margin: 0; font-size: 2.3rem; font-weight: 600; line-height: 1.1; letter-spacing: -0.01em }
+h1 em { color: var(--cat); font-weight: 400 }
+h2 { margin: 0; font-size: 1.2rem }
+
+.stage {
+  grid-area: stage;
+  position: sticky;
+  top: 1.25rem;
+  align-self: start;
+  width: min(100dvh - 4.5rem, 100vw - 35.5rem);
+}
+
+.panel { grid-area: panel; display: grid; gap: 0.75rem; align-content: start }
+
+.panel > section {
+  display: grid;
+  gap: 0.65rem;
+  padding: 0.9rem 1rem;
+  border: 1px solid #ffffff14;
+  border-radius: 14px;
+  background: #ffffff08;
+}
+
+.panel p { margin: 0 }
+.hint { color: var(--faint); font-size: 0.875rem }
+span.cat { color: var(--cat) }
+span.dog { color: var(--dog) }
+.summary { font-family: var(--font-heading); font-size: 1.1rem }
+.buttons { display: flex; gap: 0.5rem }
+.buttons .primary { flex: 1 }
+
+@media (max-width: 60rem) {
+  .app {
+    grid-template: "title" auto "stage" auto "tools" auto "panel" 1fr / minmax(0, 38rem);
+    gap: 0.75rem;
+    padding: 1rem 0.75rem;
+  }
+
+  h1 { font-size: 1.9rem }
+  .stage { position: static; width: auto }
+}
