@@ -1,8 +1,11 @@
+import widgets/toasts
+import ./state/editor
 import ./views/cutting { Cutting }
+import ./views/tools { Tools }
 import ./views/window { RoseWindow }
 
 view Page() {
-  <main class="app dark">
+  <main class="app dark" on.keydown.escape={editor.cancel_stroke()}>
     <header>
       <h1>"One Cut " <em>"Halves Both"</em></h1>
       <p>
@@ -14,6 +17,8 @@ view Page() {
       </p>
     </header>
     <div class="stage"><RoseWindow/></div>
+    <Tools/>
     <div class="panel"><Cutting/></div>
+    <toasts.ToastList/>
   </main>
 }

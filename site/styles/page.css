@@ -25,6 +25,26 @@ h2 { margin: 0; font-size: 1.2rem }
   width: min(100dvh - 4.5rem, 100vw - 35.5rem);
 }
 
+.tools {
+  grid-area: tools;
+  position: sticky;
+  top: 1.25rem;
+  align-self: start;
+  display: grid;
+  gap: 0.25rem;
+  padding: 0.3rem;
+  border: 1px solid #ffffff14;
+  border-radius: 14px;
+  background: #ffffff08;
+}
+
+.tools button { flex-direction: column; gap: 0.2rem; height: auto; padding: 0.55rem 0.5rem; font-size: 0.75rem }
+.tools svg { width: 1.35rem; height: 1.35rem }
+.tools hr { margin: 0.15rem 0.4rem }
+.tools [aria-pressed="true"] { background: #ffffff22 }
+.tools .tool-cats svg { color: var(--cat) }
+.tools .tool-dogs svg { color: var(--dog) }
+
 .panel { grid-area: panel; display: grid; gap: 0.75rem; align-content: start }
 
 .panel > section {
@@ -53,4 +73,6 @@ span.dog { color: var(--dog) }
 
   h1 { font-size: 1.9rem }
   .stage { position: static; width: auto }
+  .tools { position: static; grid-template-columns: repeat(6, 1fr) }
+  .tools hr { display: none }
 }

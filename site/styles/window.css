@@ -1,6 +1,12 @@
 /* The window: its glass, its lead and its dots. */
 .map { display: block; width: 100%; overflow: visible; user-select: none; -webkit-user-select: none }
 
+.map { touch-action: none }
+.map.tool-move .dot { cursor: grab }
+.map.tool-move:has(.held), .map.tool-move .held { cursor: grabbing }
+.map.tool-cats, .map.tool-dogs { cursor: copy }
+.map.tool-erase { cursor: crosshair }
+
 .color-0 { --glass: #b8214f }
 .color-1 { --glass: #1d55c4 }
 .color-2 { --glass: #6f34bd }
@@ -28,5 +34,6 @@
 .fur, .ears { stroke: var(--lead); stroke-width: 2; stroke-linejoin: round }
 .cat .fur { fill: var(--cat) }
 .dog .fur { fill: var(--dog) }
+.held .fur { stroke: white }
 .ears { fill: #78b9e0 }
 .features { fill: none; stroke: var(--lead); stroke-width: 2.8; stroke-linecap: round }

@@ -1,15 +1,27 @@
 // The map and how often it's cut. All else on the page is worked out from these.
+import extra/undo { History }
+import ../map/point { Point }
 import ../map/scenes { Scene }
+import ../map/town { Town }
 import ../rules/mosaic { Rounds, cut_up, rounds_possible }
+import ../rules/plane { Kind }
 
 pub var town = Scene.lopsided.town()
 
 // This is kept when there are too few dots for it, so the cuts come back when the dots do.
 var rounds_wanted: Rounds = 1
 
+var history = History<Town>.new(max_steps: 200)
+
+// A stroke is a run of changes that Undo takes back as one, such as a drag.
+var before_stroke: Town? = none
+
 pub live rounds: Rounds = min(@rounds_wanted, rounds_possible(@town.crowd.size()))
 pub live can_cut = @rounds < rounds_possible(@town.crowd.size())
 pub live window = cut_up(@town.crowd, @rounds)
+pub live is_in_stroke = @before_stroke is not none
+pub live can_undo = @history.can_undo()
+pub live can_redo = @history.can_redo()
 
 pub fn cut_again() {
   if @can_cut { @rounds_wanted = @rounds + 1 }
@@ -17,4 +29,37 @@ pub fn cut_again() {
 
 pub fn mend() {
   if @rounds > 1 { @rounds_wanted = @rounds - 1 }
+}
+
+pub fn begin_stroke() {
+  end_stroke()
+  @before_stroke = @town
+}
+
+pub fn end_stroke() {
+  before = @before_stroke.take() else return
+  if before != @town { @history.record(before) }
+}
+
+pub fn cancel_stroke() { @town = @before_stroke.take() else return }
+
+// These three are for use within a stroke.
+pub fn add(kind: Kind, spot: Point) -> ignorable Int? { @town.add(kind, spot) }
+pub fn move(id: Int, spot: Point) { @town.move(id, spot) }
+pub fn remove(id: Int) { @town.remove(id) }
+
+pub fn replace_town(take new_town: Town) {
+  begin_stroke()
+  @town = new_town
+  end_stroke()
+}
+
+pub fn undo() {
+  end_stroke()
+  @history.undo(edit @town)
+}
+
+pub fn redo() {
+  end_stroke()
+  @history.redo(edit @town)
 }

@@ -1,0 +1,78 @@
+import test_tabs { css, open_tab }
+import ./map/point { Point }
+import ./reading { click_at, dot_position, drag_through, map, summary }
+
+with test_tabs
+
+// The first scene has no dots near here.
+const clearing = Point { x: 0.0, y: 410.0 }
+
+test "a dragged dot follows the pointer, and one Undo puts it back" {
+  tab = open_tab("/")
+  home = dot_position(tab, 1)
+  drag_through(tab, [home, Point {}, clearing])
+  expect dot_position(tab, 1) == clearing and tab.count(css(".held")) == 1
+  tab.pointer_up()
+  tab.point_at(map(), 100.0, 100.0)
+  expect dot_position(tab, 1) == clearing and tab.count(css(".held")) == 0
+  tab.click("Undo")
+  expect dot_position(tab, 1) == home and tab.is_disabled("Undo")
+  tab.click("Redo")
+  expect dot_position(tab, 1) == clearing and tab.is_disabled("Redo")
+}
+
+test "a click that moves nothing leaves nothing to undo" {
+  tab = open_tab("/")
+  home = dot_position(tab, 1)
+  click_at(tab, home.x + 4.0, home.y)
+  click_at(tab, clearing.x, clearing.y)
+  expect dot_position(tab, 1) == home and tab.is_disabled("Undo")
+}
+
+test "Escape drops a drag, and the dot stays put while the button is still down" {
+  tab = open_tab("/")
+  home = dot_position(tab, 1)
+  drag_through(tab, [home, clearing])
+  tab.press("escape")
+  tab.point_at(map(), 50.0, 50.0)
+  tab.pointer_up()
+  expect dot_position(tab, 1) == home and tab.is_disabled("Undo")
+}
+
+test "a second finger is ignored, and an interrupted touch is taken back" {
+  tab = open_tab("/")
+  (first, second) = (dot_position(tab, 1), dot_position(tab, 2))
+  tab.finger_down(map(), first.x, first.y)
+  tab.finger_down(map(), second.x, second.y, finger: 2)
+  tab.finger_move(map(), 300.0, -200.0, finger: 2)
+  tab.finger_up(finger: 2)
+  tab.finger_move(map(), clearing.x, clearing.y)
+  expect dot_position(tab, 1) == clearing and dot_position(tab, 2) == second
+  tab.cancel_touch()
+  expect dot_position(tab, 1) == first and tab.is_disabled("Undo")
+}
+
+test "dots are added by a click or a stroke, and erased" {
+  tab = open_tab("/")
+  tab.click("Dogs")
+  click_at(tab, clearing.x, clearing.y)
+  expect summary(tab) == "2 shards, each with 24 cats and 16 or 17 dogs"
+  tab.click("Erase")
+  click_at(tab, clearing.x, clearing.y)
+  expect summary(tab) == "2 shards, each with 24 cats and 16 dogs"
+
+  // The middle stop is too near the first to leave a dot.
+  tab.click("Cats")
+  drag_through(tab, [clearing, clearing + Point { x: 10.0 }, clearing + Point { x: 50.0 }])
+  tab.pointer_up()
+  expect summary(tab) == "2 shards, each with 25 cats and 16 dogs"
+  tab.click("Undo")
+  expect tab.count(css(".dot.cat")) == 48
+}
+
+test "a click outside the window adds nothing" {
+  tab = open_tab("/")
+  tab.click("Cats")
+  click_at(tab, 480.0, 480.0)
+  expect tab.count(css(".dot")) == 80
+}

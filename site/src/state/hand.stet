@@ -1,0 +1,106 @@
+// What a mouse, a pen or a finger does to the map.
+import widgets/toasts
+import ../map/point { Point }
+import ../map/town
+import ../rules/plane { Kind }
+import ./editor
+
+// A dot can be picked up from this far away, in the map's units, or from a fingertip's width.
+const least_reach = 22.0
+const fingertip_pixels = 22.0
+
+// Painting leaves this much room between a new dot and the others.
+const paint_spacing = 38.0
+
+pub table Tool | label: Str {
+  move         | "Move"
+  cats         | "Cats"
+  dogs         | "Dogs"
+  erase        | "Erase"
+}
+
+// `grip` is the step from the pointer to the dot, so that the dot doesn't jump when it's picked up.
+type Job = carry(id: Int, grip: Point) | paint(Kind) | erase
+data Gesture { pointer: Int, job: Job }
+
+pub var tool = Tool.move
+var gesture: Gesture? = none
+
+// Whatever ends the editor's stroke, such as Undo, ends the gesture too.
+live active: Gesture? = if editor.is_in_stroke { @gesture } else { none }
+
+pub live held: Int? = if @active?.job is some(:carry(id, _)) { id } else { none }
+
+pub fn choose(chosen: Tool) { @tool = chosen }
+
+pub fn press(event: PointerEvent) {
+  is_second_finger = @active is some(current) and current.pointer != event.id
+  if event.button != 0 or is_second_finger { return }
+  job = job_at(event) else return
+  editor.begin_stroke()
+  @gesture = Gesture { pointer: event.id, job }
+  match job {
+    :carry(_, _) => return
+    :paint(kind) => add_dot(kind, spot_of(event))
+    :erase => erase_at(event)
+  }
+}
+
+pub fn drag(event: PointerEvent) {
+  current = @active else return
+  if current.pointer != event.id { return }
+  match current.job {
+    :carry(id, grip) => editor.move(id, spot_of(event) + grip)
+    :paint(kind) => paint_at(kind, spot_of(event))
+    :erase => erase_at(event)
+  }
+}
+
+pub fn release(event: PointerEvent) {
+  if @active?.pointer == event.id { editor.end_stroke() }
+}
+
+pub fn interrupt(event: PointerEvent) {
+  if @active?.pointer == event.id { editor.cancel_stroke() }
+}
+
+pub fn add_dot(kind: Kind, spot: Point) -> ignorable Int? {
+  id = editor.add(kind, spot)
+  if id is none {
+    toasts.show("There's no room for more than {town.most_of_a_kind} {kind.plural}.")
+  }
+
+  id
+}
+
+fn job_at(event: PointerEvent) -> Job? {
+  spot = spot_of(event)
+  is_on_map = spot.length() <= town.radius + town.spacing
+  match @tool {
+    :move => {
+      dot = try editor.town.nearest(spot, reach(event))
+      :carry(dot.id, point.of_dot(dot) - spot)
+    }
+    :cats => if is_on_map { :paint(:cat) } else { none }
+    :dogs => if is_on_map { :paint(:dog) } else { none }
+    :erase => :erase
+  }
+}
+
+fn paint_at(kind: Kind, spot: Point) {
+  is_clear = editor.town.nearest(spot, paint_spacing) is none
+  if is_clear and spot.length() <= town.radius { editor.add(kind, spot) }
+}
+
+fn erase_at(event: PointerEvent) {
+  if editor.town.nearest(spot_of(event), reach(event)) is some(dot) { editor.remove(dot.id) }
+}
+
+// The picture is 1,000 units square, and is drawn at any size.
+fn spot_of(event: PointerEvent) -> Point {
+  Point { x: event.x, y: event.y } * (1000.0 / event.width) - Point { x: 500.0, y: 500.0 }
+}
+
+fn reach(event: PointerEvent) -> F64 {
+  if event.touch { max(least_reach, fingertip_pixels * 1000.0 / event.width) } else { least_reach }
+}

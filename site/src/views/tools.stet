@@ -1,0 +1,34 @@
+// The rail of tools beside the window.
+import icons { Icon }
+import ../state/editor
+import ../state/hand { Tool }
+
+pub view Tools() {
+  <div class="tools" role="group" aria-label="Tools">
+    for tool in Tool.all {
+      <button
+        class="ghost tool-{tool.name}"
+        aria-pressed={hand.tool == tool}
+        on.click={hand.choose(tool)}
+      >
+        <Icon name={icon_of(tool)}/>{tool.label}
+      </button>
+    }
+    <hr/>
+    <button class="ghost" disabled={not editor.can_undo} on.click={editor.undo()}>
+      <Icon name={icons.undo_2}/>"Undo"
+    </button>
+    <button class="ghost" disabled={not editor.can_redo} on.click={editor.redo()}>
+      <Icon name={icons.redo_2}/>"Redo"
+    </button>
+  </div>
+}
+
+fn icon_of(tool: Tool) -> icons.Drawing {
+  match tool {
+    :move => icons.hand
+    :cats => icons.cat
+    :dogs => icons.dog
+    :erase => icons.eraser
+  }
+}
