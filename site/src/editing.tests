@@ -76,3 +76,12 @@ test "a click outside the window adds nothing" {
   click_at(tab, 480.0, 480.0)
   expect tab.count(css(".dot")) == 80
 }
+
+test "an odd dog out sits on the line, and is marked with the side that gets it" {
+  tab = open_tab("/")
+  expect tab.count(css(".pointer.exact")) == 0
+  tab.click("Dogs")
+  click_at(tab, clearing.x, clearing.y)
+  expect tab.count(css(".pointer.exact")) == 1
+  expect tab.attribute(css(".dog .pointer.exact"), "fill") == "#1d55c4"
+}

@@ -1,5 +1,6 @@
 // The drawings that never change. Their colors are in style.css.
 import ../rules/plane { Kind }
+import ./tints { Tint }
 
 const petal_count = 48
 
@@ -34,7 +35,8 @@ pub view Frame() {
     <circle class="stone" r="494"/>
     for i in 0..petal_count {
       <path
-        class="petal color-{(i % 4) * 3 % 8}"
+        class="petal"
+        fill={Tint.all[i % 4].color}
         transform="rotate({F64(i) * 360.0 / F64(petal_count)})"
         d="M -24 -455 Q -24 -476 0 -486 Q 24 -476 24 -455 Q 0 -457 -24 -455 Z"
       />

@@ -1,9 +1,9 @@
 // The picture: the glass, and the dots on it.
-import ../picture/artwork { Face, Frame, Textures }
+import ../picture/artwork { Frame, Textures }
 import ../picture/panes { Glass, pane_within }
-import ../rules/plane { Kind }
 import ../state/editor
 import ../state/hand
+import ./dots { Dots }
 
 pub view RoseWindow() {
   <svg
@@ -22,18 +22,6 @@ pub view RoseWindow() {
     for i, part in editor.window.shards key i {
       <g class="pane"><Glass pane={pane_within(part.edges)}/></g>
     }
-    <g class="dots">
-      for kind in Kind.all {
-        for dot in editor.town.crowd.of_kind(kind) {
-          <g
-            class="dot {kind.name}"
-            class.held={hand.held == dot.id}
-            transform="translate({dot.x} {dot.y})"
-          >
-            <Face kind={kind}/>
-          </g>
-        }
-      }
-    </g>
+    <Dots/>
   </svg>
 }
