@@ -1,8 +1,11 @@
 import widgets/toasts
 import ./state/editor
+import ./state/spinner
 import ./views/cutting { Cutting }
 import ./views/tools { Tools }
 import ./views/window { RoseWindow }
+
+task show_first_search { spinner.show_search() }
 
 view Page() {
   <main class="app dark" on.keydown.escape={editor.cancel_stroke()}>

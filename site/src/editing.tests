@@ -1,6 +1,6 @@
-import test_tabs { css, open_tab }
+import test_tabs { css }
 import ./map/point { Point }
-import ./reading { click_at, dot_position, drag_through, map, summary }
+import ./reading { click_at, dot_position, drag_through, map, open_settled, summary }
 
 with test_tabs
 
@@ -8,7 +8,7 @@ with test_tabs
 const clearing = Point { x: 0.0, y: 410.0 }
 
 test "a dragged dot follows the pointer, and one Undo puts it back" {
-  tab = open_tab("/")
+  tab = open_settled()
   home = dot_position(tab, 1)
   drag_through(tab, [home, Point {}, clearing])
   expect dot_position(tab, 1) == clearing and tab.count(css(".held")) == 1
@@ -22,7 +22,7 @@ test "a dragged dot follows the pointer, and one Undo puts it back" {
 }
 
 test "a click that moves nothing leaves nothing to undo" {
-  tab = open_tab("/")
+  tab = open_settled()
   home = dot_position(tab, 1)
   click_at(tab, home.x + 4.0, home.y)
   click_at(tab, clearing.x, clearing.y)
@@ -30,7 +30,7 @@ test "a click that moves nothing leaves nothing to undo" {
 }
 
 test "Escape drops a drag, and the dot stays put while the button is still down" {
-  tab = open_tab("/")
+  tab = open_settled()
   home = dot_position(tab, 1)
   drag_through(tab, [home, clearing])
   tab.press("escape")
@@ -40,7 +40,7 @@ test "Escape drops a drag, and the dot stays put while the button is still down"
 }
 
 test "a second finger is ignored, and an interrupted touch is taken back" {
-  tab = open_tab("/")
+  tab = open_settled()
   (first, second) = (dot_position(tab, 1), dot_position(tab, 2))
   tab.finger_down(map(), first.x, first.y)
   tab.finger_down(map(), second.x, second.y, finger: 2)
@@ -53,7 +53,7 @@ test "a second finger is ignored, and an interrupted touch is taken back" {
 }
 
 test "dots are added by a click or a stroke, and erased" {
-  tab = open_tab("/")
+  tab = open_settled()
   tab.click("Dogs")
   click_at(tab, clearing.x, clearing.y)
   expect summary(tab) == "2 shards, each with 24 cats and 16 or 17 dogs"
@@ -71,14 +71,14 @@ test "dots are added by a click or a stroke, and erased" {
 }
 
 test "a click outside the window adds nothing" {
-  tab = open_tab("/")
+  tab = open_settled()
   tab.click("Cats")
   click_at(tab, 480.0, 480.0)
   expect tab.count(css(".dot")) == 80
 }
 
 test "an odd dog out sits on the line, and is marked with the side that gets it" {
-  tab = open_tab("/")
+  tab = open_settled()
   expect tab.count(css(".pointer.exact")) == 0
   tab.click("Dogs")
   click_at(tab, clearing.x, clearing.y)

@@ -1,8 +1,20 @@
 // Helpers for the page tests, which work the map and read back what it draws.
-import test_tabs { BrowserTab, css }
+import test_tabs { BrowserTab, becomes_true, css, open_tab }
 import ./map/point { Point }
 
 pub fn map() -> Text { css("#map") }
+
+// Opens the page, and lets the first search play out.
+pub fn open_settled(address: Str = "/") -> BrowserTab {
+  tab = open_tab(address)
+  tab.set_frame_rate(10)
+  finish_search(tab)
+  tab
+}
+
+pub fn finish_search(tab: BrowserTab) {
+  expect becomes_true(6s, () => not summary(tab).starts_with("Turning"))
+}
 
 pub fn click_at(tab: BrowserTab, x: F64, y: F64) {
   tab.point_at(map(), x, y)

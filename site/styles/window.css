@@ -7,11 +7,19 @@
 .map.tool-cats, .map.tool-dogs { cursor: copy }
 .map.tool-erase { cursor: crosshair }
 
+.glass { transition: fill-opacity 0.5s }
+.unlit .glass { fill-opacity: 0.62 }
 .avenue, .lane { fill: none; stroke: white; stroke-opacity: 0.075; stroke-width: 2 }
 .avenue { stroke-width: 5 }
 .lead { stroke: var(--lead); stroke-width: 6; stroke-linejoin: round }
 .stone { fill: var(--stone); stroke: #3d3753; stroke-width: 3 }
 .petal { fill-opacity: 0.7; stroke: var(--lead); stroke-width: 3 }
+
+.blade { opacity: 0; transition: opacity 0.7s; pointer-events: none }
+.blade.turning { opacity: 1; transition-duration: 0.15s }
+.glow { fill: white; fill-opacity: 0.13 }
+.steel { fill: white }
+.bevel { fill: #aab6d4 }
 
 .pointer { stroke: #ffffff70; stroke-width: 1.5; stroke-linejoin: round }
 .pointer.exact { stroke: white; stroke-width: 2.5 }

@@ -4,6 +4,7 @@ import ../map/point { Point }
 import ../map/town
 import ../rules/plane { Kind }
 import ./editor
+import ./spinner
 
 // A dot can be picked up from this far away, in the map's units, or from a fingertip's width.
 const least_reach = 22.0
@@ -37,6 +38,7 @@ pub fn press(event: PointerEvent) {
   is_second_finger = @active is some(current) and current.pointer != event.id
   if event.button != 0 or is_second_finger { return }
   job = job_at(event) else return
+  spinner.rest()
   editor.begin_stroke()
   @gesture = Gesture { pointer: event.id, job }
   match job {

@@ -2,24 +2,34 @@
 import icons { Icon }
 import ../rules/mosaic { most_rounds }
 import ../rules/plane { Kind }
+import ../state/commands
 import ../state/editor
+import ../state/spinner
 
 pub view Cutting() {
   live shard_count = editor.window.shards.size
 
   <section class="cutting" aria-label="Cutting">
     <p class="summary" role="status">
-      <strong>"{@shard_count} shards"</strong>
-      ", each with "
-      <span class="cat">{share(:cat)}</span>
-      " and "
-      <span class="dog">{share(:dog)}</span>
+      if spinner.replay.running {
+        if editor.rounds == 1 {
+          "Turning the blade…"
+        } else {
+          "Turning a blade in each of {editor.window.splits.size} pieces…"
+        }
+      } else {
+        <strong>"{@shard_count} shards"</strong>
+        ", each with "
+        <span class="cat">{share(:cat)}</span>
+        " and "
+        <span class="dog">{share(:dog)}</span>
+      }
     </p>
     <div class="buttons">
-      <button class="primary" disabled={not editor.can_cut} on.click={editor.cut_again()}>
+      <button class="primary" disabled={not editor.can_cut} on.click={commands.cut_again()}>
         <Icon name={icons.slice}/>"Cut again"
       </button>
-      <button disabled={editor.rounds == 1} on.click={editor.mend()}>"Mend"</button>
+      <button disabled={editor.rounds == 1} on.click={commands.mend()}>"Mend"</button>
     </div>
     if not editor.can_cut and editor.rounds < most_rounds {
       <p class="hint">

@@ -3,6 +3,7 @@ import ../picture/artwork { Face }
 import ../picture/tokens { Token, tokens_of }
 import ../state/editor
 import ../state/hand
+import ../state/spinner
 
 pub view Dots() {
   <g class="dots">
@@ -17,6 +18,7 @@ view Pet(token: Token) {
     transform="translate({token.dot.x} {token.dot.y})"
   >
     for i, pointer in token.pointers key i {
+      if spinner.turning_count > 0 { continue }
       <path
         class="pointer"
         class.exact={pointer.is_exactly_on}

@@ -1,9 +1,8 @@
 // The picture: the glass, and the dots on it.
 import ../picture/artwork { Frame, Textures }
-import ../picture/panes { Glass, pane_within }
-import ../state/editor
 import ../state/hand
 import ./dots { Dots }
+import ./glass { Blades, Panes }
 
 pub view RoseWindow() {
   <svg
@@ -19,9 +18,8 @@ pub view RoseWindow() {
   >
     <Textures/>
     <Frame/>
-    for i, part in editor.window.shards key i {
-      <g class="pane"><Glass pane={pane_within(part.edges)}/></g>
-    }
+    <Panes/>
+    <Blades/>
     <Dots/>
   </svg>
 }

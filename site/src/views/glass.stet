@@ -1,0 +1,53 @@
+// The panes of glass, and the blades that are cutting them.
+import ../picture/outline { within }
+import ../picture/tints { tint_of }
+import ../rules/plane { Cut, Side }
+import ../rules/shard { Edge }
+import ../state/editor
+import ../state/spinner
+
+pub view Panes() {
+  for i, split in editor.window.splits key i {
+    for side in Side.all {
+      <Pane
+        edges={split.piece.edges + [Edge { cut: cut_shown(i), side }]}
+        is_lit={spinner.turns[i] is none}
+      />
+    }
+  }
+}
+
+view Pane(edges: List<Edge>, is_lit: Bool) {
+  live points = within(edges).points()
+
+  <g class="pane" class.unlit={not is_lit}>
+    <polygon class="glass" fill={tint_of(edges).color} points={@points}/>
+    <polygon class="streets" fill="url(#streets)" points={@points}/>
+    <polygon class="lead" fill="url(#sheen)" points={@points}/>
+  </g>
+}
+
+pub view Blades() {
+  for i, split in editor.window.splits key i {
+    (from, to) = within(split.piece.edges).chord(cut_shown(i)) else continue
+    span = to - from
+
+    // The first blade is long enough to reach across the frame.
+    length = span.length() + if editor.rounds == 1 { 90.0 } else { 12.0 }
+    middle = (from + to) / 2.0
+    <g
+      class="blade"
+      class.turning={spinner.turns[i] is not none}
+      transform="translate({middle.x.to_fixed(1)} {middle.y.to_fixed(1)}) rotate({span.y.atan2(span.x).to_degrees().to_fixed(2)}) scale({(length / 200.0).to_fixed(3)} 1)"
+    >
+      <path class="glow" d="M -102 0 Q 0 -34 102 0 Q 0 34 -102 0 Z"/>
+      <path class="steel" d="M -100 0 Q 0 -14 100 0 Q 0 14 -100 0 Z"/>
+      <path class="bevel" d="M -100 0 H 100 Q 0 14 -100 0 Z"/>
+    </g>
+  }
+}
+
+// While a blade is turning, the glass is divided wherever it has got to.
+fn cut_shown(index: Int) -> Cut {
+  spinner.blades[index]?.cut else editor.window.splits[index].cut
+}
