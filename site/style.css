@@ -1,5 +1,6 @@
 @import "stet/look";
 @import "./styles/page.css";
+@import "./styles/balance.css";
 @import "./styles/window.css";
 
 @palette { color: #f2b441; gray: cool }

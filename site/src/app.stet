@@ -1,6 +1,7 @@
 import widgets/toasts
 import ./state/editor
 import ./state/spinner
+import ./views/balance { Balance }
 import ./views/cutting { Cutting }
 import ./views/tools { Tools }
 import ./views/window { RoseWindow }
@@ -21,7 +22,7 @@ view Page() {
     </header>
     <div class="stage"><RoseWindow/></div>
     <Tools/>
-    <div class="panel"><Cutting/></div>
+    <div class="panel"><Cutting/><Balance/></div>
     <toasts.ToastList/>
   </main>
 }

@@ -15,8 +15,10 @@
 .stone { fill: var(--stone); stroke: #3d3753; stroke-width: 3 }
 .petal { fill-opacity: 0.7; stroke: var(--lead); stroke-width: 3 }
 
-.blade { opacity: 0; transition: opacity 0.7s; pointer-events: none }
-.blade.turning { opacity: 1; transition-duration: 0.15s }
+.blade { pointer-events: none }
+.blade > * { opacity: 0; transition: opacity 0.7s }
+.blade.turning > *, .blade.watched > .gleam { opacity: 1; transition-duration: 0.15s }
+.gleam { stroke: white; stroke-width: 1.6 }
 .glow { fill: white; fill-opacity: 0.13 }
 .steel { fill: white }
 .bevel { fill: #aab6d4 }

@@ -55,6 +55,10 @@ pub fn Split.new(piece: Shard) -> Split {
   Split { piece, cut, tries: search.tries, behind, ahead }
 }
 
+pub fn Split.half(self, side: Side) -> read Shard {
+  if side == :behind { @behind } else { @ahead }
+}
+
 fn Shard.part(self, edge: Edge, crowd: Crowd) -> Shard {
   proved require every dot in crowd.cats { @crowd.cats.has(dot) and edge.admits(dot) }
   proved require every dot in crowd.dogs { @crowd.dogs.has(dot) and edge.admits(dot) }

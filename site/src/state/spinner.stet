@@ -1,11 +1,16 @@
 // Where the blades are. The cuts are always known already, so this only changes what's shown.
-import ../picture/swing { Swing, blade_at }
+import ../picture/swing { Swing, blade_at, turn_to }
 import ../rules/blade { Blade }
 import ./editor
 
-type Motion = at_rest | searching(seconds: F64)
+type Motion = at_rest | searching(seconds: F64) | by_hand(turn: F64)
 
 var motion = Motion.at_rest
+
+var chosen_piece = 0
+
+// The cut that the panel follows, and the only one that can be turned by hand.
+pub live watched = if @chosen_piece < editor.window.splits.size { @chosen_piece } else { 0 }
 
 live swings = editor.window.splits.map(split => Swing(split))
 
@@ -13,12 +18,35 @@ live swings = editor.window.splits.map(split => Swing(split))
 pub live turns: List<F64?> = match @motion {
   :at_rest => editor.window.splits.map(_ => none)
   :searching(seconds) => @swings.map(swing => swing.turn_at(seconds))
+  :by_hand(turn) =>
+    List.filled_by(editor.window.splits.size, i => if i == @watched { some(turn) } else { none })
 }
 
 pub live blades: List<Blade?> =
   List.filled_by(@turns.size, i => @turns[i].map(turn => blade_at(editor.window.splits[i], turn)))
 
 pub live turning_count = @turns.count(turn => turn is not none)
+
+pub live found_turn = within_half_turn(
+  turn_to(editor.window.splits[@watched], editor.window.splits[@watched].cut.facing)
+)
+
+pub live shown_turn = within_half_turn(@turns[@watched] else @found_turn)
+
+fn within_half_turn(turn: F64) -> F64 {
+  if 0.0 <= turn <= 180.0 { turn } else { turn.floor_mod(180.0) }
+}
+
+// A whole number of degrees may never halve both, so the nearest one snaps to the real cut.
+pub fn turn_by_hand(degrees: Int) {
+  rest()
+  if F64(degrees) != @found_turn.round() { @motion = :by_hand(F64(degrees)) }
+}
+
+pub fn watch_next(step: Int) {
+  if @motion is :by_hand(_) { rest() }
+  @chosen_piece = (@watched + step).floor_mod(editor.window.splits.size)
+}
 
 pub action replay() {
   restart if running

@@ -17,6 +17,9 @@ pub view Cutting() {
         } else {
           "Turning a blade in each of {editor.window.splits.size} pieces…"
         }
+      } else if spinner.turning_count > 0 {
+        "You have the blade. "
+        <button class="link" on.click={spinner.rest()}>"Back to the cut"</button>
       } else {
         <strong>"{@shard_count} shards"</strong>
         ", each with "

@@ -37,9 +37,11 @@ pub view Blades() {
     middle = (from + to) / 2.0
     <g
       class="blade"
+      class.watched={i == spinner.watched}
       class.turning={spinner.turns[i] is not none}
       transform="translate({middle.x.to_fixed(1)} {middle.y.to_fixed(1)}) rotate({span.y.atan2(span.x).to_degrees().to_fixed(2)}) scale({(length / 200.0).to_fixed(3)} 1)"
     >
+      <path class="gleam" d="M -100 0 H 100"/>
       <path class="glow" d="M -102 0 Q 0 -34 102 0 Q 0 34 -102 0 Z"/>
       <path class="steel" d="M -100 0 Q 0 -14 100 0 Q 0 14 -100 0 Z"/>
       <path class="bevel" d="M -100 0 H 100 Q 0 14 -100 0 Z"/>

@@ -1,0 +1,82 @@
+import test_tabs { BrowserTab, css }
+import ./reading { dot_position, finish_search, numbers, open_settled, summary }
+
+with test_tabs
+
+// Counts the drawn dots on each side of the drawn blade, as the card would word it.
+fn counted_in_picture(tab: BrowserTab) -> List<Text> {
+  [x, y, degrees, ..] = numbers(tab, ".blade", "transform") else panic("the blade has no place")
+  var counts = [0, 0, 0, 0]
+  for n in 1..=80 {
+    dot = dot_position(tab, n)
+    ahead = (dot.x - x) * degrees.to_radians().sin() - (dot.y - y) * degrees.to_radians().cos()
+    counts[(if n <= 48 { 0 } else { 2 }) + Int(ahead > 0.0)] += 1
+  }
+
+  ["{counts[0]} cats", "{counts[1]} cats", "{counts[2]} dogs", "{counts[3]} dogs"]
+}
+
+fn verdict(tab: BrowserTab) -> Text { tab.texts(css(".verdict")).join("") }
+
+test "the card's counts are those of the picture" {
+  tab = open_settled()
+  expect tab.texts(css(".count")) == ["24 cats", "24 cats", "16 dogs", "16 dogs"]
+  expect tab.texts(css(".count")) == counted_in_picture(tab)
+  expect verdict(tab) == "Both are halved, with nobody on the line."
+}
+
+test "a blade that's turned by hand keeps the cats halved, and half a turn swaps the dogs" {
+  tab = open_settled()
+  tab.type("Turn the blade", "0")
+  at_start = tab.texts(css(".count"))
+  expect at_start == counted_in_picture(tab) and at_start[..2] == ["24 cats", "24 cats"]
+  expect verdict(tab) == "The cats are halved, but sapphire has too many dogs."
+
+  tab.type("Turn the blade", "180")
+  expect tab.texts(css(".count")) == [at_start[1], at_start[0], at_start[3], at_start[2]]
+  expect verdict(tab) == "The cats are halved, but ruby has too many dogs."
+
+  tab.click("Back to the cut")
+  expect summary(tab) == "2 shards, each with 24 cats and 16 dogs"
+}
+
+test "the chart starts on the heavy side, ends on the other, and marks the cut" {
+  tab = open_settled()
+  ahead = numbers(tab, ".excess.ahead", "points")
+  behind = numbers(tab, ".excess.behind", "points")
+  expect ahead[3] < 0.0 and behind[3] == 0.0
+  expect behind[behind.size - 3] == -ahead[3] and ahead[ahead.size - 3] == 0.0
+
+  // The first try is upright, which is 90° in the picture.
+  turned = (numbers(tab, ".blade", "transform")[2] - 90.0).floor_mod(360.0)
+  expect numbers(tab, ".found", "cx")[0].is_near(2.0 * turned, 0.2)
+}
+
+test "sliding back to the mark snaps to the cut" {
+  tab = open_settled()
+  found = tab.value("Turn the blade")
+  tab.type("Turn the blade", "10")
+  expect tab.count(css(".blade.turning")) == 1
+  tab.type("Turn the blade", found)
+  expect tab.count(css(".blade.turning")) == 0
+}
+
+test "the card follows any piece of the last round, and survives a mend" {
+  tab = open_settled()
+  tab.click("Cut again")
+  tab.click("Cut again")
+  finish_search(tab)
+  tab.click("Previous piece")
+  expect tab.is_visible("piece 4 of 4") and tab.texts(css(".sides span")) == ["emerald", "lime"]
+  expect tab.texts(css(".count")) == ["6 cats", "6 cats", "4 dogs", "4 dogs"]
+  tab.type("Turn the blade", "180")
+  expect tab.count(css(".blade.turning")) == 1 and tab.count(css(".blade.turning.watched")) == 1
+  tab.click("Mend")
+  expect tab.is_visible("piece 1 of 2") and tab.count(css(".blade.turning")) == 0
+}
+
+test "Replay turns the blade again" {
+  tab = open_settled()
+  tab.click("Replay")
+  expect summary(tab) == "Turning the blade…" and tab.value("Turn the blade") == "0"
+}

@@ -1,0 +1,84 @@
+// The card that follows one blade: what's on each side of it, and how that changes as it turns.
+import icons { Icon }
+import ../picture/tally { dealing, tally, tint_on }
+import ../rules/plane { Cut, Kind, Side }
+import ../rules/shard { Split }
+import ../state/editor
+import ../state/spinner
+import ./chart { TiltChart }
+
+pub view Balance() {
+  live split = editor.window.splits[spinner.watched]
+  live blade = spinner.blades[spinner.watched]
+
+  <section class="balance" aria-label="The blade">
+    <header>
+      <h2>"The blade"</h2>
+      if editor.rounds > 1 { <PiecePicker/> }
+      <button class="ghost small end" on.click={spinner.replay()}>
+        <Icon name={icons.rotate_cw}/>"Replay"
+      </button>
+    </header>
+    <div class="sides">
+      for side in Side.all {
+        tint = tint_on(@split, side)
+        <span style.border-color={tint.color}>{tint.name}</span>
+      }
+    </div>
+    for kind in Kind.all {
+      <Scale split={@split} cut={@blade?.cut else @split.cut} kind={kind}/>
+    }
+    <p class="verdict">
+      if @blade?.heavy_side is some(side) {
+        "The cats are halved, but {tint_on(@split, side).name} has too many dogs."
+      } else if @blade is not none {
+        "This angle halves both."
+      } else if dealing(@split) is some(deal) {
+        "Both are halved. On the line, {deal}."
+      } else {
+        "Both are halved, with nobody on the line."
+      }
+    </p>
+    <TiltChart split={@split}/>
+    <p class="hint">
+      "Drag along the chart to turn the blade. It always halves the cats. Half a turn swaps its sides, so somewhere between, the dogs have to balance too."
+    </p>
+  </section>
+}
+
+view PiecePicker() {
+  <div class="picker">
+    <button class="ghost icon small" aria-label="Previous piece" on.click={spinner.watch_next(-1)}>
+      <Icon name={icons.chevron_left}/>
+    </button>
+    <span>"piece {spinner.watched + 1} of {editor.window.splits.size}"</span>
+    <button class="ghost icon small" aria-label="Next piece" on.click={spinner.watch_next(1)}>
+      <Icon name={icons.chevron_right}/>
+    </button>
+  </div>
+}
+
+// A bar that's divided as the cut divides one kind, with a tick at its middle.
+view Scale(split: Split, cut: Cut, kind: Kind) {
+  live counts = tally(cut, split.piece.crowd.of_kind(kind))
+
+  <div class="scale {kind.name}">
+    <span class="count {kind.name}">{@counts.behind.with_noun(kind.singular, kind.plural)}</span>
+    <div class="bar">
+      <div
+        style.flex-grow="{@counts.behind}"
+        style.background-color={tint_on(split, :behind).color}
+      ></div>
+      if @counts.on_line > 0 {
+        <div class="on-line" style.flex-grow="{@counts.on_line}">
+          "{@counts.on_line}" <span class="sr-only">" on the line"</span>
+        </div>
+      }
+      <div
+        style.flex-grow="{@counts.ahead}"
+        style.background-color={tint_on(split, :ahead).color}
+      ></div>
+    </div>
+    <span class="count {kind.name}">{@counts.ahead.with_noun(kind.singular, kind.plural)}</span>
+  </div>
+}
