@@ -83,5 +83,5 @@ test "an odd dog out sits on the line, and is marked with the side that gets it"
   tab.click("Dogs")
   click_at(tab, clearing.x, clearing.y)
   expect tab.count(css(".pointer.exact")) == 1
-  expect tab.attribute(css(".dog .pointer.exact"), "fill") == "#1d55c4"
+  expect tab.attribute(css(".for-dog .pointer.exact"), "fill") == "#1d55c4"
 }

@@ -42,7 +42,7 @@ pub fn numbers(tab: BrowserTab, selector: Str, attribute: Str) -> List<F64> {
 
 // Where the nth dot is drawn, counting from 1. The cats come first.
 pub fn dot_position(tab: BrowserTab, n: Int) -> Point {
-  found = numbers(tab, ".dots > :nth-child({n})", "transform")
+  found = numbers(tab, ".dots > :nth-child({n})", "style")
   Point { x: found[0], y: found[1] }
 }
 

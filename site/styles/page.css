@@ -62,7 +62,8 @@ span.cat { color: var(--cat) }
 span.dog { color: var(--dog) }
 .summary { font-family: var(--font-heading); font-size: 1.1rem }
 .buttons { display: flex; gap: 0.5rem }
-.buttons .primary { flex: 1 }
+.buttons .primary, .segmented button { flex: 1 }
+.segmented { display: flex; width: 100% }
 
 @media (max-width: 60rem) {
   .app {

@@ -1,17 +1,43 @@
 /* The window: its glass, its lead and its dots. */
 .map { display: block; width: 100%; overflow: visible; user-select: none; -webkit-user-select: none }
 
-.map { touch-action: none }
+.map.layout-whole { touch-action: none }
 .map.tool-move .dot { cursor: grab }
-.map.tool-move:has(.held), .map.tool-move .held { cursor: grabbing }
+.map.tool-move.in-stroke, .map.tool-move.in-stroke .dot { cursor: grabbing }
 .map.tool-cats, .map.tool-dogs { cursor: copy }
 .map.tool-erase { cursor: crosshair }
+.map:not(.layout-whole), .map:not(.layout-whole) .dot { cursor: pointer }
+
+.placed { transition: transform 1.1s cubic-bezier(0.45, 0, 0.2, 1) }
+.layout-whole .placed { transition-duration: 0.55s }
+.in-stroke .placed { transition: none }
+.frame, .pointers { transition: opacity 0.5s }
+.map:not(.layout-whole) .frame, .layout-lined_up .pointers { opacity: 0 }
+
+.cards { animation: appear 1.1s ease-in; text-anchor: middle; dominant-baseline: central }
+.share rect { fill: #ffffff0a; stroke: #ffffff18 }
+.area { fill: var(--faint); font-size: 0.82em }
+.holds { font-weight: 600 }
+.holds.cat { fill: var(--cat) }
+.holds.dog { fill: var(--dog) }
+
+@keyframes appear { from { opacity: 0 } }
+
+@media (prefers-reduced-motion: reduce) {
+  .map, .map * { animation: none; transition: none !important }
+}
 
 .glass { transition: fill-opacity 0.5s }
 .unlit .glass { fill-opacity: 0.62 }
 .avenue, .lane { fill: none; stroke: white; stroke-opacity: 0.075; stroke-width: 2 }
 .avenue { stroke-width: 5 }
 .lead { stroke: var(--lead); stroke-width: 6; stroke-linejoin: round }
+.rounds-4 .lead { stroke-width: 4.5 }
+.rounds-5 .lead { stroke-width: 3.5 }
+
+/* A loose shard has a bright edge in place of lead, which keeps even a hairline in sight. */
+.map:not(.layout-whole) .lead { stroke: #ffffff80; stroke-width: 1; vector-effect: non-scaling-stroke }
+
 .stone { fill: var(--stone); stroke: #3d3753; stroke-width: 3 }
 .petal { fill-opacity: 0.7; stroke: var(--lead); stroke-width: 3 }
 

@@ -3,8 +3,8 @@ import widgets/toasts
 import ../map/point { Point }
 import ../map/town
 import ../rules/plane { Kind }
+import ./display
 import ./editor
-import ./spinner
 
 // A dot can be picked up from this far away, in the map's units, or from a fingertip's width.
 const least_reach = 22.0
@@ -32,13 +32,19 @@ live active: Gesture? = if editor.is_in_stroke { @gesture } else { none }
 
 pub live held: Int? = if @active?.job is some(:carry(id, _)) { id } else { none }
 
-pub fn choose(chosen: Tool) { @tool = chosen }
+pub fn choose(chosen: Tool) {
+  @tool = chosen
+  display.choose(:whole)
+}
 
 pub fn press(event: PointerEvent) {
   is_second_finger = @active is some(current) and current.pointer != event.id
   if event.button != 0 or is_second_finger { return }
+
+  // Dots can only be changed where they live, so a press on loose shards just gathers them.
+  if display.layout != :whole { return display.choose(:whole) }
   job = job_at(event) else return
-  spinner.rest()
+  display.choose(:whole)
   editor.begin_stroke()
   @gesture = Gesture { pointer: event.id, job }
   match job {

@@ -3,6 +3,7 @@ import icons { Icon }
 import ../rules/mosaic { most_rounds }
 import ../rules/plane { Kind }
 import ../state/commands
+import ../state/display { Layout }
 import ../state/editor
 import ../state/spinner
 
@@ -33,6 +34,13 @@ pub view Cutting() {
         <Icon name={icons.slice}/>"Cut again"
       </button>
       <button disabled={editor.rounds == 1} on.click={commands.mend()}>"Mend"</button>
+    </div>
+    <div class="segmented" role="group" aria-label="Layout">
+      for layout in Layout.all {
+        <button aria-pressed={display.chosen == layout} on.click={display.choose(layout)}>
+          {layout.label}
+        </button>
+      }
     </div>
     if not editor.can_cut and editor.rounds < most_rounds {
       <p class="hint">

@@ -3,16 +3,20 @@ import ../picture/outline { within }
 import ../picture/tints { tint_of }
 import ../rules/plane { Cut, Side }
 import ../rules/shard { Edge }
+import ../state/display
 import ../state/editor
 import ../state/spinner
+import ./placed { Placed }
 
 pub view Panes() {
   for i, split in editor.window.splits key i {
     for side in Side.all {
-      <Pane
-        edges={split.piece.edges + [Edge { cut: cut_shown(i), side }]}
-        is_lit={spinner.turns[i] is none}
-      />
+      <Placed at={display.placements[2 * i + Int(side)]}>
+        <Pane
+          edges={split.piece.edges + [Edge { cut: cut_shown(i), side }]}
+          is_lit={spinner.turns[i] is none}
+        />
+      </Placed>
     }
   }
 }

@@ -1,13 +1,17 @@
 // The picture: the glass, and the dots on it.
 import ../picture/artwork { Frame, Textures }
+import ../state/display
+import ../state/editor
 import ../state/hand
+import ./cards { Cards }
 import ./dots { Dots }
 import ./glass { Blades, Panes }
 
 pub view RoseWindow() {
   <svg
     id="map"
-    class="map tool-{hand.tool.name}"
+    class="map tool-{hand.tool.name} layout-{display.layout.name} rounds-{editor.rounds}"
+    class.in-stroke={editor.is_in_stroke}
     on.pointerdown={hand.press(event)}
     on.pointermove={hand.drag(event)}
     on.pointerup={hand.release(event)}
@@ -18,8 +22,9 @@ pub view RoseWindow() {
   >
     <Textures/>
     <Frame/>
+    if display.layout == :lined_up { <Cards/> }
     <Panes/>
-    <Blades/>
+    if display.layout == :whole { <Blades/> }
     <Dots/>
   </svg>
 }

@@ -1,0 +1,67 @@
+// The line-up: a card for each shard, with its glass above and its dots in rows below. Every card
+// has the same seats, so a dot more or less is easy to spot.
+import ../map/point { Point }
+import ../rules/plane { Kind }
+import ../rules/shard { Shard }
+import ./outline { Outline }
+import ./placement { Placement, fitted }
+
+const picture_size = 1000.0
+const margin = 12.0
+
+pub type Lineup {
+  columns: Int,
+  pub readonly card: Point,
+  pub readonly zoom: F64,
+  most_cats: Int,
+  most_dogs: Int,
+}
+
+pub fn Lineup.new(shards: [Shard]) -> Lineup {
+  columns = if shards.size > 8 { 8 } else { min(shards.size, 4) }
+  Lineup {
+    columns,
+    card: Point { x: picture_size / F64(columns), y: picture_size / F64(shards.size / columns) },
+    zoom: if columns == 8 { 1.0 } else { 1.4 },
+    most_cats: shards.map(part => part.crowd.cats.size).max() else 0,
+    most_dogs: shards.map(part => part.crowd.dogs.size).max() else 0,
+  }
+}
+
+// The middle of a card's top edge. The other places on a card are measured down from there.
+pub fn Lineup.top_of(self, index: Int) -> Point {
+  Point {
+    x: (F64(index % @columns) + 0.5) * @card.x - picture_size / 2.0,
+    y: F64(index / @columns) * @card.y - picture_size / 2.0,
+  }
+}
+
+pub fn Lineup.place_glass(self, index: Int, shape: Outline) -> Placement {
+  size = Point {
+    x: @card.x - 2.0 * margin * @zoom,
+    y: @area_caption() - 1.5 * margin - @pitch() / 2.0,
+  }
+
+  fitted(shape, @top_of(index) + Point { y: margin + size.y / 2.0 }, size)
+}
+
+// Where the dot with this rank among its shard's kind sits.
+pub fn Lineup.seat(self, index: Int, kind: Kind, rank: Int) -> Point {
+  across = min(@per_row(), if kind == :cat { @most_cats } else { @most_dogs })
+  @top_of(index) + Point {
+    x: (F64(rank % @per_row()) - F64(across - 1) / 2.0) * @pitch(),
+    y: @caption(kind) + F64(rank / @per_row() + 1) * @pitch(),
+  }
+}
+
+// The card is filled from the bottom up, and the glass gets what's left.
+pub fn Lineup.caption(self, kind: Kind) -> F64 {
+  dogs = @card.y - margin - (@rows(@most_dogs) + 0.5) * @pitch()
+  if kind == :dog { dogs } else { dogs - (@rows(@most_cats) + 1.0) * @pitch() }
+}
+
+pub fn Lineup.area_caption(self) -> F64 { @caption(:cat) - 0.85 * @pitch() }
+
+fn Lineup.pitch(self) -> F64 { 28.0 * @zoom }
+fn Lineup.per_row(self) -> Int { ((@card.x - margin) / @pitch()).to_int_clamped(1, 12) }
+fn Lineup.rows(self, dots: Int) -> F64 { F64(dots.ceil_div(@per_row())) }

@@ -1,0 +1,41 @@
+import ../map/town { Town }
+import ../rules/mosaic { cut_up, most_rounds }
+import ./outline { within }
+
+fn full_town() -> Town {
+  var town = Town()
+  for i in 0..256 {
+    town.add(
+      if i % 2 == 0 { :cat } else { :dog },
+      point.polar(26.0 * F64(i).sqrt(), 137.5 * F64(i)),
+    )
+  }
+
+  town
+}
+
+test "even on a full map, each card holds its glass and its dots with no overlap" {
+  shards = cut_up(full_town().crowd, each(1..=most_rounds)).shards
+  lineup = Lineup(shards)
+  for index, part in shards {
+    top = lineup.top_of(index)
+    shape = within(part.edges)
+    glass = lineup.place_glass(index, shape)
+    expect glass.scale > 0.05
+    for corner in shape.corners {
+      at = glass.apply(corner) - top
+      expect at.x.abs() < lineup.card.x / 2.0 and 0.0 < at.y < lineup.area_caption()
+    }
+
+    var seats = List<Point>()
+    for kind in Kind.all {
+      for rank in 0..part.crowd.of_kind(kind).size {
+        seat = lineup.seat(index, kind, rank) - top
+        expect seat.x.abs() < lineup.card.x / 2.0 - 14.0
+        expect lineup.caption(kind) < seat.y < lineup.card.y - 14.0
+        expect seats.all(other => (other - seat).length() > 27.0)
+        seats.push(seat)
+      }
+    }
+  }
+}

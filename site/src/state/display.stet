@@ -1,0 +1,49 @@
+// How the shards are laid out.
+import ../map/point { Point }
+import ../picture/lineup { Lineup }
+import ../picture/outline { within }
+import ../picture/placement { Placement, drifted }
+import ../picture/tokens { Token }
+import ./editor
+import ./spinner
+
+pub table Layout | label: Str {
+  whole          | "Whole"
+  apart          | "Apart"
+  lined_up       | "Lined up"
+}
+
+pub var chosen = Layout.whole
+
+// The window closes up while a blade turns, and opens again afterward.
+pub live layout = if spinner.turning_count > 0 { Layout.whole } else { @chosen }
+
+pub live cards = Lineup(editor.window.shards)
+
+pub live placements = List.filled_by(editor.window.shards.size, index => place_shard(index))
+
+pub fn choose(wanted: Layout) {
+  editor.end_stroke()
+  spinner.rest()
+  @chosen = wanted
+}
+
+fn place_shard(index: Int) -> Placement {
+  edges = editor.window.shards[index].edges
+  match @layout {
+    :whole => Placement {}
+    :apart => drifted(within(edges))
+    :lined_up => @cards.place_glass(index, within(edges))
+  }
+}
+
+pub fn place_token(token: Token) -> Placement {
+  if @layout == :lined_up {
+    return Placement {
+      shift: @cards.seat(token.shard, token.kind, token.rank),
+      scale: 0.9 * @cards.zoom,
+    }
+  }
+
+  Placement { shift: @placements[token.shard].apply(point.of_dot(token.dot)) }
+}
