@@ -1,8 +1,10 @@
 import widgets/toasts
+import ./state/display
 import ./state/editor
 import ./state/spinner
 import ./views/balance { Balance }
 import ./views/cutting { Cutting }
+import ./views/maps { Maps }
 import ./views/tools { Tools }
 import ./views/window { RoseWindow }
 
@@ -20,9 +22,16 @@ view Page() {
         " at once. Drag them about, and try to beat it."
       </p>
     </header>
-    <div class="stage"><RoseWindow/></div>
+    <div class="stage">
+      <RoseWindow/>
+      if editor.town.crowd.size() == 0 and display.layout == :whole {
+        <p class="invitation">
+          "Nobody lives here yet. Pick Cats or Dogs, then click or drag on the glass."
+        </p>
+      }
+    </div>
     <Tools/>
-    <div class="panel"><Cutting/><Balance/></div>
+    <div class="panel"><Cutting/><Balance/><Maps/></div>
     <toasts.ToastList/>
   </main>
 }

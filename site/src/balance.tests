@@ -3,13 +3,14 @@ import ./reading { dot_position, finish_search, numbers, open_settled, summary }
 
 with test_tabs
 
-// Counts the drawn dots on each side of the drawn blade, as the card would word it.
+// Counts the drawn dots strictly on each side of the drawn blade, as the card would word it.
 fn counted_in_picture(tab: BrowserTab) -> List<Text> {
   [x, y, degrees, ..] = numbers(tab, ".blade", "transform") else panic("the blade has no place")
   var counts = [0, 0, 0, 0]
   for n in 1..=80 {
     dot = dot_position(tab, n)
     ahead = (dot.x - x) * degrees.to_radians().sin() - (dot.y - y) * degrees.to_radians().cos()
+    if ahead.abs() < 0.2 { continue }
     counts[(if n <= 48 { 0 } else { 2 }) + Int(ahead > 0.0)] += 1
   }
 
@@ -29,7 +30,10 @@ test "a blade that's turned by hand keeps the cats halved, and half a turn swaps
   tab = open_settled()
   tab.type("Turn the blade", "0")
   at_start = tab.texts(css(".count"))
-  expect at_start == counted_in_picture(tab) and at_start[..2] == ["24 cats", "24 cats"]
+
+  // Two cats share the middle x, so the upright blade passes through both.
+  expect at_start == counted_in_picture(tab) and at_start[..2] == ["23 cats", "23 cats"]
+  expect tab.texts(css(".on-line")) == ["2 on the line"]
   expect verdict(tab) == "The cats are halved, but sapphire has too many dogs."
 
   tab.type("Turn the blade", "180")

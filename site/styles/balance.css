@@ -1,7 +1,6 @@
 /* The card that follows one blade. */
 .panel > .balance { gap: 0.45rem }
-.balance header, .picker { display: flex; align-items: center; gap: 0.5rem }
-.picker { gap: 0; color: var(--faint); font-size: 0.8rem; white-space: nowrap }
+.picker { display: flex; align-items: center; color: var(--faint); font-size: 0.8rem; white-space: nowrap }
 
 .sides { display: flex; justify-content: space-between; color: var(--faint); font-size: 0.8rem; line-height: 1 }
 .sides span { padding-inline: 0.4rem; border: 0 solid }

@@ -56,6 +56,7 @@ h2 { margin: 0; font-size: 1.2rem }
   background: #ffffff08;
 }
 
+.panel header { display: flex; align-items: center; gap: 0.5rem }
 .panel p { margin: 0 }
 .hint { color: var(--faint); font-size: 0.875rem }
 span.cat { color: var(--cat) }
@@ -65,6 +66,23 @@ span.dog { color: var(--dog) }
 .buttons .primary, .segmented button { flex: 1 }
 .segmented { display: flex; width: 100% }
 
+.scenes { display: grid; grid-template-columns: repeat(3, 1fr); gap: 0.35rem }
+.scenes button { padding-inline: 0.25rem }
+.scenes [aria-pressed="true"] { background: #ffc44d26; color: var(--cat) }
+
+.invitation {
+  position: absolute;
+  inset: 50% auto auto 50%;
+  translate: -50% -50%;
+  width: 16rem;
+  margin: 0;
+  padding: 0.9rem 1rem;
+  border-radius: 14px;
+  background: #12101ce0;
+  text-align: center;
+  pointer-events: none;
+}
+
 @media (max-width: 60rem) {
   .app {
     grid-template: "title" auto "stage" auto "tools" auto "panel" 1fr / minmax(0, 38rem);
@@ -73,7 +91,7 @@ span.dog { color: var(--dog) }
   }
 
   h1 { font-size: 1.9rem }
-  .stage { position: static; width: auto }
+  .stage { position: relative; top: 0; width: auto }
   .tools { position: static; grid-template-columns: repeat(6, 1fr) }
   .tools hr { display: none }
 }

@@ -1,8 +1,11 @@
-// Ready-made maps. Each has a fixed seed, so it's the same for everyone.
+// Ready-made maps. They're the same for everyone.
 import random { Rng }
 import ../rules/plane { Kind }
 import ./point { Point, polar }
 import ./town { Town }
+
+// This seed was picked because the first scene then makes a handsome window.
+const seed_of_scenes = 1054
 
 pub table Scene | title: Str {
   lopsided      | "Lopsided town"
@@ -14,13 +17,13 @@ pub table Scene | title: Str {
 }
 
 pub fn Scene.town(self) -> Town {
-  var map = Town(), rng = random.new(11)
+  var map = Town(), rng = random.new(seed_of_scenes)
   match self {
     :lopsided => {
-      scatter(edit map, edit rng, :cat, 30, polar(190.0, 215.0), 105.0)
-      scatter(edit map, edit rng, :cat, 18, Point {}, 250.0)
-      scatter(edit map, edit rng, :dog, 20, polar(210.0, 20.0), 105.0)
-      scatter(edit map, edit rng, :dog, 12, Point {}, 250.0)
+      scatter(edit map, edit rng, :cat, 22, polar(230.0, 215.0), 95.0)
+      scatter(edit map, edit rng, :cat, 26, Point {}, 300.0)
+      scatter(edit map, edit rng, :dog, 14, polar(240.0, 20.0), 90.0)
+      scatter(edit map, edit rng, :dog, 18, Point {}, 300.0)
     }
     :rivals => {
       scatter(edit map, edit rng, :cat, 64, polar(230.0, 150.0), 85.0)
