@@ -1,4 +1,5 @@
 import widgets/toasts
+import ./state/address
 import ./state/display
 import ./state/editor
 import ./state/spinner
@@ -8,7 +9,10 @@ import ./views/maps { Maps }
 import ./views/tools { Tools }
 import ./views/window { RoseWindow }
 
-task show_first_search { spinner.show_search() }
+task begin {
+  address.open_linked_map()
+  spinner.show_search()
+}
 
 view Page() {
   <main class="app dark" on.keydown.escape={editor.cancel_stroke()}>

@@ -6,7 +6,9 @@ import ../map/town { Town }
 import ../rules/mosaic { Rounds, cut_up, rounds_possible }
 import ../rules/plane { Kind }
 
-pub var town = Scene.lopsided.town()
+const first_town = Scene.lopsided.town()
+
+pub var town = first_town
 
 // This is kept when there are too few dots for it, so the cuts come back when the dots do.
 var rounds_wanted: Rounds = 1
@@ -19,9 +21,16 @@ var before_stroke: Town? = none
 pub live rounds: Rounds = min(@rounds_wanted, rounds_possible(@town.crowd.size()))
 pub live can_cut = @rounds < rounds_possible(@town.crowd.size())
 pub live window = cut_up(@town.crowd, @rounds)
+pub live is_as_shipped = @town == first_town and @rounds == 1
 pub live is_in_stroke = @before_stroke is not none
 pub live can_undo = @history.can_undo()
 pub live can_redo = @history.can_redo()
+
+// Sets where the page begins, which isn't a step to undo.
+pub fn start_with(take linked: Town, linked_rounds: Rounds) {
+  @town = linked
+  @rounds_wanted = linked_rounds
+}
 
 pub fn cut_again() {
   if @can_cut { @rounds_wanted = @rounds + 1 }

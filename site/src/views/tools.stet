@@ -1,5 +1,6 @@
 // The rail of tools beside the window.
 import icons { Icon }
+import ../state/address
 import ../state/editor
 import ../state/hand { Tool }
 
@@ -21,6 +22,8 @@ pub view Tools() {
     <button class="ghost" disabled={not editor.can_redo} on.click={editor.redo()}>
       <Icon name={icons.redo_2}/>"Redo"
     </button>
+    <hr/>
+    <button class="ghost" on.click={address.copy_link()}><Icon name={icons.link}/>"Share"</button>
   </div>
 }
 

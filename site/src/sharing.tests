@@ -1,0 +1,42 @@
+import test_tabs { css, wait }
+import ./reading { click_at, finish_search, open_settled, summary }
+
+with test_tabs
+
+test "the map and its cuts outlast a reload" {
+  tab = open_settled()
+  expect tab.address() == "/"
+  tab.click("Odd numbers")
+  tab.click("Cut again")
+  wait(1s)
+  tab.reload()
+  finish_search(tab)
+  expect summary(tab) == "4 shards, each with 2 or 3 cats and 1 or 2 dogs"
+  expect tab.attribute("Odd numbers", "aria-pressed") == "true" and tab.is_disabled("Undo")
+}
+
+test "Share copies a link to the map as it is at that moment" {
+  tab = open_settled()
+  tab.click("Clear")
+  click_at(tab, 0.0, 0.0)
+  tab.click("Share")
+  link = tab.copied() else ""
+  expect link.starts_with("http") and link.ends_with("/?map=dwdw-&rounds=1")
+  expect tab.is_visible("A link to this map is copied.")
+}
+
+test "a damaged link says so, and shows the usual town" {
+  tab = open_settled("/?map=dwd&rounds=3")
+  expect tab.is_visible("That link is damaged, so here's the usual town.")
+  expect tab.count(css(".dot")) == 80
+}
+
+test "a link can't ask for more cuts than its dots allow" {
+  tab = open_settled("/?map=dwdw9999-hhhh9hh9&rounds={each("5", "2")}")
+  expect summary(tab) == "4 shards, each with 0 or 1 cat and 0 or 1 dog"
+}
+
+test "a link with nonsense for its rounds gets one cut" {
+  tab = open_settled("/?map=dwdw9999-hhhh9hh9&rounds={each("0", "99", "x")}")
+  expect summary(tab) == "2 shards, each with 1 cat and 1 dog"
+}
