@@ -1,10 +1,10 @@
 import widgets/toasts
 import ./state/address
-import ./state/display
-import ./state/editor
+import ./state/commands
 import ./state/spinner
 import ./views/balance { Balance }
 import ./views/cutting { Cutting }
+import ./views/help { Help }
 import ./views/maps { Maps }
 import ./views/tools { Tools }
 import ./views/window { RoseWindow }
@@ -15,7 +15,7 @@ task begin {
 }
 
 view Page() {
-  <main class="app dark" on.keydown.escape={editor.cancel_stroke()}>
+  <main class="app dark" on.keydown={commands.press_key(event)}>
     <header>
       <h1>"One Cut " <em>"Halves Both"</em></h1>
       <p>
@@ -26,16 +26,10 @@ view Page() {
         " at once. Drag them about, and try to beat it."
       </p>
     </header>
-    <div class="stage">
-      <RoseWindow/>
-      if editor.town.crowd.size() == 0 and display.layout == :whole {
-        <p class="invitation">
-          "Nobody lives here yet. Pick Cats or Dogs, then click or drag on the glass."
-        </p>
-      }
-    </div>
+    <div class="stage"><RoseWindow/></div>
     <Tools/>
     <div class="panel"><Cutting/><Balance/><Maps/></div>
+    if commands.is_help_open { <Help on.close={commands.set_help(false)}/> }
     <toasts.ToastList/>
   </main>
 }

@@ -79,9 +79,9 @@ test "a click outside the window adds nothing" {
 
 test "an odd dog out sits on the line, and is marked with the side that gets it" {
   tab = open_settled()
-  expect tab.count(css(".pointer.exact")) == 0
+  expect tab.count(css("#map .pointer.exact")) == 0
   tab.click("Dogs")
   click_at(tab, clearing.x, clearing.y)
-  expect tab.count(css(".pointer.exact")) == 1
+  expect tab.count(css("#map .pointer.exact")) == 1
   expect tab.attribute(css(".for-dog .pointer.exact"), "fill") == "#1d55c4"
 }

@@ -21,7 +21,7 @@ test "a street of dots that are all on the line is still shared evenly" {
   tab = open_settled()
   tab.click("One street")
   finish_search(tab)
-  expect tab.count(css(".pointer.exact")) == 14
+  expect tab.count(css("#map .pointer.exact")) == 14
   tab.click("Cut again")
   finish_search(tab)
   tab.click("Lined up")

@@ -22,7 +22,7 @@ h2 { margin: 0; font-size: 1.2rem }
   position: sticky;
   top: 1.25rem;
   align-self: start;
-  width: min(100dvh - 4.5rem, 100vw - 35.5rem);
+  width: min(100dvh - 5rem, 100vw - 35.5rem);
 }
 
 .tools {
@@ -70,6 +70,14 @@ span.dog { color: var(--dog) }
 .scenes button { padding-inline: 0.25rem }
 .scenes [aria-pressed="true"] { background: #ffc44d26; color: var(--cat) }
 
+.legend { display: flex; justify-content: center; align-items: center; gap: 0.5rem; margin: 0.6rem 0 0; color: var(--faint); font-size: 0.8rem }
+.legend svg { flex: none; width: 2.1rem }
+.stage:has(.layout-lined_up) .legend { visibility: hidden }
+
+.help { width: 38rem; background: #1d192c }
+.help h2 { margin-bottom: 1.25rem; font-size: 1.5rem; outline: none }
+.help p:not(.hint) { color: var(--ink) }
+
 .invitation {
   position: absolute;
   inset: 50% auto auto 50%;
@@ -92,6 +100,7 @@ span.dog { color: var(--dog) }
 
   h1 { font-size: 1.9rem }
   .stage { position: relative; top: 0; width: auto }
-  .tools { position: static; grid-template-columns: repeat(6, 1fr) }
+  .tools { position: static; grid-template-columns: repeat(8, minmax(0, 1fr)); gap: 0 }
+  .tools button { min-width: 0; padding-inline: 0 }
   .tools hr { display: none }
 }

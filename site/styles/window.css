@@ -54,6 +54,12 @@
 .fur, .ears { stroke: var(--lead); stroke-width: 2; stroke-linejoin: round }
 .cat .fur { fill: var(--cat) }
 .dog .fur { fill: var(--dog) }
+.map:focus { outline: none }
+.map:focus-visible .stone { stroke: var(--cat) }
+.map:focus-visible:not(.layout-whole) { outline: 2px solid var(--cat); border-radius: 12px }
+.map:focus-visible.layout-whole .chosen { transition: none }
+.ring { fill: none; stroke-width: 3; stroke-dasharray: 7 5 }
+.map:focus-visible .ring { stroke: white }
 .held .fur { stroke: white }
 .ears { fill: #78b9e0 }
 .features { fill: none; stroke: var(--lead); stroke-width: 2.8; stroke-linecap: round }

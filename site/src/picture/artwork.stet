@@ -1,6 +1,7 @@
 // The drawings that never change. Their colors are in style.css.
 import ../rules/plane { Kind }
 import ./tints { Tint }
+import ./tokens { Pointer }
 
 const petal_count = 48
 
@@ -42,6 +43,17 @@ pub view Frame() {
       />
     }
   </g>
+}
+
+// This goes behind a face, and points to one side of a cut.
+pub view Drop(pointer: Pointer, tint: Tint) {
+  <path
+    class="pointer"
+    class.exact={pointer.is_exactly_on}
+    fill={tint.color}
+    transform="rotate({pointer.degrees.to_fixed(1)})"
+    d="M 31 0 L 10.5 14.6 A 18 18 0 1 1 10.5 -14.6 Z"
+  />
 }
 
 // A face about 24 units wide, at the origin. The ears tell the kinds apart without their colors.

@@ -1,9 +1,29 @@
-// What the buttons do, where that takes more than one part of the state.
+// What the buttons and the shortcuts do, where that takes more than one part of the state.
+import widgets/shortcuts { Command, Listener }
 import ../map/scenes
 import ../map/town { Town }
+import ./display { Layout }
 import ./editor
 import ./hand
 import ./spinner
+
+pub type Shortcut = cut | mend | replay | show(Layout) | undo | redo | let_go | help
+
+pub const keys: List<Command<Shortcut>> = [
+  Command { id: :cut, label: "Cut again", keys: "x" },
+  Command { id: :mend, label: "Mend the last round", keys: "m" },
+  Command { id: :replay, label: "Replay the search", keys: "r" },
+  Command { id: :show(:whole), label: "Whole", keys: "1" },
+  Command { id: :show(:apart), label: "Apart", keys: "2" },
+  Command { id: :show(:lined_up), label: "Lined up", keys: "3" },
+  Command { id: :undo, label: "Undo a change to the map", keys: "mod+z" },
+  Command { id: :redo, label: "Redo", keys: "mod+shift+z" },
+  Command { id: :let_go, label: "Cancel a drag, or skip to the cut", keys: "escape" },
+  Command { id: :help, label: "Help", keys: "?" },
+]
+
+pub var is_help_open = false
+var listener = Listener()
 
 pub fn cut_again() {
   if not editor.can_cut { return }
@@ -27,4 +47,25 @@ pub fn surprise() { open_map(scenes.surprise(Random.below(1_000_000_000))) }
 pub fn clear() {
   editor.replace_town(Town())
   hand.choose(:cats)
+}
+
+pub fn set_help(is_open: Bool) { @is_help_open = is_open }
+
+pub fn press_key(event: KeyEvent) {
+  shortcut = @listener.press(event, keys) else return
+  match shortcut {
+    :cut => cut_again()
+    :mend => mend()
+    :replay => spinner.replay()
+    :show(layout) => display.choose(layout)
+    :undo => editor.undo()
+    :redo => editor.redo()
+    :let_go => let_go()
+    :help => set_help(true)
+  }
+}
+
+fn let_go() {
+  editor.cancel_stroke()
+  spinner.rest()
 }

@@ -1,9 +1,10 @@
 // The cats and dogs.
-import ../picture/artwork { Face }
+import ../picture/artwork { Drop, Face }
 import ../picture/tokens { Token, tokens_of }
 import ../state/display
 import ../state/editor
 import ../state/hand
+import ../state/keyboard
 import ../state/spinner
 import ./placed { Placed }
 
@@ -21,8 +22,10 @@ pub view Dots() {
       <Placed
         at={display.place_token(token)}
         class="dot {token.kind.name}"
+        class.chosen={keyboard.chosen?.id == token.id}
         class.held={hand.held == token.id}
       >
+        if keyboard.chosen?.id == token.id { <circle class="ring" r="23"/> }
         <Face kind={token.kind}/>
       </Placed>
     }
@@ -30,15 +33,13 @@ pub view Dots() {
 }
 
 view Pointers(token: Token) {
-  <Placed at={display.place_token(token)} class="for-{token.kind.name}">
+  <Placed
+    at={display.place_token(token)}
+    class="for-{token.kind.name}"
+    class.chosen={keyboard.chosen?.id == token.id}
+  >
     for i, pointer in token.pointers key i {
-      <path
-        class="pointer"
-        class.exact={pointer.is_exactly_on}
-        fill={token.tint.color}
-        transform="rotate({pointer.degrees.to_fixed(1)})"
-        d="M 31 0 L 10.5 14.6 A 18 18 0 1 1 10.5 -14.6 Z"
-      />
+      <Drop pointer={pointer} tint={token.tint}/>
     }
   </Placed>
 }

@@ -1,6 +1,7 @@
 // The rail of tools beside the window.
 import icons { Icon }
 import ../state/address
+import ../state/commands
 import ../state/editor
 import ../state/hand { Tool }
 
@@ -24,6 +25,9 @@ pub view Tools() {
     </button>
     <hr/>
     <button class="ghost" on.click={address.copy_link()}><Icon name={icons.link}/>"Share"</button>
+    <button class="ghost" on.click={commands.set_help(true)}>
+      <Icon name={icons.circle_question_mark}/>"Help"
+    </button>
   </div>
 }
 

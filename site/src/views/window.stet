@@ -1,8 +1,10 @@
 // The picture: the glass, and the dots on it.
-import ../picture/artwork { Frame, Textures }
+import ../picture/artwork { Drop, Face, Frame, Textures }
+import ../picture/tokens { Pointer }
 import ../state/display
 import ../state/editor
 import ../state/hand
+import ../state/keyboard
 import ./cards { Cards }
 import ./dots { Dots }
 import ./glass { Blades, Panes }
@@ -17,7 +19,10 @@ pub view RoseWindow() {
     on.pointerup={hand.release(event)}
     on.pointercancel={hand.interrupt(event)}
     viewBox="-500 -500 1000 1000"
-    role="img"
+    role="application"
+    tabindex="0"
+    aria-describedby="chosen-dot"
+    on.keydown={keyboard.press(event)}
     aria-label="The map"
   >
     <Textures/>
@@ -27,4 +32,22 @@ pub view RoseWindow() {
     if display.layout == :whole { <Blades/> }
     <Dots/>
   </svg>
+  <p id="chosen-dot" class="sr-only" aria-live="polite">{describe_chosen()}</p>
+  if editor.town.crowd.size() == 0 and display.layout == :whole {
+    <p class="invitation">
+      "Nobody lives here yet. Pick Cats or Dogs, then click or drag on the glass."
+    </p>
+  }
+  <p class="legend">
+    <svg viewBox="-21 -21 56 42" aria-hidden="true" class="cat">
+      <Drop pointer={Pointer { degrees: 0.0, is_exactly_on: true }} tint={:ruby}/>
+      <Face kind={:cat}/>
+    </svg>
+    "A dot on a line points to the shard that gets it. A white rim means exactly on."
+  </p>
+}
+
+fn describe_chosen() -> Text {
+  dot = keyboard.chosen else return "There are no dots."
+  "The chosen dot is a {editor.town.kind_of(dot.id).singular} at {dot.x}, {-dot.y}."
 }

@@ -1,0 +1,64 @@
+import test_tabs { css, role }
+import ./map/point { Point }
+import ./reading { dot_position, drag_through, finish_search, map, open_settled, summary }
+
+with test_tabs
+
+test "a map can be built with the keys alone" {
+  tab = open_settled("/?map=-")
+  tab.press_in(map(), "c")
+  tab.press("shift+left")
+  tab.press("up")
+  expect dot_position(tab, 1) == Point { x: -50.0, y: -8.0 }
+  expect tab.texts(css("#chosen-dot")) == ["The chosen dot is a cat at -50, 8."]
+  tab.press("d")
+  tab.press("d")
+  expect summary(tab) == "2 shards, each with 0 or 1 cat and 1 dog"
+  tab.press("n")
+  tab.press("delete")
+  expect summary(tab) == "2 shards, each with 0 cats and 1 dog"
+  tab.press("ctrl+z")
+  expect tab.count(css(".dot.cat")) == 1
+}
+
+test "an arrow that's held down is one step to undo" {
+  tab = open_settled("/?map=dwdw-")
+  tab.focus(map())
+  tab.key_down("right")
+  for _ in 0..3 { tab.key_repeat("right") }
+  tab.key_up("right")
+  expect dot_position(tab, 1) == Point { x: 32.0 }
+  tab.click("Undo")
+  expect dot_position(tab, 1) == Point {} and tab.is_disabled("Undo")
+}
+
+test "the shortcuts cut, lay out and mend" {
+  tab = open_settled()
+  tab.press("x")
+  tab.press("escape")
+  expect summary(tab) == "4 shards, each with 12 cats and 8 dogs"
+  tab.press("3")
+  tab.press("m")
+  tab.press("m")
+  expect tab.count(css(".share")) == 2
+  for _ in 0..6 { tab.press("x") }
+  finish_search(tab)
+  expect tab.count(css(".share")) == 32
+}
+
+test "Undo in the middle of a drag takes back that drag, and ends it" {
+  tab = open_settled("/?map=dwdw-")
+  drag_through(tab, [Point {}, Point { x: 100.0 }])
+  tab.press("ctrl+z")
+  tab.point_at(map(), 200.0, 0.0)
+  tab.pointer_up()
+  expect dot_position(tab, 1) == Point {}
+}
+
+test "the help opens and closes" {
+  tab = open_settled()
+  tab.click("Help")
+  expect tab.is_visible(role(:dialog, "How it works"))
+  tab.click("Close")
+  expect not tab.is_visible(role(:dialog, "How it works"))
+}

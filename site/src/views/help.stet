@@ -1,0 +1,27 @@
+// The dialog that explains the idea and lists the keys.
+import widgets/dialog
+import widgets/shortcuts
+import ../state/commands
+
+pub view Help(on.close) {
+  <dialog.Dialog class="help" aria-label="How it works" on.close={on.close()}>
+    <h2 tabindex="-1" autofocus>"Why one cut is always enough"</h2>
+    <p>
+      "Hold a blade at any angle, and slide it until it halves the cats. One side will probably have too many dogs. Now turn it slowly, sliding as you go to keep the cats halved."
+    </p>
+    <p>
+      "After half a turn the blade is back on the same line, but its sides have swapped, so the other side has too many dogs. Somewhere on the way they were even. That's the "
+      <em>"ham sandwich theorem"</em>
+      ", in two dimensions."
+    </p>
+    <p>
+      "An odd crowd can't be split exactly, so the line passes through one of them. Those on the line are dealt out so that the two shares differ by at most one."
+    </p>
+    <h3>"Keys"</h3>
+    <shortcuts.Sheet commands={commands.keys}/>
+    <p class="hint">
+      "With the focus on the map, N and P choose the next or previous dot, the arrows move it, Shift moves it further, and Delete removes it. C adds a cat, and D adds a dog."
+    </p>
+    <footer><button class="primary" on.click={on.close()}>"Close"</button></footer>
+  </dialog.Dialog>
+}
