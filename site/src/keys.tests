@@ -1,6 +1,6 @@
 import test_tabs { css, role }
 import ./map/point { Point }
-import ./reading { dot_position, drag_through, finish_search, map, open_settled, summary }
+import ./reading { click_at, dot_position, drag_through, finish_search, map, open_settled, summary }
 
 with test_tabs
 
@@ -30,6 +30,13 @@ test "an arrow that's held down is one step to undo" {
   expect dot_position(tab, 1) == Point { x: 32.0 }
   tab.click("Undo")
   expect dot_position(tab, 1) == Point {} and tab.is_disabled("Undo")
+}
+
+test "Delete removes the dot that was last picked up" {
+  tab = open_settled("/?map=dwdwhhhh-")
+  click_at(tab, 129.0, 129.0)
+  tab.press("delete")
+  expect tab.count(css(".dot")) == 1 and dot_position(tab, 1) == Point {}
 }
 
 test "the shortcuts cut, lay out and mend" {

@@ -4,7 +4,7 @@ import ../map/point { Point }
 import ../map/scenes { Scene }
 import ../map/town { Town }
 import ../rules/mosaic { Rounds, cut_up, rounds_possible }
-import ../rules/plane { Kind }
+import ../rules/plane { Dot, Kind }
 
 const first_town = Scene.lopsided.town()
 
@@ -17,6 +17,11 @@ var history = History<Town>.new(max_steps: 200)
 
 // A stroke is a run of changes that Undo takes back as one, such as a drag.
 var before_stroke: Town? = none
+
+var chosen_id = 0
+
+// The dot that the keys act on. If it's removed, the next one takes over.
+pub live chosen: Dot? = @town.dots().min_by(dot => (dot.id < @chosen_id, dot.id))
 
 pub live rounds: Rounds = min(@rounds_wanted, rounds_possible(@town.crowd.size()))
 pub live can_cut = @rounds < rounds_possible(@town.crowd.size())
@@ -39,6 +44,8 @@ pub fn cut_again() {
 pub fn mend() {
   if @rounds > 1 { @rounds_wanted = @rounds - 1 }
 }
+
+pub fn choose(id: Int) { @chosen_id = id }
 
 pub fn begin_stroke() {
   end_stroke()

@@ -48,7 +48,7 @@ pub fn press(event: PointerEvent) {
   editor.begin_stroke()
   @gesture = Gesture { pointer: event.id, job }
   match job {
-    :carry(_, _) => return
+    :carry(id, _) => editor.choose(id)
     :paint(kind) => add_dot(kind, spot_of(event))
     :erase => erase_at(event)
   }
@@ -72,13 +72,9 @@ pub fn interrupt(event: PointerEvent) {
   if @active?.pointer == event.id { editor.cancel_stroke() }
 }
 
-pub fn add_dot(kind: Kind, spot: Point) -> ignorable Int? {
-  id = editor.add(kind, spot)
-  if id is none {
-    toasts.show("There's no room for more than {town.most_of_a_kind} {kind.plural}.")
-  }
-
-  id
+pub fn add_dot(kind: Kind, spot: Point) {
+  if editor.add(kind, spot) is some(id) { return editor.choose(id) }
+  toasts.show("There's no room for more than {town.most_of_a_kind} {kind.plural}.")
 }
 
 fn job_at(event: PointerEvent) -> Job? {

@@ -1,17 +1,12 @@
 // What the keys do to the map while it has the focus.
 import ../map/point { Point }
-import ../rules/plane { Dot, Kind }
+import ../rules/plane { Kind }
 import ./display
 import ./editor
 import ./hand
 
 const short_step = 8.0
 const long_step = 50.0
-
-var chosen_id = 0
-
-// The dot that the keys act on. If it's removed, the next one takes over.
-pub live chosen: Dot? = editor.town.dots().min_by(dot => (dot.id < @chosen_id, dot.id))
 
 pub fn press(event: KeyEvent) {
   if event.ctrl or event.meta or event.alt { return }
@@ -33,7 +28,7 @@ pub fn press(event: KeyEvent) {
 }
 
 fn nudge(direction: Point, event: KeyEvent) {
-  dot = @chosen else return
+  dot = editor.chosen else return
 
   // A key that's held down is one step to undo, which its first press has recorded.
   if not event.repeat { editor.begin_stroke() }
@@ -46,18 +41,18 @@ fn nudge(direction: Point, event: KeyEvent) {
 
 fn choose_next(step: Int) {
   ids = editor.town.dots().map(dot => dot.id).sorted()
-  at = ids.find((@chosen else return).id) else return
-  @chosen_id = ids[(at + step).floor_mod(ids.size)]
+  at = ids.find((editor.chosen else return).id) else return
+  editor.choose(ids[(at + step).floor_mod(ids.size)])
 }
 
 fn add(kind: Kind) {
   editor.begin_stroke()
-  @chosen_id = hand.add_dot(kind, @chosen.map(point.of_dot) else Point {}) else @chosen_id
+  hand.add_dot(kind, editor.chosen.map(point.of_dot) else Point {})
   editor.end_stroke()
 }
 
 fn remove() {
-  dot = @chosen else return
+  dot = editor.chosen else return
   editor.begin_stroke()
   editor.remove(dot.id)
   editor.end_stroke()

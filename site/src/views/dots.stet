@@ -4,7 +4,6 @@ import ../picture/tokens { Token, tokens_of }
 import ../state/display
 import ../state/editor
 import ../state/hand
-import ../state/keyboard
 import ../state/spinner
 import ./placed { Placed }
 
@@ -22,10 +21,10 @@ pub view Dots() {
       <Placed
         at={display.place_token(token)}
         class="dot {token.kind.name}"
-        class.chosen={keyboard.chosen?.id == token.id}
+        class.chosen={editor.chosen?.id == token.id}
         class.held={hand.held == token.id}
       >
-        if keyboard.chosen?.id == token.id { <circle class="ring" r="23"/> }
+        if editor.chosen?.id == token.id { <circle class="ring" r="23"/> }
         <Face kind={token.kind}/>
       </Placed>
     }
@@ -36,7 +35,7 @@ view Pointers(token: Token) {
   <Placed
     at={display.place_token(token)}
     class="for-{token.kind.name}"
-    class.chosen={keyboard.chosen?.id == token.id}
+    class.chosen={editor.chosen?.id == token.id}
   >
     for i, pointer in token.pointers key i {
       <Drop pointer={pointer} tint={token.tint}/>

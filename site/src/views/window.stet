@@ -48,6 +48,6 @@ pub view RoseWindow() {
 }
 
 fn describe_chosen() -> Text {
-  dot = keyboard.chosen else return "There are no dots."
+  dot = editor.chosen else return "There are no dots."
   "The chosen dot is a {editor.town.kind_of(dot.id).singular} at {dot.x}, {-dot.y}."
 }
