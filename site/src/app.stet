@@ -7,7 +7,7 @@ import ./views/cutting { Cutting }
 import ./views/help { Help }
 import ./views/maps { Maps }
 import ./views/tools { Tools }
-import ./views/window { RoseWindow }
+import ./views/window { Stage }
 
 task begin {
   address.open_linked_map()
@@ -26,7 +26,7 @@ view Page() {
         " at once. Drag them about, and try to beat it."
       </p>
     </header>
-    <div class="stage"><RoseWindow/></div>
+    <Stage/>
     <Tools/>
     <div class="panel"><Cutting/><Balance/><Maps/></div>
     if commands.is_help_open { <Help on.close={commands.set_help(false)}/> }

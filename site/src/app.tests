@@ -15,3 +15,15 @@ test "each cut doubles the shards, and mending takes the last one back" {
   expect tab.texts(css(".summary")) == ["16 shards, each with 3 cats and 2 dogs"]
   expect tab.count(css(".dot.cat")) == 48 and tab.count(css(".dot.dog")) == 32
 }
+
+test "the page fits a phone, a tablet and a small laptop" {
+  tab = open_settled()
+  tab.click("Cut again")
+  (width, height) = each((340, 640), (768, 1024), (1000, 640))
+  tab.resize(width, height)
+  expect not tab.overflows_horizontally(css("html"))
+
+  // The pointer's place on the map is worked out from the width alone.
+  box = tab.bounding_box(css("#map"))
+  expect box.width.is_near(box.height, 0.5) and box.width > 300.0
+}

@@ -25,6 +25,8 @@ h2 { margin: 0; font-size: 1.2rem }
   width: min(100dvh - 5rem, 100vw - 35.5rem);
 }
 
+.window { position: relative }
+
 .tools {
   grid-area: tools;
   position: sticky;
@@ -92,15 +94,17 @@ span.dog { color: var(--dog) }
 }
 
 @media (max-width: 60rem) {
-  .app {
-    grid-template: "title" auto "stage" auto "tools" auto "panel" 1fr / minmax(0, 38rem);
-    gap: 0.75rem;
-    padding: 1rem 0.75rem;
-  }
-
+  .app { display: flex; flex-direction: column; justify-content: start; gap: 0.75rem; padding: 1rem max(0.75rem, 50vw - 19rem); background: none }
   h1 { font-size: 1.9rem }
-  .stage { position: relative; top: 0; width: auto }
-  .tools { position: static; grid-template-columns: repeat(8, minmax(0, 1fr)); gap: 0 }
+  .stage { display: contents }
+  .legend { margin: 0 }
+  .tools { position: static; align-self: stretch; grid-template-columns: repeat(8, minmax(0, 1fr)); gap: 0 }
   .tools button { min-width: 0; padding-inline: 0 }
   .tools hr { display: none }
+}
+
+/* On an upright phone the window stays in sight while the controls scroll under it. */
+@media (max-width: 30rem) and (min-height: 40rem) {
+  .window { position: sticky; top: 0; z-index: 2; margin-inline: -0.75rem; padding: 0.4rem 0.75rem; background: var(--night) }
+  html { scroll-padding-top: 100vw }
 }

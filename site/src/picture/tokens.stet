@@ -4,7 +4,7 @@ import ../rules/shard { Edge, Shard }
 import ./tints { Tint, tint_of }
 
 // A dot this near to a cut looks as if it's on the lead, even when it's strictly to one side.
-const graze = 2.5
+const graze = 3.5
 
 // Shows which side of a cut has a dot, by pointing there.
 pub data Pointer { degrees: F64, is_exactly_on: Bool }

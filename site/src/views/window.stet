@@ -9,21 +9,36 @@ import ./cards { Cards }
 import ./dots { Dots }
 import ./glass { Blades, Panes }
 
-pub view RoseWindow() {
+pub view Stage() {
+  <div class="stage">
+    <div class="window">
+      <RoseWindow/>
+      if editor.town.crowd.size() == 0 and display.layout == :whole {
+        <p class="invitation">
+          "Nobody lives here yet. Pick Cats or Dogs, then click or drag on the glass."
+        </p>
+      }
+    </div>
+    <p id="chosen-dot" class="sr-only" aria-live="polite">{describe_chosen()}</p>
+    <Legend/>
+  </div>
+}
+
+view RoseWindow() {
   <svg
     id="map"
     class="map tool-{hand.tool.name} layout-{display.layout.name} rounds-{editor.rounds}"
     class.in-stroke={editor.is_in_stroke}
+    viewBox="-500 -500 1000 1000"
+    role="application"
+    tabindex="0"
+    aria-label="The map"
+    aria-describedby="chosen-dot"
     on.pointerdown={hand.press(event)}
     on.pointermove={hand.drag(event)}
     on.pointerup={hand.release(event)}
     on.pointercancel={hand.interrupt(event)}
-    viewBox="-500 -500 1000 1000"
-    role="application"
-    tabindex="0"
-    aria-describedby="chosen-dot"
     on.keydown={keyboard.press(event)}
-    aria-label="The map"
   >
     <Textures/>
     <Frame/>
@@ -32,12 +47,9 @@ pub view RoseWindow() {
     if display.layout == :whole { <Blades/> }
     <Dots/>
   </svg>
-  <p id="chosen-dot" class="sr-only" aria-live="polite">{describe_chosen()}</p>
-  if editor.town.crowd.size() == 0 and display.layout == :whole {
-    <p class="invitation">
-      "Nobody lives here yet. Pick Cats or Dogs, then click or drag on the glass."
-    </p>
-  }
+}
+
+view Legend() {
   <p class="legend">
     <svg viewBox="-21 -21 56 42" aria-hidden="true" class="cat">
       <Drop pointer={Pointer { degrees: 0.0, is_exactly_on: true }} tint={:ruby}/>
