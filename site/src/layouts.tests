@@ -1,10 +1,54 @@
 import test_tabs { BrowserTab, css }
 import ./map/point { Point }
-import ./reading { click_at, dot_position, finish_search, open_settled }
+import ./reading { click_at, dot_position, finish_search, numbers, open_settled }
 
 with test_tabs
 
 fn positions(tab: BrowserTab) -> List<Point> { List.filled_by(80, i => dot_position(tab, i + 1)) }
+
+// The corners of the nth pane of glass, where they're drawn, in a layout that doesn't turn it.
+fn corners(tab: BrowserTab, n: Int) -> List<Point> {
+  pane = ".panes > :nth-child({n})"
+  [x, y, _, scale] = numbers(tab, pane, "style") else panic("the pane has no place")
+  flat = numbers(tab, "{pane} .glass", "points")
+  List.filled_by(
+    flat.size / 2,
+    i => Point { x: flat[2 * i], y: flat[2 * i + 1] } * scale + Point { x, y },
+  )
+}
+
+fn is_inside(at: Point, polygon: [Point]) -> Bool {
+  for i, from in polygon {
+    side = polygon[(i + 1) % polygon.size] - from
+    if side.x * (at.y - from.y) < side.y * (at.x - from.x) { return false }
+  }
+
+  true
+}
+
+test "each of sixteen panes is drawn round three cats and two dogs, whole or apart" {
+  tab = open_settled()
+  for _ in 0..3 { tab.click("Cut again") }
+  tab.click(each("Whole", "Apart"))
+  dots = positions(tab)
+  panes = List.filled_by(16, i => corners(tab, i + 1))
+  for pane in panes {
+    expect dots[..48].count(at => is_inside(at, pane)) == 3
+    expect dots[48..].count(at => is_inside(at, pane)) == 2
+  }
+
+  expect dots.all(at => panes.count(pane => is_inside(at, pane)) == 1)
+}
+
+test "two hairlines on the same street drift apart" {
+  tab = open_settled()
+  tab.click("One street")
+  tab.click("Cut again")
+  tab.click("Apart")
+  (first, last) = (corners(tab, 1), corners(tab, 4))
+  expect first.size == 2 and last.size == 2
+  expect first.all(end => last.all(other => (end - other).length() > 15.0))
+}
 
 test "in the line-up, the dots on each card are those that its captions count" {
   tab = open_settled()

@@ -45,7 +45,7 @@ pub fn tokens_of(shards: [Shard]) -> List<Token> {
 
 fn pointers(dot: Dot, edges: [Edge]) -> List<Pointer> {
   edges.filter(edge => edge.cut.distance_to(dot) < graze).map(edge => Pointer {
-    degrees: edge.cut.facing.degrees() + if edge.side == :ahead { 0.0 } else { 180.0 },
+    degrees: edge.inward_degrees(),
     is_exactly_on: edge.cut.side_of(dot) is none,
   })
 }

@@ -10,6 +10,11 @@ pub data Edge { cut: Cut, side: Side }
 
 pub fn Edge.admits(self, dot: Dot) -> Bool { @cut.side_of(dot) != @side.other() }
 
+// The angle that points from the cut into the shard.
+pub fn Edge.inward_degrees(self) -> F64 {
+  @cut.facing.degrees() + if @side == :ahead { 0.0 } else { 180.0 }
+}
+
 // `edges` has the cuts that made it, the first one first.
 pub type Shard { pub readonly crowd: Crowd, pub readonly edges: List<Edge> }
   // A shard's dots are inside it, or on its edge.

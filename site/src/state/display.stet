@@ -32,7 +32,7 @@ fn place_shard(index: Int) -> Placement {
   edges = editor.window.shards[index].edges
   match @layout {
     :whole => Placement {}
-    :apart => drifted(within(edges))
+    :apart => drifted(edges)
     :lined_up => @cards.place_glass(index, within(edges))
   }
 }

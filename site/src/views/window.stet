@@ -43,7 +43,7 @@ view RoseWindow() {
     <Textures/>
     <Frame/>
     if display.layout == :lined_up { <Cards/> }
-    <Panes/>
+    <g class="panes"><Panes/></g>
     if display.layout == :whole { <Blades/> }
     <Dots/>
   </svg>
