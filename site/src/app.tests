@@ -27,3 +27,9 @@ test "the page fits a phone, a tablet and a small laptop" {
   box = tab.bounding_box(css("#map"))
   expect box.width.is_near(box.height, 0.5) and box.width > 300.0
 }
+
+test "nothing that someone does at random breaks the page" {
+  set_time_limit(2m)
+  tab = open_settled()
+  tab.run_random_steps(120)
+}

@@ -85,3 +85,13 @@ test "an odd dog out sits on the line, and is marked with the side that gets it"
   expect tab.count(css("#map .pointer.exact")) == 1
   expect tab.attribute(css(".for-dog .pointer.exact"), "fill") == "#1d55c4"
 }
+
+test "a full map says that it has no room for another cat, and still takes a dog" {
+  tab = open_settled("/?map={"dwdw".repeat(128)}-")
+  tab.click("Cats")
+  click_at(tab, clearing.x, clearing.y)
+  expect tab.is_visible("There's no room for more than 128 cats.") and tab.is_disabled("Undo")
+  tab.click("Dogs")
+  click_at(tab, clearing.x, clearing.y)
+  expect summary(tab) == "2 shards, each with 64 cats and 0 or 1 dog"
+}

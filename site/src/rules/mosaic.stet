@@ -14,6 +14,7 @@ pub fn cut_up(crowd: Crowd, rounds: Rounds) -> Mosaic {
   claim result.shards == result.splits.flat_map(halves)
   claim holds_exactly(result.shards, crowd)
   claim are_even(result.shards)
+  claim never panics
   claim terminates
 
   var mosaic = Mosaic { splits: [], shards: [whole(crowd)] }
