@@ -26,6 +26,8 @@ pub fn hold(crowd: Crowd, facing: Direction) -> Blade {
   heavy_side: Side = if cats.high < dogs.low { :ahead } else { :behind }
   prove is_middle(crowd.cats, facing, cats.center())
     and not is_middle(crowd.dogs, facing, cats.center())
+
+  // The level that parts the two majorities is the top of the lower kind's span.
   prove if heavy_side == :ahead {
     most_above(crowd.dogs, facing, cats.high) and most_below(crowd.cats, facing, cats.high + 1)
   }
@@ -101,10 +103,6 @@ proof fn rank(heights: [Height], at: Int, level: Height) {
   claim (heights.count(height => height < level) > at) == (heights[at] < level)
   claim (heights.count(height => height > level) >= heights.size - at) == (heights[at] > level)
 
-  prove heights == heights[..at] + [heights[at]] + heights[at + 1..]
-
-  count_range(heights[..at], height => height < level)
   count_range(heights[at + 1..], height => height < level)
   count_range(heights[..at], height => height > level)
-  count_range(heights[at + 1..], height => height > level)
 }

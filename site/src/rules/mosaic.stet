@@ -19,9 +19,7 @@ pub fn cut_up(crowd: Crowd, rounds: Rounds) -> Mosaic {
 
   var mosaic = Mosaic { splits: [], shards: [whole(crowd)] }
   for round in 0..rounds {
-    invariant mosaic.shards.size == 1 << round
     invariant round == 0 or mosaic.shards == mosaic.splits.flat_map(halves)
-    invariant holds_exactly(mosaic.shards, crowd) and are_even(mosaic.shards)
 
     mosaic = cut_each(mosaic.shards)
   }

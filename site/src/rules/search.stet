@@ -22,7 +22,9 @@ pub fn find_cut(crowd: Crowd, start: Spoke) -> Search {
   first_side = first.heavy_side else return Search { cut: first.cut, tries }
   for step in 0..half_turn {
     invariant facing == direction_of((start + step) % full_turn)
-    invariant leans(crowd, facing, first_side) and tries.size == step + 1
+
+    // The heavy side hasn't changed yet.
+    invariant leans(crowd, facing, first_side)
 
     next = direction_of((start + step + 1) % full_turn)
     proof spokes_are_neighbors((start + step) % full_turn)
@@ -47,15 +49,16 @@ fn close_in(
   early_side: Side,
   take tries: List<Direction>,
 ) -> Search {
-  proved require are_neighbors(from, to) and tries.size <= full_turn
+  proved require are_neighbors(from, to)
   proved require leans(crowd, from, early_side) and leans(crowd, to, early_side.other())
   claim result.cut.halves_both(crowd)
 
   var early = from, late = to
   loop {
     invariant are_neighbors(early, late)
+
+    // The heavy sides still differ, so the cut is still between the two.
     invariant leans(crowd, early, early_side) and leans(crowd, late, early_side.other())
-    invariant tries.size <= full_turn + reach(early) + reach(late)
     decreases 4 * longest - reach(early) - reach(late)
 
     proof there_is_room_between(crowd, early, late, early_side)

@@ -14,8 +14,6 @@ pub fn settle(crowd: Crowd, found: Cut) -> Cut {
 
   var best = found, step = first_step_degrees
   for _ in 0..most_moves {
-    invariant best.halves_both(crowd)
-
     if step < last_step_degrees { break }
     if roomier(crowd, best, step) is some(cut) {
       best = cut

@@ -45,6 +45,7 @@ proof fn some_pair_swaps(front: [Dot], back: [Dot], a: Direction, b: Direction) 
       }
     }
   } by {
+    // One dot of each kind is in both of its kind's majorities, and those two change places.
     counts_overlap(front, dot => a.height(dot) > at_a, dot => b.height(dot) < at_b + 1)
     counts_overlap(back, dot => a.height(dot) < at_a + 1, dot => b.height(dot) > at_b)
     prove every one in front {
@@ -65,6 +66,8 @@ proof fn swap_limits_sum(a: Direction, b: Direction, x: Int, y: Int) {
   require a.x * x + a.y * y > 0 and b.x * x + b.y * y < 0
   claim sum_is_short(a, b)
 
+  // Solving for x and y gives each as a mix of `a` and `b` with at least one of both. So neither
+  // can be small unless their sum is.
   forward = a.x * x + a.y * y
   backward = -(b.x * x + b.y * y)
   prove forward * b.y + backward * a.y == quarter_turn * x
