@@ -56,6 +56,16 @@ test "the chart starts on the heavy side, ends on the other, and marks the cut" 
   expect numbers(tab, ".found", "cx")[0].is_near(2.0 * turned, 0.2)
 }
 
+test "the bars and the chart's cursor follow the blade" {
+  tab = open_settled()
+  tab.type("Turn the blade", "45")
+  expect numbers(tab, ".cursor", "transform") == [90.0]
+  tab.type("Turn the blade", "0")
+  expect tab.texts(css(".count.dog")) == ["4 dogs", "28 dogs"]
+  expect numbers(tab, ".scale.dog .bar > :first-child", "style").last() == 4.0
+  expect numbers(tab, ".scale.dog .bar > :last-child", "style").last() == 28.0
+}
+
 test "sliding back to the mark snaps to the cut" {
   tab = open_settled()
   found = tab.value("Turn the blade")

@@ -1,5 +1,5 @@
 import test_tabs { css }
-import ./reading { click_at, finish_search, open_settled, summary }
+import ./reading { click_at, finish_search, numbers, open_settled, summary }
 
 with test_tabs
 
@@ -15,6 +15,18 @@ test "a scene replaces the map, and Undo brings the old one back" {
     == ["Both are halved. On the line, 1 cat goes to ruby and 1 dog goes to sapphire."]
   tab.click("Undo")
   expect summary(tab) == "2 shards, each with 24 cats and 16 dogs"
+}
+
+test "dots on the line point into the glass of the color that the card names" {
+  // A cat and a dog on a level line. The cat goes up to ruby, and the dog down to sapphire.
+  tab = open_settled("/?map=99dw-hhdw")
+  expect tab.has_text(css(".verdict"), "1 cat goes to ruby and 1 dog goes to sapphire")
+  expect numbers(tab, ".for-cat .pointer", "transform") == [270.0]
+  expect numbers(tab, ".for-dog .pointer", "transform") == [90.0]
+  expect tab.attribute(css(".panes > :first-child .glass"), "fill") == "#b8214f"
+  expect tab.attribute(css(".panes > :last-child .glass"), "fill") == "#1d55c4"
+  ruby = numbers(tab, ".panes > :first-child .glass", "points")
+  for corner in ruby.chunks(2) { expect corner[1] <= 0.0 }
 }
 
 test "a street of dots that are all on the line is still shared evenly" {
