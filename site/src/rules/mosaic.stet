@@ -6,31 +6,51 @@ pub const most_rounds = 5
 
 pub type Rounds = Int where 1 <= it <= most_rounds
 
-// `splits` are the cuts of the last round. Split n made shards 2n and 2n + 1.
-pub data Mosaic { splits: List<Split>, shards: List<Shard> }
+// `splits` are the cuts of the last round. Split n made shards 2n and 2n + 1. `history` has the
+// cuts of every round, which only the proofs keep.
+pub data Mosaic { splits: List<Split>, shards: List<Shard>, history: ProofOnly<List<List<Split>>> }
 
 pub fn cut_up(crowd: Crowd, rounds: Rounds) -> Mosaic {
   claim result.shards.size == 1 << rounds
   claim result.shards == result.splits.flat_map(halves)
+  claim result.history.size == rounds and result.history[rounds - 1] == result.splits
+  claim each_round_divides_the_last(result.history, crowd)
+  claim every part in result.shards { part.edges.size == rounds }
+  claim are_parted(result.shards)
   claim holds_exactly(result.shards, crowd)
   claim are_even(result.shards)
+  claim if rounds <= rounds_possible(crowd.size()) and crowd.size() > 1 {
+    every part in result.shards { part.crowd.size() > 0 }
+  }
+
   claim never panics
   claim terminates
 
-  var mosaic = Mosaic { splits: [], shards: [whole(crowd)] }
+  var mosaic = Mosaic { splits: [], shards: [whole(crowd)], history: proof_only([]) }
   for round in 0..rounds {
     invariant round == 0 or mosaic.shards == mosaic.splits.flat_map(halves)
+    invariant round > 0 or mosaic.shards == [whole(crowd)]
+    invariant mosaic.history.size == round
+    invariant round == 0 or mosaic.history[round - 1] == mosaic.splits
+    invariant each_round_divides_the_last(mosaic.history, crowd)
+    invariant every part in mosaic.shards { part.edges.size == round }
+    invariant every part in mosaic.shards { part.crowd.size() >= crowd.size() >> round }
 
-    mosaic = cut_each(mosaic.shards)
+    mosaic = cut_each(mosaic.shards, mosaic.history)
   }
 
   mosaic
 }
 
-fn cut_each(pieces: [Shard]) -> Mosaic {
-  proved require are_even(pieces)
+fn cut_each(pieces: [Shard], history: ProofOnly<List<List<Split>>>) -> Mosaic {
+  proved require are_even(pieces) and are_parted(pieces)
   claim result.shards.size == 2 * pieces.size
   claim result.shards == result.splits.flat_map(halves)
+  claim result.splits.map(split => split.piece) == pieces
+  claim result.history == history + [result.splits]
+  claim every i, part in result.shards { is_cut_from(part, pieces[i / 2]) }
+  claim every i, part in result.shards { is_about_half(part, pieces[i / 2]) }
+  claim are_parted(result.shards)
   claim is_permutation(cats_of(result.shards), cats_of(pieces))
   claim is_permutation(dogs_of(result.shards), dogs_of(pieces))
   claim are_even(result.shards)
@@ -38,17 +58,40 @@ fn cut_each(pieces: [Shard]) -> Mosaic {
   var splits = List<Split>(), shards = List<Shard>()
   for at, piece in pieces {
     invariant shards.size == 2 * at and shards == splits.flat_map(halves)
+    invariant splits.map(split => split.piece) == pieces[..at]
     invariant is_permutation(cats_of(shards), cats_of(pieces[..at]))
     invariant is_permutation(dogs_of(shards), dogs_of(pieces[..at]))
     invariant every i, part in shards { is_about_half(part, pieces[i / 2]) }
+    invariant every i, part in shards { is_cut_from(part, pieces[i / 2]) }
+    invariant every i in 0..at {
+      are_across(shards[2 * i], shards[2 * i + 1], pieces[i].edges.size)
+    }
 
     split = Split(piece)
+    proof split_keeps_the_dots(shards, pieces[..at], split)
+    prove pieces[..at + 1] == pieces[..at] + [split.piece]
     shards.push(split.behind)
     shards.push(split.ahead)
     splits.push(split)
   }
 
-  Mosaic { splits, shards }
+  Mosaic { splits, shards, history: proof_only(history + [splits]) }
+}
+
+proof fn split_keeps_the_dots(shards: [Shard], pieces: [Shard], split: Split) {
+  require is_permutation(cats_of(shards), cats_of(pieces))
+  require is_permutation(dogs_of(shards), dogs_of(pieces))
+  claim is_permutation(cats_of(shards + halves(split)), cats_of(pieces + [split.piece]))
+  claim is_permutation(dogs_of(shards + halves(split)), dogs_of(pieces + [split.piece]))
+}
+
+// The first round cuts the whole map, and each later one cuts the very shards that the round before
+// left. So what a Split claims holds for every cut in the window, and not just the last round's.
+spec fn each_round_divides_the_last(history: [List<Split>], crowd: Crowd) -> Bool {
+  every round, splits in history {
+    splits.map(split => split.piece)
+      == if round == 0 { [whole(crowd)] } else { history[round - 1].flat_map(halves) }
+  }
 }
 
 // No dot is lost or doubled between the shards.
@@ -65,6 +108,26 @@ spec fn are_even(shards: [Shard]) -> Bool {
         and a.crowd.size() <= b.crowd.size() + 1
     }
   }
+}
+
+// No two shards overlap, since some cut has one of them on each side.
+spec fn are_parted(shards: [Shard]) -> Bool {
+  every j in 0..shards.size {
+    every i in 0..j {
+      any round in 0..shards[i].edges.size { are_across(shards[i], shards[j], round) }
+    }
+  }
+}
+
+spec fn are_across(a: Shard, b: Shard, round: Int) -> Bool {
+  0 <= round < min(a.edges.size, b.edges.size)
+    and a.edges[round].cut == b.edges[round].cut
+    and a.edges[round].side != b.edges[round].side
+}
+
+// A shard keeps all of its piece's edges, and gains one.
+spec fn is_cut_from(part: Shard, piece: Shard) -> Bool {
+  part.edges.size == piece.edges.size + 1 and part.edges[..piece.edges.size] == piece.edges
 }
 
 spec fn is_about_half(part: Shard, piece: Shard) -> Bool {

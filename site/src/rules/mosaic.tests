@@ -37,3 +37,11 @@ test "every round halves its pieces, and keeps each dot once" (
 
 expect [0, 3, 4, 7, 8, 31, 32, 500].map(dots => Int(rounds_possible(dots)))
   == [1, 1, 2, 2, 3, 4, 5, 5]
+
+test "cutting again moves no earlier cut" (cats: List<(Cell, Cell)>, dogs: List<(Cell, Cell)>) {
+  crowd = cramped(cats, dogs)
+  for rounds in 2..=most_rounds {
+    pieces = cut_up(crowd, rounds).splits.map(split => split.piece)
+    expect pieces == cut_up(crowd, rounds - 1).shards
+  }
+}

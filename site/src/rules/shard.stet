@@ -23,7 +23,11 @@ pub type Shard { pub readonly crowd: Crowd, pub readonly edges: List<Edge> }
       and (every dot in @crowd.dogs { edge.admits(dot) })
   }
 
-pub fn whole(crowd: Crowd) -> Shard { Shard { crowd, edges: [] } }
+pub fn whole(crowd: Crowd) -> Shard {
+  claim result.crowd == crowd and result.edges.is_empty()
+
+  Shard { crowd, edges: [] }
+}
 
 // One cut, with the piece that it divided and the directions that its search tried.
 pub type Split {
