@@ -71,4 +71,35 @@ pub fn Cut.halves(self, dots: [Dot]) -> Bool {
     and 2 * dots.count(dot => @facing.height(dot) > @level) <= dots.size
 }
 
-pub fn Cut.halves_both(self, crowd: Crowd) -> Bool { @halves(crowd.cats) and @halves(crowd.dogs) }
+pub fn Cut.halves_both(self, crowd: Crowd) -> Bool {
+  claim result == every kind: Kind { @halves(crowd.of_kind(kind)) }
+
+  @halves(crowd.cats) and @halves(crowd.dogs)
+}
+
+// The code and the other claims all take `side_of` and `halves` on trust. If every dot had the same
+// height, say, any cut would halve any crowd. So these say what the two mean, without any heights.
+
+// The dots on a cut are in one straight row.
+pub proof fn a_cut_is_straight(cut: Cut, a: Dot, b: Dot, c: Dot) {
+  require cut.side_of(a) is none and cut.side_of(b) is none and cut.side_of(c) is none
+  claim turn(a, b, c) == 0
+}
+
+// Looking along a cut from one dot on it to another, one side is the left and the other the right.
+pub proof fn a_cut_has_two_sides(cut: Cut, a: Dot, b: Dot, c: Dot, d: Dot) {
+  require cut.side_of(a) is none and cut.side_of(b) is none and (a.x != b.x or a.y != b.y)
+  claim (cut.side_of(c) == cut.side_of(d)) == (sign(turn(a, b, c)) == sign(turn(a, b, d)))
+}
+
+pub proof fn halving_leaves_no_majority(cut: Cut, dots: [Dot]) {
+  claim cut.halves(dots)
+    == every side: Side { dots.count(dot => cut.side_of(dot) == side) <= dots.size / 2 }
+}
+
+// This is positive if the way from a to c through b bends clockwise, and zero if it's straight.
+spec fn turn(a: Dot, b: Dot, c: Dot) -> Int {
+  (b.x - a.x) * (c.y - a.y) - (b.y - a.y) * (c.x - a.x)
+}
+
+spec fn sign(number: Int) -> Int { Int(number > 0) - Int(number < 0) }

@@ -8,7 +8,11 @@ import ./shares { share_out }
 // A cut that bounds a shard, and the side of it that the shard is on.
 pub data Edge { cut: Cut, side: Side }
 
-pub fn Edge.admits(self, dot: Dot) -> Bool { @cut.side_of(dot) != @side.other() }
+pub fn Edge.admits(self, dot: Dot) -> Bool {
+  claim result == (@cut.side_of(dot) is none or @cut.side_of(dot) == @side)
+
+  @cut.side_of(dot) != @side.other()
+}
 
 // The angle that points from the cut into the shard.
 pub fn Edge.inward_degrees(self) -> F64 {
