@@ -1,5 +1,6 @@
 // The colors of the glass. They have names so that the page can say which side it means.
-import ../rules/shard { Edge }
+import ../rules/mosaic { most_rounds }
+import ../rules/shard { Edge, Split }
 
 pub table Tint | color: Literal {
   ruby         | "#b8214f"
@@ -31,4 +32,21 @@ pub fn tint_of(edges: [Edge]) -> Tint {
   }
 
   Tint.all[number % Tint.all.size]
+}
+
+// The card and the drops name a side by its tint, so the two halves of a cut never share one.
+pub proof fn halves_differ(split: Split) {
+  require split.piece.edges.size < most_rounds
+  claim tint_of(split.behind.edges) != tint_of(split.ahead.edges)
+}
+
+// Two shards only share a tint in the fifth round, and then the first cut is between them.
+pub proof fn tints_are_seldom_shared(a: [Edge], b: [Edge]) {
+  require a.size == b.size <= most_rounds
+  require any round in 0..a.size { a[round].side != b[round].side }
+  claim if tint_of(a) == tint_of(b) { a.size == 5 and a[0].side != b[0].side }
+}
+
+test "no two tints have the same color" {
+  expect Set.of(Tint.all.map(tint => "{tint.color}")).size == Tint.all.size
 }
