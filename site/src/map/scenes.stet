@@ -73,7 +73,7 @@ fn scatter(edit map: Town, edit rng: Rng, kind: Kind, count: Int, center: Point,
   for _ in 0..count {
     loop {
       spot = center + Point { x: rng.normal(), y: rng.normal() } * spread
-      if spot.length() > town.radius { continue }
+      if spot.length() > F64(town.radius) { continue }
       map.add(kind, spot)
       break
     }

@@ -4,17 +4,25 @@ import ../rules/plane { Crowd, Dot, Kind }
 import ./point { Point }
 
 // How far from the middle a dot can be.
-pub const radius = 425.0
-pub const spacing = 25.0
+pub const radius = 425
+pub const spacing = 25
 pub const most_of_a_kind = 128
 
 pub type Town { pub readonly crowd: Crowd, next_id: Int }
+  claim @crowd.cats.size <= most_of_a_kind and @crowd.dogs.size <= most_of_a_kind
+  claim every dot in @crowd.cats + @crowd.dogs { is_on_map(dot) and dot.id < @next_id }
+  claim are_apart(@crowd.cats + @crowd.dogs)
+
+// No dot hides another, or has its id.
+spec fn are_apart(dots: [Dot]) -> Bool {
+  every i, a in dots {
+    every j, b in dots { i == j or (a.id != b.id and is_clear_of(a, b)) }
+  }
+}
 
 pub fn Town.new() -> Town { Town { crowd: Crowd {}, next_id: 0 } }
 
 pub fn Town.dots(self) -> List<Dot> { @crowd.cats + @crowd.dogs }
-
-pub fn Town.find(self, id: Int) -> Dot? { @dots().first_where(dot => dot.id == id) }
 
 pub fn Town.kind_of(self, id: Int) -> Kind {
   if @crowd.cats.any(dot => dot.id == id) { :cat } else { :dog }
@@ -29,6 +37,15 @@ pub fn Town.nearest(self, spot: Point, within: F64) -> Dot? {
 
 // Puts a dot as near to the spot as there's room, and gives its id. That's none if it won't fit.
 pub fn Town.add(edit self, kind: Kind, spot: Point) -> ignorable Int? {
+  claim if result is none { identical(self, old self) }
+  claim every other: Kind {
+    if result is some(id) and other == kind {
+      gains_one(old @crowd.of_kind(other), @crowd.of_kind(other), id)
+    } else {
+      @crowd.of_kind(other) == old @crowd.of_kind(other)
+    }
+  }
+
   if @is_full_of(kind) { return none }
   dot = try place(@next_id, spot, @dots())
   match kind {
@@ -41,6 +58,9 @@ pub fn Town.add(edit self, kind: Kind, spot: Point) -> ignorable Int? {
 }
 
 pub fn Town.move(edit self, id: Int, spot: Point) {
+  claim only_moves(id, old @crowd.cats, @crowd.cats)
+    and only_moves(id, old @crowd.dogs, @crowd.dogs)
+
   moved = place(id, spot, @dots().filter(dot => dot.id != id)) else return
   for edit dot in @crowd.cats {
     if dot.id == id { dot = moved }
@@ -52,20 +72,35 @@ pub fn Town.move(edit self, id: Int, spot: Point) {
 }
 
 pub fn Town.remove(edit self, id: Int) {
+  claim @crowd.cats == (old @crowd.cats).filter(dot => dot.id != id)
+  claim @crowd.dogs == (old @crowd.dogs).filter(dot => dot.id != id)
+
   @crowd.cats.retain(dot => dot.id != id)
   @crowd.dogs.retain(dot => dot.id != id)
 }
 
+spec fn gains_one(before: [Dot], after: [Dot], id: Int) -> Bool {
+  after.size == before.size + 1 and after[..before.size] == before and after[before.size].id == id
+}
+
+spec fn only_moves(id: Int, before: [Dot], after: [Dot]) -> Bool {
+  after.size == before.size and every i, dot in before {
+    if dot.id == id { after[i].id == id } else { after[i] == dot }
+  }
+}
+
 // Looks for room in wider and wider rings round the spot.
 fn place(id: Int, wanted: Point, others: [Dot]) -> Dot? {
-  center = wanted.limited_to(radius)
+  claim if result is some(dot) { dot.id == id and has_room(dot, others) }
+
+  center = wanted.limited_to(F64(radius))
   var reach = 0.0
-  while reach < 2.0 * radius {
-    step = min(1.0 + reach / 8.0, spacing / 2.0)
+  while reach < 2.0 * F64(radius) {
+    step = min(1.0 + reach / 8.0, F64(spacing) / 2.0)
     stops = (math.tau * reach / step).ceil().to_int_clamped(1, 1000)
     for stop in 0..stops {
       dot = dot_at(id, center + point.polar(reach, 360.0 * F64(stop) / F64(stops)))
-      if has_room(point.of_dot(dot), others) { return dot }
+      if has_room(dot, others) { return dot }
     }
 
     reach += step
@@ -82,8 +117,14 @@ fn dot_at(id: Int, spot: Point) -> Dot {
   }
 }
 
-fn has_room(spot: Point, others: [Dot]) -> Bool {
-  spot.length() <= radius and others.all(dot => distance(dot, spot) >= spacing)
+fn has_room(dot: Dot, others: [Dot]) -> Bool {
+  is_on_map(dot) and others.all(other => is_clear_of(dot, other))
+}
+
+fn is_on_map(dot: Dot) -> Bool { dot.x * dot.x + dot.y * dot.y <= radius * radius }
+
+fn is_clear_of(a: Dot, b: Dot) -> Bool {
+  (a.x - b.x) * (a.x - b.x) + (a.y - b.y) * (a.y - b.y) >= spacing * spacing
 }
 
 fn distance(dot: Dot, spot: Point) -> F64 { (point.of_dot(dot) - spot).length() }

@@ -56,3 +56,59 @@ test "dots stay on the map, apart, and with ids of their own" (edits: List<Edit>
     }
   }
 }
+
+fn is_free(x: Int, y: Int, others: [Dot]) -> Bool {
+  x * x + y * y <= 425 * 425 and others.all(dot => (dot.x - x).pow(2) + (dot.y - y).pow(2) >= 625)
+}
+
+fn without(id: Int, crowd: Crowd) -> Crowd {
+  Crowd {
+    cats: crowd.cats.filter(dot => dot.id != id),
+    dogs: crowd.dogs.filter(dot => dot.id != id),
+  }
+}
+
+// The claims would allow a town that refused every edit, or put each dot far from its spot.
+test "an edit is carried out, and leaves every other dot as it was" (edits: List<Edit>) {
+  var town = Town()
+  for step in edits {
+    before = town.crowd
+    match step {
+      :add(kind, x, y) if before.of_kind(kind).size == 128 => {
+        expect town.add(kind, at(x, y)) is none and town.crowd == before
+      }
+      :add(kind, x, y) => {
+        id = town.add(kind, at(x, y)) else panic("there's room for it")
+        dot = town.crowd.of_kind(kind).last() else panic("it was added")
+        expect dot.id == id and town.kind_of(id) == kind and without(id, town.crowd) == before
+        if is_free(x, y, before.cats + before.dogs) { expect dot == Dot { id, x, y } }
+      }
+      :move(id, x, y) => {
+        town.move(id, at(x, y))
+        others = without(id, before)
+        expect without(id, town.crowd) == others
+        for kind in Kind.all {
+          expect town.crowd.of_kind(kind).map(dot => dot.id)
+            == before.of_kind(kind).map(dot => dot.id)
+        }
+
+        if others != before and is_free(x, y, others.cats + others.dogs) {
+          expect town.dots().has(Dot { id, x, y })
+        }
+      }
+      :remove(id) => {
+        town.remove(id)
+        expect town.crowd == without(id, before)
+      }
+    }
+  }
+}
+
+test "a dot that's dropped on another stops beside it" {
+  var town = Town()
+  town.add(:cat, at(100, 100))
+  town.add(:dog, at(-100, 0))
+  town.move(1, at(100, 100))
+  expect town.crowd.cats == [Dot { id: 0, x: 100, y: 100 }]
+  expect 25.0 <= distance(town.crowd.dogs[0], at(100, 100)) < 30.0
+}

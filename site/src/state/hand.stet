@@ -79,7 +79,7 @@ pub fn add_dot(kind: Kind, spot: Point) {
 
 fn job_at(event: PointerEvent) -> Job? {
   spot = spot_of(event)
-  is_on_map = spot.length() <= town.radius + town.spacing
+  is_on_map = spot.length() <= F64(town.radius + town.spacing)
   match @tool {
     :move => {
       dot = try editor.town.nearest(spot, reach(event))
@@ -93,7 +93,7 @@ fn job_at(event: PointerEvent) -> Job? {
 
 fn paint_at(kind: Kind, spot: Point) {
   is_clear = editor.town.nearest(spot, paint_spacing) is none
-  if is_clear and spot.length() <= town.radius { editor.add(kind, spot) }
+  if is_clear and spot.length() <= F64(town.radius) { editor.add(kind, spot) }
 }
 
 fn erase_at(event: PointerEvent) {
