@@ -1,5 +1,6 @@
 // The colors of the glass. They have names so that the page can say which side it means.
-import ../rules/mosaic { most_rounds }
+import ../rules/mosaic { Rounds, cut_up, most_rounds }
+import ../rules/plane { Crowd }
 import ../rules/shard { Edge, Split }
 
 pub table Tint | color: Literal {
@@ -19,19 +20,34 @@ pub table Tint | color: Literal {
   iris         | "#5b63de"
   fern         | "#23753a"
   navy         | "#1a3c94"
+  sky          | "#3b82dd"
+  coral        | "#dd6553"
+  bronze       | "#8a5a1e"
+  rose         | "#d1497a"
+  slate        | "#44598a"
+  wine         | "#6e1832"
+  lagoon       | "#1b9a9a"
+  violet       | "#5a1f8f"
+  olive        | "#7d8a1c"
+  ocean        | "#0b5688"
+  pink         | "#cf5cb4"
+  lavender     | "#8478d6"
+  jade         | "#2a9d55"
+  moss         | "#4a6b24"
+  mauve        | "#9657b5"
+  rust         | "#9c3514"
 }
 
-// At each cut the half that's behind keeps its tint, and the other gets a new one. The fifth round
-// runs out of tints, so it borrows them from the other side of the first cut.
+// At each cut the half that's behind keeps its tint, and the other gets a new one.
 pub fn tint_of(edges: [Edge]) -> Tint {
+  claim never panics
+
   var number = 0
-  for round, edge in edges {
-    if edge.side == :ahead {
-      number += if round < 4 { 1 << round } else { 7 }
-    }
+  for edge in reverse edges {
+    number = (2 * number + Int(edge.side == :ahead)) % Tint.all.size
   }
 
-  Tint.all[number % Tint.all.size]
+  Tint.all[number]
 }
 
 // The card and the drops name a side by its tint, so the two halves of a cut never share one.
@@ -40,11 +56,21 @@ pub proof fn halves_differ(split: Split) {
   claim tint_of(split.behind.edges) != tint_of(split.ahead.edges)
 }
 
-// Two shards only share a tint in the fifth round, and then the first cut is between them.
-pub proof fn tints_are_seldom_shared(a: [Edge], b: [Edge]) {
+// Nor do any other two shards. Hairlines can lie on top of each other, and then a drop's tint is
+// all that tells them apart.
+pub proof fn shards_differ(crowd: Crowd, rounds: Rounds) {
+  spec shards = cut_up(crowd, rounds).shards
+  claim every j in 0..shards.size {
+    every i in 0..j { tint_of(shards[i].edges) != tint_of(shards[j].edges) }
+  } by {
+    other_sides_differ(shards[i].edges, shards[j].edges)
+  }
+}
+
+proof fn other_sides_differ(a: [Edge], b: [Edge]) {
   require a.size == b.size <= most_rounds
   require any round in 0..a.size { a[round].side != b[round].side }
-  claim if tint_of(a) == tint_of(b) { a.size == 5 and a[0].side != b[0].side }
+  claim tint_of(a) != tint_of(b)
 }
 
 test "no two tints have the same color" {

@@ -1,0 +1,94 @@
+// Checks the brief's rules on a picture, as someone would who could only see it. It shares no code
+// with the rules or the drawing.
+import ../map/point { Point }
+
+// Places are drawn to a tenth of a unit, and a few of those errors can add up.
+pub const blur = 0.25
+
+pub data SeenDrop { degrees: F64, color: Text, is_exact: Bool }
+pub data SeenDot { at: Point, is_cat: Bool, drops: List<SeenDrop> }
+pub data SeenPane { corners: List<Point>, color: Text }
+
+// Panes 2n and 2n + 1 are the two halves of a cut, and so on for each round before.
+pub data Picture { dots: List<SeenDot>, panes: List<SeenPane> }
+
+pub fn SeenPane.area(self) -> F64 {
+  @sides().sum(((from, to)) => from.x * to.y - from.y * to.x) / 2.0
+}
+
+fn SeenPane.sides(self) -> List<(Point, Point)> {
+  List.filled_by(@corners.size, i => (@corners[i], @corners[(i + 1) % @corners.size]))
+}
+
+// A hairline has no inside, and only touches what's on its sides.
+fn SeenPane.touches(self, at: Point) -> Bool {
+  var is_inside = false
+  for (from, to) in @sides() {
+    side = to - from
+    along = (dot_product(at - from, side) / max(dot_product(side, side), 0.001)).clamp(0.0, 1.0)
+    if (from + side * along - at).length() <= blur { return true }
+
+    // A ray from inside crosses the sides an odd number of times.
+    if (from.y > at.y) != (to.y > at.y) and at.x < from.x + side.x * (at.y - from.y) / side.y {
+      is_inside = not is_inside
+    }
+  }
+
+  is_inside
+}
+
+fn dot_product(a: Point, b: Point) -> F64 { a.x * b.x + a.y * b.y }
+
+// How far ahead of a dot each of a pane's corners is, in the way that a drop points.
+fn leads(dot: SeenDot, drop: SeenDrop, pane: SeenPane) -> List<F64> {
+  pane.corners.map(corner => dot_product(corner - dot.at, point.polar(1.0, drop.degrees)))
+}
+
+// A drop's angle is rounded too, which comes to almost a unit across the whole window.
+fn points_into(dot: SeenDot, drop: SeenDrop, pane: SeenPane) -> Bool {
+  drop.color == pane.color
+    and leads(dot, drop, pane).all(lead => lead > if drop.is_exact { -1.0 } else { -4.5 })
+}
+
+fn points_away(dot: SeenDot, drop: SeenDrop, pane: SeenPane) -> Bool {
+  leads(dot, drop, pane).all(lead => lead < 1.0)
+}
+
+// The pane that's seen to have each dot. If a dot touches several, its drops have to settle it.
+pub fn Picture.owners(self) -> List<Int> {
+  var owners = List<Int>()
+  for dot in @dots {
+    touched = List.filled_by(@panes.size, i => i).filter(i => @panes[i].touches(dot.at))
+    fitting = touched.filter(i => dot.drops.all(drop => points_into(dot, drop, @panes[i])))
+    [owner] = fitting else panic("{dot} touches panes {touched}, and its drops fit {fitting}")
+    for other in touched.filter(i => i != owner) {
+      expect dot.drops.any(drop => points_away(dot, drop, @panes[other]))
+    }
+
+    owners.push(owner)
+  }
+
+  owners
+}
+
+// How many cats and dogs each pane has.
+pub fn Picture.shares(self, owners: [Int]) -> List<(Int, Int)> {
+  var shares = List.filled(@panes.size, (0, 0))
+  for i, dot in @dots {
+    if dot.is_cat { shares[owners[i]].0 += 1 } else { shares[owners[i]].1 += 1 }
+  }
+
+  shares
+}
+
+// The shards are within one of each other, and so were the pieces of every round before.
+pub fn expect_even(shares: [(Int, Int)]) {
+  for (cats, dogs) in shares {
+    expect shares.all(other => cats <= other.0 + 1 and dogs <= other.1 + 1)
+    expect shares.all(other => cats + dogs <= other.0 + other.1 + 1)
+  }
+
+  if shares.size > 2 {
+    expect_even(shares.chunks(2).map(pair => (pair[0].0 + pair[1].0, pair[0].1 + pair[1].1)))
+  }
+}

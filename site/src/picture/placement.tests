@@ -1,0 +1,80 @@
+import ../map/scenes
+import ../map/town { Town }
+import ../rules/mosaic { Rounds, cut_up, rounds_possible }
+import ../rules/plane { Kind }
+import ../rules/shard { Shard }
+import ./judge { Picture, SeenDot, SeenDrop, SeenPane, expect_even }
+import ./tints { tint_of }
+import ./tokens { tokens_of }
+
+// Puts the parts together as the views do, which is quick enough to try on thousands of maps.
+fn picture_of(shards: [Shard], places: [Placement]) -> Picture {
+  Picture {
+    panes: List.filled_by(shards.size, i => SeenPane {
+      corners: within(shards[i].edges).corners.map(corner => places[i].apply(corner)),
+      color: tint_of(shards[i].edges).name,
+    }),
+    dots: tokens_of(shards).map(token => SeenDot {
+      at: places[token.shard].apply(point.of_dot(token.dot)),
+      is_cat: token.kind == :cat,
+      drops: token.pointers.map(pointer => SeenDrop {
+        degrees: pointer.degrees,
+        color: token.tint.name,
+        is_exact: pointer.is_exactly_on,
+      }),
+    }),
+  }
+}
+
+fn expect_shown_truly(map: Town, rounds: Rounds) {
+  shards = cut_up(map.crowd, min(rounds, rounds_possible(map.crowd.size()))).shards
+  holders: List<Int> = tokens_of(shards).map(token => token.shard)
+  whole = picture_of(shards, shards.map(_ => Placement {}))
+  expect whole.owners() == holders
+  expect_even(whole.shares(holders))
+  expect whole.panes.sum(pane => pane.area()).is_near(within([]).area(), 0.01)
+
+  // Once the shards are apart, each dot touches just one, so that it needs no drop.
+  var apart = picture_of(shards, shards.map(part => drifted(part.edges)))
+  for edit dot in apart.dots { dot.drops.clear() }
+  expect apart.owners() == holders
+}
+
+test "each dot of a surprise is seen in the shard that has it" (seed: Int, rounds: Rounds) {
+  expect_shown_truly(scenes.surprise(seed), rounds)
+}
+
+type Block = Int where -4 <= it <= 4
+
+test "so is each dot of a grid, where cuts run along rows and meet on dots" (
+  dots: List<(Kind, Block, Block)>,
+  rounds: Rounds,
+) {
+  var map = Town()
+  for (kind, x, y) in dots {
+    spot = Point { x: F64(70 * x), y: F64(70 * y) }
+    if map.nearest(spot, 1.0) is none { map.add(kind, spot) }
+  }
+
+  expect_shown_truly(map, rounds)
+}
+
+// The longest row that fits. Each bit of `kinds` says who lives in one house.
+fn long_street(kinds: u64) -> Town {
+  var map = Town()
+  for house in 0..35 {
+    kind: Kind = if (kinds >> house) & 1 == 0 { :cat } else { :dog }
+    map.add(kind, Point { x: 24.0, y: 7.0 } * F64(house - 17))
+  }
+
+  map
+}
+
+test "so is each dot of a street, where most shards are hairlines" (kinds: u64, rounds: Rounds) {
+  expect_shown_truly(long_street(kinds), rounds)
+}
+
+// With sixteen tints, two shards that touched the same dot here were both orchid.
+test "a drop tells apart two of 32 shards that lie along the first cut" {
+  expect_shown_truly(long_street(each(1, 3)), 5)
+}
