@@ -1,9 +1,11 @@
 import test_tabs { BrowserTab }
 import ./map/link
+import ./map/point
 import ./map/scenes { Scene }
-import ./reading { finish_search, open_settled }
-import ./rules/plane { Crowd }
-import ./seeing { expect_fair, read_picture }
+import ./map/towns { full_town, long_street }
+import ./reading { click_at, drag_through, map, open_settled }
+import ./rules/plane { Crowd, Dot }
+import ./seeing { expect_fair }
 
 with test_tabs
 
@@ -34,4 +36,42 @@ test "every round of every scene is drawn fairly, and divides the panes of the r
     if tab.is_disabled("Cut again") { break }
     tab.click("Cut again")
   }
+}
+
+test "a full map and a long street are drawn fairly in 32 shards" {
+  set_time_limit(2m)
+  town = each(full_town(), long_street(3), long_street(0))
+  expect_fair_in_each_layout(open_settled("/?map={link.write(town)}&rounds=5"), town.crowd)
+}
+
+test "the picture keeps up with each edit, even in the middle of a drag" {
+  set_time_limit(2m)
+  (scene, rounds) = each((Scene.odd, 1), (Scene.odd, 4), (Scene.street, 3), (Scene.siege, 5))
+  var crowd = scene.town().crowd
+  tab = open_settled("/?map={link.write(scene.town())}&rounds={rounds}")
+
+  // None of these scenes has a dot near the places that are used here.
+  drag_through(tab, [point.of_dot(crowd.cats[0])])
+  for (x, y) in [(0, -424), (-120, -400)] {
+    tab.point_at(map(), F64(x), F64(y))
+    crowd.cats[0] = Dot { id: 0, x, y }
+    expect_fair(tab, crowd)
+  }
+
+  tab.pointer_up()
+  tab.click("Dogs")
+  click_at(tab, -60.0, -410.0)
+  crowd.dogs.push(Dot { id: crowd.size(), x: -60, y: -410 })
+  expect_fair(tab, crowd)
+
+  before_erasing = crowd
+  tab.click("Erase")
+  drag_through(tab, [point.of_dot(crowd.cats.remove(2)), point.of_dot(crowd.dogs.remove(1))])
+  tab.pointer_up()
+  expect_fair_in_each_layout(tab, crowd)
+
+  // Undo changes the map without gathering the shards.
+  tab.click("Lined up")
+  tab.click("Undo")
+  expect_fair(tab, before_erasing)
 }

@@ -35,7 +35,8 @@ fn read_drop(tab: BrowserTab, drop: Str) -> SeenDrop {
 pub fn read_pane(tab: BrowserTab, n: Int) -> SeenPane {
   pane = ".panes > :nth-child({n})"
   [x, y, degrees, scale] = numbers(tab, pane, "style") else panic("the pane has no place")
-  corners = numbers(tab, "{pane} .glass", "points").chunks(2).map(at => Point { x: at[0], y: at[1] })
+  corners =
+    numbers(tab, "{pane} .glass", "points").chunks(2).map(at => Point { x: at[0], y: at[1] })
   SeenPane {
     corners: corners.map(corner => corner.turned(degrees) * scale + Point { x, y }),
     color: fill(tab, "{pane} .glass"),

@@ -1,18 +1,6 @@
-import ../map/town { Town }
+import ../map/towns { full_town }
 import ../rules/mosaic { cut_up, most_rounds }
 import ./outline { within }
-
-fn full_town() -> Town {
-  var town = Town()
-  for i in 0..256 {
-    town.add(
-      if i % 2 == 0 { :cat } else { :dog },
-      point.polar(26.0 * F64(i).sqrt(), 137.5 * F64(i)),
-    )
-  }
-
-  town
-}
 
 test "even on a full map, each card holds its glass and its dots with no overlap" {
   shards = cut_up(full_town().crowd, each(1..=most_rounds)).shards

@@ -1,4 +1,5 @@
 import ../map/scenes
+import ../map/towns { long_street }
 import ../map/town { Town }
 import ../rules/mosaic { Rounds, cut_up, rounds_possible }
 import ../rules/plane { Kind }
@@ -57,17 +58,6 @@ test "so is each dot of a grid, where cuts run along rows and meet on dots" (
   }
 
   expect_shown_truly(map, rounds)
-}
-
-// The longest row that fits. Each bit of `kinds` says who lives in one house.
-fn long_street(kinds: u64) -> Town {
-  var map = Town()
-  for house in 0..35 {
-    kind: Kind = if (kinds >> house) & 1 == 0 { :cat } else { :dog }
-    map.add(kind, Point { x: 24.0, y: 7.0 } * F64(house - 17))
-  }
-
-  map
 }
 
 test "so is each dot of a street, where most shards are hairlines" (kinds: u64, rounds: Rounds) {

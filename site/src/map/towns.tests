@@ -1,0 +1,27 @@
+// Extreme maps for the tests.
+import ../rules/plane { Kind }
+import ./point { Point }
+import ./town { Town }
+
+// The longest row that fits. Each bit of `kinds` says who lives in one house.
+pub fn long_street(kinds: u64) -> Town {
+  var map = Town()
+  for house in 0..35 {
+    kind: Kind = if (kinds >> house) & 1 == 0 { :cat } else { :dog }
+    map.add(kind, Point { x: 24.0, y: 7.0 } * F64(house - 17))
+  }
+
+  map
+}
+
+pub fn full_town() -> Town {
+  var town = Town()
+  for i in 0..256 {
+    town.add(
+      if i % 2 == 0 { :cat } else { :dog },
+      point.polar(26.0 * F64(i).sqrt(), 137.5 * F64(i)),
+    )
+  }
+
+  town
+}
