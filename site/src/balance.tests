@@ -94,3 +94,17 @@ test "Replay turns the blade again" {
   tab.click("Replay")
   expect summary(tab) == "Turning the blade…" and tab.value("Turn the blade") == "0"
 }
+
+test "the blade turns even in a hairline, which it crosses at a single point" {
+  tab = open_settled()
+  tab.click("One street")
+  tab.click("Cut again")
+  tab.click("Cut again")
+  tab.type("Turn the blade", "10")
+  start = numbers(tab, ".blade.turning", "transform")[2]
+  for turn in [30, 60, 150] {
+    tab.type("Turn the blade", "{10 + turn}")
+    turned = numbers(tab, ".blade.turning", "transform")[2] - start
+    expect turned.floor_mod(360.0).is_near(F64(turn), 0.1)
+  }
+}

@@ -34,16 +34,18 @@ view Pane(edges: List<Edge>, is_lit: Bool) {
 pub view Blades() {
   for i, split in editor.window.splits key i {
     (from, to) = within(split.piece.edges).chord(cut_shown(i)) else continue
-    span = to - from
+
+    // The angle comes from the cut, since both ends are the same point if it crosses a hairline.
+    degrees = cut_shown(i).facing.degrees() + 90.0
 
     // The first blade is long enough to reach across the frame.
-    length = span.length() + if editor.rounds == 1 { 90.0 } else { 12.0 }
+    length = (to - from).length() + if editor.rounds == 1 { 90.0 } else { 12.0 }
     middle = (from + to) / 2.0
     <g
       class="blade"
       class.watched={i == spinner.watched}
       class.turning={spinner.turns[i] is not none}
-      transform="translate({middle.x.to_fixed(1)} {middle.y.to_fixed(1)}) rotate({span.y.atan2(span.x).to_degrees().to_fixed(2)}) scale({(length / 200.0).to_fixed(3)} 1)"
+      transform="translate({middle.x.to_fixed(1)} {middle.y.to_fixed(1)}) rotate({degrees.to_fixed(2)}) scale({(length / 200.0).to_fixed(3)} 1)"
     >
       <path class="gleam" d="M -100 0 H 100"/>
       <path class="glow" d="M -102 0 Q 0 -34 102 0 Q 0 34 -102 0 Z"/>
