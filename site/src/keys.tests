@@ -69,3 +69,23 @@ test "the help opens and closes" {
   tab.click("Close")
   expect not tab.is_visible(role(:dialog, "How it works"))
 }
+
+test "P chooses the dot before, and the keys do nothing on an empty map" {
+  tab = open_settled("/?map=dwdwhhhh-9999")
+  tab.press_in(map(), "p")
+  tab.press("down")
+  expect dot_position(tab, 3) == Point { x: -167.0, y: -159.0 } and dot_position(tab, 1) == Point {}
+  for _ in 0..3 { tab.press("delete") }
+  for key in ["delete", "n", "left"] { tab.press(key) }
+  expect tab.texts(css("#chosen-dot")) == ["There are no dots."]
+  tab.press("ctrl+z")
+  expect tab.count(css(".dot")) == 1
+}
+
+test "R replays the search, and ? opens the help" {
+  tab = open_settled()
+  tab.press("r")
+  expect summary(tab) == "Turning the blade…"
+  tab.press("?")
+  expect tab.is_visible(role(:dialog, "How it works"))
+}
