@@ -1,11 +1,12 @@
-import test_tabs { BrowserTab }
+import test_tabs { BrowserTab, css, wait }
 import ./map/link
 import ./map/point
 import ./map/scenes { Scene }
 import ./map/towns { full_town, long_street }
+import ./picture/tints { Tint }
 import ./reading { click_at, drag_through, map, open_settled }
 import ./rules/plane { Crowd, Dot }
-import ./seeing { expect_fair }
+import ./seeing { expect_fair, read_pane }
 
 with test_tabs
 
@@ -74,4 +75,22 @@ test "the picture keeps up with each edit, even in the middle of a drag" {
   tab.click("Lined up")
   tab.click("Undo")
   expect_fair(tab, before_erasing)
+}
+
+test "the drops are in sight, whole or apart" {
+  tab = open_settled("/?map=99dw-hhdw")
+  tab.click(each("Whole", "Apart"))
+  wait(2s)
+  expect tab.is_visible(css(".for-cat .pointer")) and tab.is_visible(css(".for-dog .pointer"))
+}
+
+test "at 32 shards, the card names each cut's sides in the colors of its two panes" {
+  tab = open_settled("/?map={link.write(Scene.siege.town())}&rounds=5")
+  for piece in 0..16 {
+    named = tab.texts(css(".sides span")).filter_map(name => Tint.from_name(name))
+    panes = [read_pane(tab, 2 * piece + 1), read_pane(tab, 2 * piece + 2)]
+    expect named.map(tint => "{tint.color}") == panes.map(pane => pane.color)
+    expect named[0] != named[1]
+    tab.click("Next piece")
+  }
 }
