@@ -29,7 +29,6 @@ pub fn tokens_of(shards: [Shard]) -> List<Token> {
   var tokens = List<Token>()
   for shard, _ in shards {
     invariant tokens.map(figure_of) == shards[..shard].flat_map(figures_in)
-    invariant every token in tokens { shows_its_shard(token, shards) }
 
     tokens.append(tokens_in(shards, shard, :cat))
     tokens.append(tokens_in(shards, shard, :dog))
@@ -65,9 +64,7 @@ fn pointers(dot: Dot, edges: [Edge]) -> List<Pointer> {
   claim marks_each_line(result, dot, edges)
 
   var drops = List<Pointer>()
-  for at, edge in edges {
-    invariant marks_each_line(drops, dot, edges[..at])
-
+  for edge in edges {
     is_exactly_on = edge.cut.side_of(dot) is none
     if is_exactly_on or edge.cut.distance_to(dot) < graze {
       drops.push(Pointer { degrees: edge.inward_degrees(), is_exactly_on })

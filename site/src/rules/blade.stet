@@ -102,7 +102,4 @@ proof fn rank(heights: [Height], at: Int, level: Height) {
 
   claim (heights.count(height => height < level) > at) == (heights[at] < level)
   claim (heights.count(height => height > level) >= heights.size - at) == (heights[at] > level)
-
-  count_range(heights[at + 1..], height => height < level)
-  count_range(heights[..at], height => height > level)
 }

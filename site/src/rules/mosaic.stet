@@ -32,8 +32,6 @@ pub fn cut_up(crowd: Crowd, rounds: Rounds) -> Mosaic {
     invariant round > 0 or mosaic.shards == [whole(crowd)]
     invariant mosaic.history.size == round
     invariant round == 0 or mosaic.history[round - 1] == mosaic.splits
-    invariant each_round_divides_the_last(mosaic.history, crowd)
-    invariant every part in mosaic.shards { part.edges.size == round }
     invariant every part in mosaic.shards { part.crowd.size() >= crowd.size() >> round }
 
     mosaic = cut_each(mosaic.shards, mosaic.history)
@@ -57,19 +55,16 @@ fn cut_each(pieces: [Shard], history: ProofOnly<List<List<Split>>>) -> Mosaic {
 
   var splits = List<Split>(), shards = List<Shard>()
   for at, piece in pieces {
-    invariant shards.size == 2 * at and shards == splits.flat_map(halves)
-    invariant splits.map(split => split.piece) == pieces[..at]
+    // The shards so far have just the dots of the pieces so far.
     invariant is_permutation(cats_of(shards), cats_of(pieces[..at]))
-    invariant is_permutation(dogs_of(shards), dogs_of(pieces[..at]))
+      and is_permutation(dogs_of(shards), dogs_of(pieces[..at]))
     invariant every i, part in shards { is_about_half(part, pieces[i / 2]) }
-    invariant every i, part in shards { is_cut_from(part, pieces[i / 2]) }
     invariant every i in 0..at {
       are_across(shards[2 * i], shards[2 * i + 1], pieces[i].edges.size)
     }
 
     split = Split(piece)
     proof split_keeps_the_dots(shards, pieces[..at], split)
-    prove pieces[..at + 1] == pieces[..at] + [split.piece]
     shards.push(split.behind)
     shards.push(split.ahead)
     splits.push(split)

@@ -45,8 +45,10 @@ proof fn some_pair_swaps(front: [Dot], back: [Dot], a: Direction, b: Direction) 
       }
     }
   } by {
-    // One dot of each kind is in both of its kind's majorities, and those two change places.
+    // One dot of the front kind is in both of its majorities.
     counts_overlap(front, dot => a.height(dot) > at_a, dot => b.height(dot) < at_b + 1)
+
+    // So is one of the back kind, and those two change places.
     counts_overlap(back, dot => a.height(dot) < at_a + 1, dot => b.height(dot) > at_b)
     prove every one in front {
       every other in back {
@@ -55,6 +57,7 @@ proof fn some_pair_swaps(front: [Dot], back: [Dot], a: Direction, b: Direction) 
         }
       }
     } by {
+      // The step between them is short, since both are on the map.
       swap_limits_sum(a, b, one.x - other.x, one.y - other.y)
     }
   }
