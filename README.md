@@ -19,21 +19,32 @@ It's written in Stet, whose pages are experimental. It has only been tried in Ch
 These are proved for any dots with whole coordinates from -500 to 500, even if they share a line or a spot, or there are none. Whether a dot is on a line is decided exactly.
 
 1. **A cut is always found.** The search ends, without a panic, and so do all the rounds of cutting. That's the ham sandwich theorem for dots in a plane, and `theorem.stet` has the argument.
-2. **Each cut leaves at most half of either kind strictly on each side.**
+2. **Each cut leaves at most half of either kind strictly on each side.** A cut is a straight line, and its sides are its left and its right.
 3. **The two shares of each kind differ by at most one.** Only dots on the line are dealt out, and every other dot stays on its own side.
-4. **No dot is lost or doubled** between the shards.
-5. **Odd dots never pile up.** After any round, any two shards are within one of each other in cats, in dogs and in total.
+4. **Each round divides the shards of the round before,** so 2 and 3 hold for every cut in the window. A shard keeps its earlier edges, its dots are within them, and any two shards have a cut between them.
+5. **No dot is lost or doubled** between the shards, or in the list of dots that's drawn.
+6. **Odd dots never pile up.** After any round, any two shards are within one of each other in cats, in dogs and in total. On a map with two dots or more, every shard gets one, up to the last round that's allowed.
+7. **A dot on a line is assigned.** In the list that's drawn, it has a white-rimmed drop for each edge of its shard that it's exactly on, from whichever round, and it has that shard's tint. No two shards have the same tint.
 
-The proofs end at the list of shards. The rest is only tested:
+These are proved for every town, however it was edited or loaded:
 
-- The drawing: the panes' shapes, the markers on dots that are on a line, the blade's motion, the counts, the chart and the line-up. Page tests read these back, and count the drawn dots inside the drawn panes.
-- Dragging, painting, Undo, the keys and links, and that dots stay on the map and apart.
+8. **Dots stay on the map and at least 25 units apart,** with ids of their own, and at most 128 of a kind.
+9. **Adding, moving or removing a dot leaves every other dot as it was.**
+
+The proofs end at the town, the list of shards and the list of dots to draw. No claim covers a view or a handler. The rest is only tested:
+
+- **That the page draws those lists truly.** A judge (`picture/judge.tests`) works out which pane has each dot from the shapes and the drops alone, so it also checks which way a drop points. Page tests read the picture back for it, and check the shares, the blades and the captions. They cover every scene, round and layout, a full map, a map that's being edited, and random use. Without a page, it also judges thousands of generated maps.
+- **That an edit is carried out.** The claims would allow a town that refused every new dot, or put it far from its spot.
+- That cutting again moves no earlier cut, and that the page offers just the rounds that are allowed.
+- The faint drops, the blade's motion, the card's counts, the chart and the line-up.
+- Dragging, painting, Undo, the keys and links.
 - That a cut is eased toward the angle with the most room. It's proved to still halve both.
-- What "side" and "half" mean. They're a few lines in `plane.stet` that the code and the claims share, so tests count the sides another way.
+
+No test sees pixels. So a style that made the drops transparent would get through, and so would two tints that were merely alike.
 
 ## What the brief left open
 
-- A dot on a line sits in a drop of its shard's color, which points to that shard. The drop has a white rim if the dot is exactly on the line, and a faint one if it only grazes it.
+- A dot on a line sits in a drop of its shard's color, which points to that shard. The drop has a white rim if the dot is exactly on the line, and a faint one if it only grazes it. Drops are hidden while a blade turns, and in the line-up.
 - A spare cat and a spare dog go to opposite sides.
 - If several cuts would do, the blade takes the first that it meets. So a cut can jump when a dot is dragged.
 - The blade on the screen retraces the search's real tries, leaving out all but the first few swings back. It doesn't start by itself for someone who has asked for less motion.
