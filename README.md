@@ -35,6 +35,7 @@ The proofs end at the town, the list of shards and the list of dots to draw. No 
 
 - **That the page draws those lists truly.** A judge (`picture/judge.tests`) works out which pane has each dot from the shapes and the drops alone, so it also checks which way a drop points. Page tests read the picture back for it, and check the shares, the blades and the captions. They cover every scene, round and layout, a full map, a map that's being edited, and random use. Without a page, it also judges thousands of generated maps.
 - **That an edit is carried out.** The claims would allow a town that refused every new dot, or put it far from its spot.
+- What "on the map" and "apart" mean. They're two formulas in `town.stet` that the code and the claims share, so tests measure them again.
 - That cutting again moves no earlier cut, and that the page offers just the rounds that are allowed.
 - The faint drops, the blade's motion, the card's counts, the chart and the line-up.
 - Dragging, painting, Undo, the keys and links.
