@@ -40,3 +40,9 @@ test "a link with nonsense for its rounds gets one cut" {
   tab = open_settled("/?map=dwdw9999-hhhh9hh9&rounds={each("0", "99", "x")}")
   expect summary(tab) == "2 shards, each with 1 cat and 1 dog"
 }
+
+test "a damaged link stays in the address, where it can be repaired" {
+  tab = open_settled("/?map=dwdwhhh-9999&rounds=3")
+  wait(1s)
+  expect tab.address() == "/?map=dwdwhhh-9999&rounds=3"
+}
