@@ -46,3 +46,16 @@ test "a damaged link stays in the address, where it can be repaired" {
   wait(1s)
   expect tab.address() == "/?map=dwdwhhh-9999&rounds=3"
 }
+
+test "whatever the address is, only a change to the map or its cuts rewrites it" {
+  set_time_limit(2m)
+  whole = "/?map=dwdw9999-hhhh9hh9&rounds=5"
+  address = whole.first_bytes(each(3..=whole.size))
+  tab = open_settled(address)
+  for control in ["Apart", "Replay", "Lined up", "Erase"] { tab.click(control) }
+  wait(1s)
+  expect tab.address() == address
+  tab.click("Clear")
+  wait(1s)
+  expect tab.address() == "/?map=-&rounds=1"
+}
