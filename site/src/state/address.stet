@@ -6,6 +6,11 @@ import ../map/link
 import ../rules/mosaic { Rounds }
 import ./editor
 
+live wanted = (link.write(editor.town), editor.rounds)
+
+// What the address stands for. It's left alone until that changes, so a damaged link isn't lost.
+var kept = @wanted
+
 pub fn open_linked_map() {
   text = router.query("map") else return
   town = link.read_town(text) else return toasts.show(
@@ -15,10 +20,13 @@ pub fn open_linked_map() {
   )
 
   editor.start_with(town, Rounds.of(router.query("rounds")?.to_int() else 1) else 1)
+  @kept = @wanted
 }
 
-pub fn keep_in_address() {
-  router.replace("?map={link.write(editor.town)}&rounds={editor.rounds}")
+fn keep_in_address() {
+  (map, rounds) = @wanted
+  router.replace("?map={map}&rounds={rounds}")
+  @kept = @wanted
 }
 
 pub action copy_link() {
@@ -34,8 +42,8 @@ pub action copy_link() {
 
 // Browsers limit how often the address may change, so this waits for a pause.
 task follow_map {
-  restart on editor.town, editor.rounds
+  restart on @wanted
 
   await sleep(300ms)
-  if not editor.is_as_shipped or router.query("map") is not none { keep_in_address() }
+  if @kept != @wanted { keep_in_address() }
 }

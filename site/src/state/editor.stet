@@ -26,7 +26,6 @@ pub live chosen: Dot? = @town.dots().min_by(dot => (dot.id < @chosen_id, dot.id)
 pub live rounds: Rounds = min(@rounds_wanted, rounds_possible(@town.crowd.size()))
 pub live can_cut = @rounds < rounds_possible(@town.crowd.size())
 pub live window = cut_up(@town.crowd, @rounds)
-pub live is_as_shipped = @town == first_town and @rounds == 1
 pub live is_in_stroke = @before_stroke is not none
 pub live can_undo = @history.can_undo()
 pub live can_redo = @history.can_redo()
