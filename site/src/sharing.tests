@@ -1,5 +1,6 @@
 import test_tabs { css, wait }
-import ./reading { click_at, finish_search, open_settled, summary }
+import ./map/point { Point }
+import ./reading { click_at, drag_through, finish_search, open_settled, summary }
 
 with test_tabs
 
@@ -58,4 +59,13 @@ test "whatever the address is, only a change to the map or its cuts rewrites it"
   tab.click("Clear")
   wait(1s)
   expect tab.address() == "/?map=-&rounds=1"
+}
+
+test "a stroke outlasts a reload that comes straight after it" {
+  tab = open_settled("/?map=dwdw-")
+  tab.click("Dogs")
+  drag_through(tab, [Point { x: 100.0 }, Point { x: 200.0 }, Point { x: 300.0 }])
+  tab.pointer_up()
+  tab.reload()
+  expect tab.count(css(".dot.dog")) == 3
 }
