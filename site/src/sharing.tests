@@ -1,6 +1,6 @@
-import test_tabs { css, wait }
+import test_tabs { BrowserTab, css, wait }
 import ./map/point { Point }
-import ./reading { click_at, drag_through, finish_search, open_settled, summary }
+import ./reading { click_at, drag_through, finish_search, map, open_settled, summary }
 
 with test_tabs
 
@@ -68,4 +68,40 @@ test "a stroke outlasts a reload that comes straight after it" {
   tab.pointer_up()
   tab.reload()
   expect tab.count(css(".dot.dog")) == 3
+}
+
+type Gap = Int where 30 <= it <= 800
+type Gaps = List<Gap> where 3 <= it.size <= 12
+
+fn cats_in_address(tab: BrowserTab) -> Int { (tab.address().cut('-').0.size - "/?map=".size) / 4 }
+
+// The gaps are the milliseconds before each new cat.
+test "an edit is in the address at once after a pause, and within 300 ms at any pace" (gaps: Gaps) {
+  set_time_limit(2m)
+  tab = open_settled("/?map=-")
+  var ages = List<Int>()
+  for gap in gaps {
+    wait(Duration.from_ms(gap))
+    for edit age in ages { age += gap }
+    expect cats_in_address(tab) >= ages.count(age => age > 300)
+    tab.press_in(map(), "c")
+    ages.push(0)
+    if gap > 600 { expect cats_in_address(tab) == ages.size }
+  }
+}
+
+test "a key that's held down doesn't change the address more often than browsers allow" {
+  tab = open_settled("/?map=-")
+  tab.focus(map())
+  tab.key_down("c")
+  var addresses = Set<Text>()
+  for _ in 0..50 {
+    wait(30ms)
+    tab.key_repeat("c")
+    addresses.add(tab.address())
+  }
+
+  expect addresses.size <= 6
+  wait(301ms)
+  expect cats_in_address(tab) == 51
 }
