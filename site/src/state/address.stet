@@ -6,6 +6,9 @@ import ../map/link
 import ../rules/mosaic { Rounds }
 import ./editor
 
+// Browsers limit how often the address may change.
+const least_gap = 300ms
+
 live wanted = (link.write(editor.town), editor.rounds)
 
 // What the address stands for. It's left alone until that changes, so a damaged link isn't lost.
@@ -40,10 +43,19 @@ pub action copy_link() {
   }
 }
 
-// Browsers limit how often the address may change, so this waits for a pause.
+// A stroke waits for its end or a pause, so that the address is free to take its last change.
 task follow_map {
-  restart on @wanted
+  restart on @wanted, editor.is_in_stroke
 
-  await sleep(300ms)
-  if @kept != @wanted { keep_in_address() }
+  if editor.is_in_stroke { await sleep(least_gap) }
+  catch_up()
+}
+
+action catch_up() {
+  skip if running
+
+  while @kept != @wanted {
+    keep_in_address()
+    await sleep(least_gap)
+  }
 }
