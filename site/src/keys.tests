@@ -1,5 +1,8 @@
 import test_tabs { css, role }
+import ./map/link
 import ./map/point { Point }
+import ./map/scenes { Scene }
+import ./map/towns { full_town }
 import ./reading { click_at, dot_position, drag_through, finish_search, map, open_settled, summary }
 
 with test_tabs
@@ -88,4 +91,32 @@ test "R replays the search, and ? opens the help" {
   expect summary(tab) == "Turning the blade…"
   tab.press("?")
   expect tab.is_visible(role(:dialog, "How it works"))
+}
+
+test "a held arrow can be undone even if its first press was blocked" {
+  tab = open_settled("/?map={link.write(Scene.rivals.town())}")
+  home = dot_position(tab, 1)
+  tab.focus(map())
+  tab.key_down("right")
+  expect dot_position(tab, 1) == home
+
+  // A long step gets past the neighbor that's in the way.
+  tab.key_down("shift")
+  tab.key_repeat("right")
+  for key in ["right", "shift"] { tab.key_up(key) }
+  expect dot_position(tab, 1) != home
+  tab.press("ctrl+z")
+  expect dot_position(tab, 1) == home
+}
+
+test "Undo brings back a full map that a held Delete has emptied" {
+  set_time_limit(2m)
+  tab = open_settled("/?map={link.write(full_town())}")
+  tab.focus(map())
+  tab.key_down("delete")
+  for _ in 1..256 { tab.key_repeat("delete") }
+  tab.key_up("delete")
+  expect tab.count(css(".dot")) == 0
+  while tab.is_enabled("Undo") { tab.click("Undo") }
+  expect tab.count(css(".dot")) == 256
 }
