@@ -1,4 +1,4 @@
-import test_tabs { css, role }
+import test_tabs { BrowserTab, css, role, wait }
 import ./map/link
 import ./map/point { Point }
 import ./map/scenes { Scene }
@@ -119,4 +119,35 @@ test "Undo brings back a full map that a held Delete has emptied" {
   expect tab.count(css(".dot")) == 0
   while tab.is_enabled("Undo") { tab.click("Undo") }
   expect tab.count(css(".dot")) == 256
+}
+
+fn settled_address(tab: BrowserTab) -> Text {
+  wait(400ms)
+  tab.address()
+}
+
+// What may come between a key's first press and its repeats.
+type Start = plain | undone | off_the_map
+
+test "any held key is one step of its own to undo and redo, however it began" {
+  set_time_limit(2m)
+  key = each("left", "right", "up", "down", "c", "d", "delete", "backspace")
+  start = each(Start.all)
+  tab = open_settled("/?map=dwdwhhhh-99999hh9&rounds=1")
+  tab.press_in(map(), key)
+  before = settled_address(tab)
+
+  if start == :off_the_map { tab.focus("Share") }
+  tab.key_down(key)
+  if start == :undone { tab.click("Undo") }
+  tab.focus(map())
+  for _ in 0..2 { tab.key_repeat(key) }
+  tab.key_up(key)
+  after = settled_address(tab)
+  expect after != before and tab.is_disabled("Redo")
+
+  tab.click("Undo")
+  expect settled_address(tab) == before
+  tab.click("Redo")
+  expect settled_address(tab) == after
 }
