@@ -15,8 +15,11 @@ var rounds_wanted: Rounds = 1
 
 var history = History<Town>.new(max_steps: 200)
 
-// A stroke is a run of changes that Undo takes back as one, such as a drag.
+// A stroke is a series of changes that Undo takes back as one, such as a drag.
 var before_stroke: Town? = none
+
+// A held key makes a run of strokes, which share a step. This is true while that's the newest one.
+var run_has_step = false
 
 var chosen_id = 0
 
@@ -53,8 +56,19 @@ pub fn begin_stroke() {
 
 pub fn end_stroke() {
   before = @before_stroke.take() else return
-  if before != @town { @history.record(before) }
+  if before == @town { return }
+  @history.record(before)
+  end_run()
 }
+
+pub fn end_stroke_in_run() {
+  before = @before_stroke.take() else return
+  if before == @town or @run_has_step { return }
+  @history.record(before)
+  @run_has_step = true
+}
+
+pub fn end_run() { @run_has_step = false }
 
 pub fn cancel_stroke() { @town = @before_stroke.take() else return }
 
@@ -71,10 +85,12 @@ pub fn replace_town(take new_town: Town) {
 
 pub fn undo() {
   end_stroke()
+  end_run()
   @history.undo(edit @town)
 }
 
 pub fn redo() {
   end_stroke()
+  end_run()
   @history.redo(edit @town)
 }

@@ -10,6 +10,9 @@ const long_step = 50.0
 
 pub fn press(event: KeyEvent) {
   if event.ctrl or event.meta or event.alt { return }
+
+  // A key that's held down is one step to undo.
+  if not event.repeat { editor.end_run() }
   match event.key.lower_ascii() {
     "arrowleft" => nudge(Point { x: -1.0 }, event)
     "arrowright" => nudge(Point { x: 1.0 }, event)
@@ -29,14 +32,12 @@ pub fn press(event: KeyEvent) {
 
 fn nudge(direction: Point, event: KeyEvent) {
   dot = editor.chosen else return
-
-  // A key that's held down is one step to undo, which its first press has recorded.
-  if not event.repeat { editor.begin_stroke() }
+  editor.begin_stroke()
   editor.move(
     dot.id,
     point.of_dot(dot) + direction * if event.shift { long_step } else { short_step },
   )
-  editor.end_stroke()
+  editor.end_stroke_in_run()
 }
 
 fn choose_next(step: Int) {
@@ -48,12 +49,12 @@ fn choose_next(step: Int) {
 fn add(kind: Kind) {
   editor.begin_stroke()
   hand.add_dot(kind, editor.chosen.map(point.of_dot) else Point {})
-  editor.end_stroke()
+  editor.end_stroke_in_run()
 }
 
 fn remove() {
   dot = editor.chosen else return
   editor.begin_stroke()
   editor.remove(dot.id)
-  editor.end_stroke()
+  editor.end_stroke_in_run()
 }

@@ -39,6 +39,7 @@ view RoseWindow() {
     on.pointerup={hand.release(event)}
     on.pointercancel={hand.interrupt(event)}
     on.keydown={keyboard.press(event)}
+    on.keyup={editor.end_run()}
   >
     <Textures/>
     <Frame/>
