@@ -108,3 +108,24 @@ test "the blade turns even in a hairline, which it crosses at a single point" {
     expect turned.floor_mod(360.0).is_near(F64(turn), 0.1)
   }
 }
+
+fn watched_degrees(tab: BrowserTab) -> F64 { numbers(tab, ".blade.watched", "transform")[2] }
+
+// How far the blade turns when the slider is set, from -180 to 180 degrees.
+fn slide_to(tab: BrowserTab, value: Int) -> F64 {
+  before = watched_degrees(tab)
+  tab.type("Turn the blade", "{value}")
+  (watched_degrees(tab) - before + 180.0).floor_mod(360.0) - 180.0
+}
+
+fn slider(tab: BrowserTab) -> Int {
+  tab.value("Turn the blade").to_int() else panic("the slider has no value")
+}
+
+test "a blade that settled before its first try keeps its sides when it's turned by hand" {
+  tab = open_settled()
+  tab.click("Cut again")
+  tab.click("Cut again")
+  finish_search(tab)
+  expect slide_to(tab, slider(tab) + 1).is_near(1.0, 0.6)
+}
