@@ -1,4 +1,5 @@
 import test_tabs { BrowserTab, css }
+import ./map/scenes { Scene }
 import ./reading { dot_position, finish_search, numbers, open_settled, summary }
 
 with test_tabs
@@ -128,4 +129,23 @@ test "a blade that settled before its first try keeps its sides when it's turned
   tab.click("Cut again")
   finish_search(tab)
   expect slide_to(tab, slider(tab) + 1).is_near(1.0, 0.6)
+}
+
+test "in every piece of every scene, the blade turns from its cut just as far as the slider does" {
+  set_time_limit(2m)
+  tab = open_settled()
+  tab.click(each(Scene.all).title)
+  loop {
+    tab.press("escape")
+    pieces = tab.count(css(".blade"))
+    for _ in 0..pieces {
+      mark = slider(tab)
+      step = if mark < 90 { 20 } else { -20 }
+      expect slide_to(tab, mark + step).is_near(F64(step), 0.6)
+      if pieces > 1 { tab.click("Next piece") }
+    }
+
+    if tab.is_disabled("Cut again") { break }
+    tab.click("Cut again")
+  }
 }
