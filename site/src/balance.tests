@@ -129,6 +129,14 @@ test "a blade that settled before its first try keeps its sides when it's turned
   tab.click("Cut again")
   finish_search(tab)
   expect slide_to(tab, slider(tab) + 1).is_near(1.0, 0.6)
+
+  // The chart has moved with the slider, so it's level just where the card finds no fault.
+  (ahead, behind) =
+    (numbers(tab, ".excess.ahead", "points"), numbers(tab, ".excess.behind", "points"))
+  for degrees in 0..=180 by 4 {
+    tab.type("Turn the blade", "{degrees}")
+    expect (ahead[degrees + 3] != behind[degrees + 3]) == verdict(tab).contains("too many dogs")
+  }
 }
 
 test "in every piece of every scene, the blade turns from its cut just as far as the slider does" {

@@ -1,5 +1,5 @@
 // Where the blades are. The cuts are always known already, so this only changes what's shown.
-import ../picture/swing { Swing, blade_at, turn_to }
+import ../picture/swing { Swing, blade_at, chart_start, turn_to }
 import ../rules/blade { Blade }
 import ./editor
 
@@ -27,20 +27,19 @@ pub live blades: List<Blade?> =
 
 pub live turning_count = @turns.count(turn => turn is not none)
 
-pub live found_turn = within_half_turn(
-  turn_to(editor.window.splits[@watched], editor.window.splits[@watched].cut.facing)
-)
+pub live watched_split = editor.window.splits[@watched]
 
-pub live shown_turn = within_half_turn(@turns[@watched] else @found_turn)
+// These two are measured along the chart.
+pub live found_turn = on_chart(turn_to(@watched_split, @watched_split.cut.facing))
+pub live shown_turn = @turns[@watched].map(turn => on_chart(turn)) else @found_turn
 
-fn within_half_turn(turn: F64) -> F64 {
-  if 0.0 <= turn <= 180.0 { turn } else { turn.floor_mod(180.0) }
-}
+// The search can stray past an end of a chart that has been moved.
+fn on_chart(turn: F64) -> F64 { (turn - chart_start(@watched_split)).clamp(0.0, 180.0) }
 
 // A whole number of degrees may never halve both, so the nearest one snaps to the real cut.
 pub fn turn_by_hand(degrees: Int) {
   rest()
-  if F64(degrees) != @found_turn.round() { @motion = :by_hand(F64(degrees)) }
+  if F64(degrees) != @found_turn.round() { @motion = :by_hand(chart_start(@watched_split) + F64(degrees)) }
 }
 
 pub fn watch_next(step: Int) {

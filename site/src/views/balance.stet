@@ -8,7 +8,7 @@ import ../state/spinner
 import ./chart { TiltChart }
 
 pub view Balance() {
-  live split = editor.window.splits[spinner.watched]
+  live split = spinner.watched_split
   live blade = spinner.blades[spinner.watched]
 
   <section class="balance" aria-label="The blade">

@@ -1,5 +1,6 @@
 // A chart of which side has more dogs through half a turn. It's also the slider that turns the
 // blade.
+import ../picture/swing { chart_start }
 import ../picture/tally { tilt, tint_on }
 import ../rules/plane { Side }
 import ../rules/shard { Split }
@@ -9,7 +10,7 @@ import ../state/spinner
 const reach = 34.0
 
 pub view TiltChart(split: Split) {
-  live tilts = List.filled_by(91, i => tilt(split, F64(2 * i)))
+  live tilts = List.filled_by(91, i => tilt(split, chart_start(split) + F64(2 * i)))
 
   <div class="chart">
     <svg viewBox="0 -42 360 84" role="img" aria-label="Which side has more dogs, at each angle">
