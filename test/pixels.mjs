@@ -18,6 +18,20 @@ function facesShow(colorAt) {
   });
 }
 
+// Going out from a dot the way that its drop points, the shard's color ends in a white point, which
+// is beyond the drop's round part.
+function dropsPoint(colorAt) {
+  const hex = (color) => "#" + color.map((part) => part.toString(16).padStart(2, "0")).join("");
+  return [...document.querySelectorAll("#map .pointer.exact")].flatMap((drop) => {
+    const isAt = (x, color) => hex(colorAt(drop, x, 0)) === color;
+    for (let x = 21; x <= 34; x += 0.5) {
+      if (isAt(x, "#ffffff") && [2, 3, 4].some((back) => isAt(x - back, drop.getAttribute("fill")))) return [];
+    }
+
+    return [`the point of the drop at ${drop.parentNode.style.transform} is hidden`];
+  });
+}
+
 await withTab(async (tab) => {
   async function expectSeen(what, layout, checks) {
     await tab.click(layout);
@@ -29,4 +43,7 @@ await withTab(async (tab) => {
 
   await tab.visit("/");
   for (const layout of ["Whole", "Apart", "Lined up"]) await expectSeen("The first town", layout, [facesShow]);
+
+  await tab.visit("/?map=d7dwdwdweldw-");
+  await expectSeen("Three cats side by side", "Whole", [facesShow, dropsPoint]);
 });
