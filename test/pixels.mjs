@@ -41,8 +41,27 @@ await withTab(async (tab) => {
     }
   }
 
-  await tab.visit("/");
-  for (const layout of ["Whole", "Apart", "Lined up"]) await expectSeen("The first town", layout, [facesShow]);
+  async function expectEachRoundSeen(map) {
+    let round = 0;
+    do {
+      const what = `${map}, round ${++round}`;
+      await expectSeen(what, "Whole", [facesShow, dropsPoint]);
+      await expectSeen(what, "Apart", [facesShow, dropsPoint]);
+      await expectSeen(what, "Lined up", [facesShow]);
+    } while (await tab.click("Cut again"));
+  }
+
+  for (const scene of ["Lopsided town", "Rival camps", "Spiral", "The siege", "Odd numbers", "One street"]) {
+    await tab.visit("/");
+    await tab.click(scene);
+    await expectEachRoundSeen(scene);
+  }
+
+  // Dots that a link stacks on one spot are packed round it, and odd numbers put some on every cut.
+  for (const [cats, dogs] of [[7, 3], [31, 15], [127, 127]]) {
+    await tab.visit(`/?map=${"dwdw".repeat(cats)}-${"dwdw".repeat(dogs)}`);
+    await expectEachRoundSeen(`A throng of ${cats + dogs}`);
+  }
 
   await tab.visit("/?map=d7dwdwdweldw-");
   await expectSeen("Three cats side by side", "Whole", [facesShow, dropsPoint]);

@@ -86,7 +86,8 @@ async function openTab(send, origin) {
     return reply.result.value;
   }
 
-  const screen = { width: 1280, height: 800, deviceScaleFactor: 2, mobile: false };
+  // The map nearly fills this screen, which keeps the screenshots quick.
+  const screen = { width: 700, height: 800, deviceScaleFactor: 2, mobile: false };
   await command("Emulation.setDeviceMetricsOverride", screen);
   await command("Emulation.setEmulatedMedia", { features: [{ name: "prefers-reduced-motion", value: "reduce" }] });
   return {
