@@ -54,7 +54,8 @@ pub fn turn_to(split: Split, facing: Direction) -> F64 {
   (facing.degrees() - split.tries[0].degrees() + 90.0).floor_mod(360.0) - 90.0
 }
 
-// The turn at the chart's left end. Its half turn is the search's, moved if need be to hold the cut.
+// The turn at the chart's left end. Its half turn is the search's, moved if need be to hold the
+// cut.
 pub fn chart_start(split: Split) -> F64 {
   found = turn_to(split, split.cut.facing)
   found - found.clamp(0.0, 180.0)

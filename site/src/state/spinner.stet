@@ -39,7 +39,9 @@ fn on_chart(turn: F64) -> F64 { (turn - chart_start(@watched_split)).clamp(0.0, 
 // A whole number of degrees may never halve both, so the nearest one snaps to the real cut.
 pub fn turn_by_hand(degrees: Int) {
   rest()
-  if F64(degrees) != @found_turn.round() { @motion = :by_hand(chart_start(@watched_split) + F64(degrees)) }
+  if F64(degrees) != @found_turn.round() {
+    @motion = :by_hand(chart_start(@watched_split) + F64(degrees))
+  }
 }
 
 pub fn watch_next(step: Int) {
