@@ -23,9 +23,11 @@ function facesShow(colorAt) {
 function dropsPoint(colorAt) {
   const hex = (color) => "#" + color.map((part) => part.toString(16).padStart(2, "0")).join("");
   return [...document.querySelectorAll("#map .pointer.exact")].flatMap((drop) => {
-    const isAt = (x, color) => hex(colorAt(drop, x, 0)) === color;
-    for (let x = 21; x <= 34; x += 0.5) {
-      if (isAt(x, "#ffffff") && [2, 3, 4].some((back) => isAt(x - back, drop.getAttribute("fill")))) return [];
+    // Another drop's rim may cross this one, so the color needn't reach right up to the point.
+    let hasColor = false;
+    for (let x = 13; x <= 34; x += 0.5) {
+      hasColor ||= [-2, -1, 0, 1, 2].some((y) => hex(colorAt(drop, x, y)) === drop.getAttribute("fill"));
+      if (hasColor && x >= 21 && hex(colorAt(drop, x, 0)) === "#ffffff") return [];
     }
 
     return [`the point of the drop at ${drop.parentNode.style.transform} is hidden`];

@@ -11,8 +11,8 @@
 .placed { transition: transform 1.1s cubic-bezier(0.45, 0, 0.2, 1) }
 .layout-whole .placed { transition-duration: 0.55s }
 .in-stroke .placed { transition: none }
-.frame, .pointers { transition: opacity 0.5s }
-.map:not(.layout-whole) .frame, .layout-lined_up .pointers { opacity: 0 }
+.frame, .pointers, .arrowheads { transition: opacity 0.5s }
+.map:not(.layout-whole) .frame, .layout-lined_up :is(.pointers, .arrowheads) { opacity: 0 }
 
 .cards { animation: appear 1.1s ease-in; text-anchor: middle; dominant-baseline: central }
 .share rect { fill: #ffffff0a; stroke: #ffffff18 }
@@ -51,6 +51,8 @@
 
 .pointer { stroke: #ffffff70; stroke-width: 1.5; stroke-linejoin: round }
 .pointer.exact { stroke: white; stroke-width: 2.5 }
+.arrowheads { stroke: var(--lead); stroke-width: 4; paint-order: stroke; pointer-events: none }
+.rims path { fill: none; stroke: white; stroke-width: 2.2 }
 .fur, .ears { stroke: var(--lead); stroke-width: 2; stroke-linejoin: round }
 .cat .fur { fill: var(--cat) }
 .dog .fur { fill: var(--dog) }

@@ -56,6 +56,12 @@ pub view Drop(pointer: Pointer, tint: Tint) {
   />
 }
 
+// This goes over all the faces, since in a crowd they hide the point of a drop. It's small, so that
+// it hides none of them in turn.
+pub view Arrowhead(degrees: F64, tint: Tint) {
+  <path fill={tint.color} transform="rotate({degrees.to_fixed(1)})" d="M 13 -6.5 L 23 0 L 13 6.5"/>
+}
+
 // A face about 24 units wide, at the origin. The ears tell the kinds apart without their colors.
 pub view Face(kind: Kind) {
   match kind {

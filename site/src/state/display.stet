@@ -45,5 +45,7 @@ pub fn place_token(token: Token) -> Placement {
     }
   }
 
-  Placement { shift: @placements[token.shard].apply(point.of_dot(token.dot)) }
+  // A dot shrinks with its shard, or it would crowd its neighbors.
+  shard = @placements[token.shard]
+  Placement { shift: shard.apply(point.of_dot(token.dot)), scale: shard.scale }
 }

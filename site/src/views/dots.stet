@@ -1,5 +1,5 @@
 // The cats and dogs.
-import ../picture/artwork { Drop, Face }
+import ../picture/artwork { Arrowhead, Drop, Face }
 import ../picture/tokens { Token, tokens_of }
 import ../state/display
 import ../state/editor
@@ -29,6 +29,12 @@ pub view Dots() {
       </Placed>
     }
   </g>
+
+  // The arrowheads are drawn twice, so that where two cross, neither covers the other's rim.
+  if spinner.turning_count == 0 {
+    <g class="arrowheads"><Arrowheads tokens={@tokens}/></g>
+    <g class="arrowheads rims"><Arrowheads tokens={@tokens}/></g>
+  }
 }
 
 view Pointers(token: Token) {
@@ -41,4 +47,14 @@ view Pointers(token: Token) {
       <Drop pointer={pointer} tint={token.tint}/>
     }
   </Placed>
+}
+
+view Arrowheads(tokens: [Token]) {
+  for token in tokens if token.pointers.any(pointer => pointer.is_exactly_on) {
+    <Placed at={display.place_token(token)} class.chosen={editor.chosen?.id == token.id}>
+      for i, pointer in token.pointers key i {
+        if pointer.is_exactly_on { <Arrowhead degrees={pointer.degrees} tint={token.tint}/> }
+      }
+    </Placed>
+  }
 }
