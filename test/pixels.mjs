@@ -34,6 +34,37 @@ function dropsPoint(colorAt) {
   });
 }
 
+// Each shard shows its own color somewhere, though perhaps lighter or darker. Drops have that color
+// too, so this looks only where no dot is near.
+function shardsShow(colorAt) {
+  function isShadeOf(seen, tint) {
+    const [a, b] = [seen, tint].map(([r, g, b]) => [r, g, b].map((part) => part - (r + g + b) / 3));
+    const [strength, full] = [Math.hypot(...a), Math.hypot(...b)];
+    return strength > 0.4 * full && a[0] * b[0] + a[1] * b[1] + a[2] * b[2] > 0.98 * strength * full;
+  }
+
+  const dots = [...document.querySelectorAll("#map .dot")].map((dot) => dot.getScreenCTM().inverse());
+  return [...document.querySelectorAll("#map .glass")].flatMap((glass, index) => {
+    const tint = glass.getAttribute("fill").match(/\w\w/g).map((part) => parseInt(part, 16));
+    const corners = [...glass.points];
+    const between = (a, b, part) => new DOMPoint(a.x + (b.x - a.x) * part, a.y + (b.y - a.y) * part);
+    const toScreen = glass.getScreenCTM();
+    const isClear = (at) => dots.map((dot) => at.matrixTransform(dot)).every(({ x, y }) => Math.hypot(x, y) > 35);
+    let isCovered = true;
+    for (const [i, corner] of corners.entries()) {
+      const opposite = corners[(i + (corners.length >> 1)) % corners.length];
+      for (let step = 1; step < 40; step++) {
+        const at = between(corner, opposite, step / 40);
+        if (!isClear(at.matrixTransform(toScreen))) continue;
+        if (isShadeOf(colorAt(glass, at.x, at.y), tint)) return [];
+        isCovered = false;
+      }
+    }
+
+    return isCovered ? [] : [`shard ${index + 1} doesn't show its color`];
+  });
+}
+
 await withTab(async (tab) => {
   async function expectSeen(what, layout, checks) {
     await tab.click(layout);
@@ -67,4 +98,8 @@ await withTab(async (tab) => {
 
   await tab.visit("/?map=d7dwdwdweldw-");
   await expectSeen("Three cats side by side", "Whole", [facesShow, dropsPoint]);
+
+  await tab.click("One street");
+  await tab.click("Cut again");
+  await expectSeen("A street with two hairlines", "Apart", [shardsShow]);
 });
