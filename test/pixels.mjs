@@ -79,8 +79,8 @@ await withTab(async (tab) => {
     do {
       const what = `${map}, round ${++round}`;
       await expectSeen(what, "Whole", [facesShow, dropsPoint]);
-      await expectSeen(what, "Apart", [facesShow, dropsPoint]);
-      await expectSeen(what, "Lined up", [facesShow]);
+      await expectSeen(what, "Apart", [facesShow, dropsPoint, shardsShow]);
+      await expectSeen(what, "Lined up", [facesShow, shardsShow]);
     } while (await tab.click("Cut again"));
   }
 
