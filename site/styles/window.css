@@ -35,8 +35,8 @@
 .rounds-4 .lead { stroke-width: 4.5 }
 .rounds-5 .lead { stroke-width: 3.5 }
 
-/* A loose shard has a bright edge in place of lead, which keeps even a hairline in sight. */
-.map:not(.layout-whole) .lead { stroke: #ffffff80; stroke-width: 1; vector-effect: non-scaling-stroke }
+/* A loose shard has a bright edge of its own color in place of lead. That's all that a hairline shows. */
+.map:not(.layout-whole) .lead { stroke: color-mix(in srgb, currentColor 85%, white); stroke-width: 2; vector-effect: non-scaling-stroke }
 
 .stone { fill: var(--stone); stroke: #3d3753; stroke-width: 3 }
 .petal { fill-opacity: 0.7; stroke: var(--lead); stroke-width: 3 }

@@ -24,7 +24,7 @@ pub view Panes() {
 view Pane(edges: List<Edge>, is_lit: Bool) {
   live points = within(edges).points()
 
-  <g class="pane" class.unlit={not is_lit}>
+  <g class="pane" class.unlit={not is_lit} style.color={tint_of(edges).color}>
     <polygon class="glass" fill={tint_of(edges).color} points={@points}/>
     <polygon class="streets" fill="url(#streets)" points={@points}/>
     <polygon class="lead" fill="url(#sheen)" points={@points}/>
