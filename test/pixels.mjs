@@ -65,6 +65,16 @@ function shardsShow(colorAt) {
   });
 }
 
+// With nothing near it, a drop's round part shows too. This also fails if the page renames what the
+// other checks look for, which would leave them nothing to check.
+function loneDropShows(colorAt) {
+  const counts = [".dot", ".pointer.exact", ".glass"].map((name) => document.querySelectorAll(`#map ${name}`).length);
+  if (`${counts}` !== "1,1,2") return [`the dots, drops and shards number ${counts}`];
+  const drop = document.querySelector("#map .pointer.exact");
+  const [fill, rim] = [colorAt(drop, -14.5, 0), colorAt(drop, -18, 0)];
+  return `${fill}` === "184,33,79" && `${rim}` === "255,255,255" ? [] : [`the drop is ${fill} with a rim of ${rim}`];
+}
+
 await withTab(async (tab) => {
   async function expectSeen(what, layout, checks) {
     await tab.click(layout);
@@ -95,6 +105,9 @@ await withTab(async (tab) => {
     await tab.visit(`/?map=${"dwdw".repeat(cats)}-${"dwdw".repeat(dogs)}`);
     await expectEachRoundSeen(`A throng of ${cats + dogs}`);
   }
+
+  await tab.visit("/?map=dwdw-");
+  await expectSeen("A lone cat", "Whole", [loneDropShows]);
 
   await tab.visit("/?map=d7dwdwdweldw-");
   await expectSeen("Three cats side by side", "Whole", [facesShow, dropsPoint]);
