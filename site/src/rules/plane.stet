@@ -20,7 +20,11 @@ pub fn Crowd.of_kind(self, kind: Kind) -> [Dot] {
   }
 }
 
-pub fn Crowd.size(self) -> Int { @cats.size + @dogs.size }
+pub fn Crowd.size(self) -> Int {
+  claim result == Kind.all.sum(kind => @of_kind(kind).size)
+
+  @cats.size + @dogs.size
+}
 
 // This is wide enough for every direction that the search can reach, as theorem.stet proves.
 pub type Component = Int where -32_768 <= it <= 32_768

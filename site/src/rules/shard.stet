@@ -69,6 +69,8 @@ pub fn Split.new(piece: Shard) -> Split {
 }
 
 pub fn Split.half(self, side: Side) -> read Shard {
+  claim result.edges == @piece.edges + [Edge { cut: @cut, side }]
+
   if side == :behind { @behind } else { @ahead }
 }
 
