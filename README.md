@@ -11,7 +11,7 @@ It's written in Stet, whose pages are experimental. It has only been tried in Ch
 
     stet run --watch    # serves it at http://127.0.0.1:8080
     stet prove
-    stet test
+    stet test           # add --scripts to check the pixels too
     stet release        # writes the site to site/dist
 
 ## The rules, and what's proved
@@ -24,7 +24,7 @@ These are proved for any dots with whole coordinates from -500 to 500, even if t
 4. **Each round divides the shards of the round before,** so 2 and 3 hold for every cut in the window. A shard keeps its earlier edges, its dots are within them, and any two shards have a cut between them.
 5. **No dot is lost or doubled** between the shards, or in the list of dots that's drawn.
 6. **Odd dots never pile up.** After any round, any two shards are within one of each other in cats, in dogs and in total. On a map with two dots or more, every shard gets one, up to the last round that's allowed.
-7. **A dot on a line is assigned.** In the list that's drawn, it has a white-rimmed drop for each edge of its shard that it's exactly on, from whichever round, and it has that shard's tint. No two shards have the same tint.
+7. **A dot on a line is assigned.** In the list that's drawn, it has a white-rimmed drop for each edge of its shard that it's exactly on, from whichever round, and it has that shard's tint. No two shards have the same tint. Which way a drop points, and what color a tint is, are only tested.
 
 These are proved for every town, however it was edited or loaded:
 
@@ -34,6 +34,7 @@ These are proved for every town, however it was edited or loaded:
 The proofs end at the town, the list of shards and the list of dots to draw. No claim covers a view or a handler. The rest is only tested:
 
 - **That the page draws those lists truly.** A judge (`picture/judge.tests`) works out which pane has each dot from the shapes and the drops alone, so it also checks which way a drop points. Page tests read the picture back for it, and check the shares, the blades and the captions. They cover every scene, round and layout, a full map, a map that's being edited, and random use. Without a page, it also judges thousands of generated maps.
+- **That it can be seen.** `test/pixels.mjs` reads screenshots of every scene and three packed maps, in each round and layout. It looks for every face, the point of every white-rimmed drop, and the color of every loose shard that its dots don't cover. It doesn't ask whether two tints are easy to tell apart.
 - **That an edit is carried out.** The claims would allow a town that refused every new dot, or put it far from its spot.
 - What "on the map" and "apart" mean. They're two formulas in `town.stet` that the code and the claims share, so tests measure them again.
 - That cutting again moves no earlier cut, and that the page offers just the rounds that are allowed.
@@ -41,18 +42,28 @@ The proofs end at the town, the list of shards and the list of dots to draw. No 
 - Dragging, painting, Undo, the keys and links.
 - That a cut is eased toward the angle with the most room. It's proved to still halve both.
 
-No test sees pixels. So a style that made the drops transparent would get through, and so would two tints that were merely alike.
-
 ## What the brief left open
 
-- A dot on a line sits in a drop of its shard's color, which points to that shard. The drop has a white rim if the dot is exactly on the line, and a faint one if it only grazes it. Drops are hidden while a blade turns, and in the line-up.
+- A dot on a line sits in a drop of its shard's color, which points to that shard. The drop has a white rim if the dot is exactly on the line, and a faint one if it only grazes it. A white-rimmed drop also has an arrowhead, which is drawn over its neighbors' faces. Drops are hidden while a blade turns, and in the line-up.
 - A spare cat and a spare dog go to opposite sides.
 - If several cuts would do, the blade takes the first that it meets. So a cut can jump when a dot is dragged.
 - The blade on the screen retraces the search's real tries, leaving out all but the first few swings back. It doesn't start by itself for someone who has asked for less motion.
 - A map holds up to 128 of each kind, and is cut again only if every shard would get a dot.
-- If a piece's dots all lie along its edge, one half can be a hairline with no area. Try "One street".
+- If a piece's dots all lie along its edge, one half can be a hairline with no area. It shows its color once the shards are apart or lined up. Try "One street".
 - In the line-up each shard is scaled to fit its card, which gives its real share of the map.
-- The map is kept in the address and nowhere else. Undo covers the dots, and Mend takes back cuts.
+- The chart shows the search's half turn, moved along if the cut was eased past one of its ends.
+- The map is kept in the address and nowhere else. A finished edit is written at once, or within 300 ms if it closely follows another. A damaged link stays in the address until the first edit, or Share.
+- Undo covers the last 200 changes to the dots, and Mend takes back cuts. A drag or a held key is one change.
+
+## Questions for the owner
+
+- **Should the whole window show its hairlines?** They're under the lead, so "One street" at 4 shards looks like 2, and a hairline's dots point both ways. Widening them would put glass where there's none.
+- **Should drops stay while a blade is turned by hand?** All of them are hidden until it's back on its cut, even those of other pieces.
+- **Are 32 tints enough to name the shards?** Some are close, such as fern and moss, though not the two halves of a cut. Numbers on the shards and drops wouldn't depend on color, but would crowd the picture.
+- **Should a faint drop have an arrowhead too?** Its dot is strictly inside its shard, but a neighbor can hide its point.
+- **Should a replaced map outlast a reload?** After Clear, a scene or a surprise, only Undo has the old map, and a reload empties Undo. Each could be a step in the browser's history instead.
+- **Should links carry a count?** One that's cut off just between two dogs opens with fewer dogs, and no warning. Catching that would change the links' format.
+- **Should the keys have a finer step?** They move a dot by 8 or 50 units, so half of the rows and columns are out of its reach.
 
 ## The code
 
