@@ -63,7 +63,7 @@ The proofs end at the town, the list of shards and the list of dots to draw. No 
 - **Should a faint drop have an arrowhead too?** Its dot is strictly inside its shard, but a neighbor can hide its point.
 - **Should a replaced map outlast a reload?** After Clear, a scene or a surprise, only Undo has the old map, and a reload empties Undo. Each could be a step in the browser's history instead.
 - **Should links carry a count?** One that's cut off just between two dogs opens with fewer dogs, and no warning. Catching that would change the links' format.
-- **Should the keys have a finer step?** They move a dot by 8 or 50 units, so half of the rows and columns are out of its reach.
+- **Should the keys have a finer step?** They move a dot by 8 or 50 units, so on open glass it skips every other row and column.
 
 ## The code
 
