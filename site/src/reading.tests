@@ -2,6 +2,10 @@
 import test_tabs { BrowserTab, becomes_true, css, open_tab }
 import ./map/point { Point }
 
+// The link of "Odd numbers", without its rounds.
+pub const odd_link =
+  "/?map=3vhedjga4n8sc9f7h96l8za08tedfjfbc3mj9khpch5k-b07ha7bah6fqg7jvhskjnbewi5cv"
+
 pub fn map() -> Text { css("#map") }
 
 // Opens the page, and lets the first search play out.
@@ -47,3 +51,8 @@ pub fn dot_position(tab: BrowserTab, n: Int) -> Point {
 }
 
 pub fn summary(tab: BrowserTab) -> Text { tab.texts(css(".summary")).join("") }
+
+// How many cats and dogs are drawn.
+pub fn census(tab: BrowserTab) -> (Int, Int) {
+  (tab.count(css(".dot.cat")), tab.count(css(".dot.dog")))
+}
