@@ -1,10 +1,10 @@
 // The browser's Back and Forward.
-import test_tabs { css, wait }
+import test_tabs { BrowserTab, css, open_tab, wait }
 import ./map/link
 import ./map/point { Point }
 import ./map/scenes { Scene }
 import ./reading {
-  census, click_at, dot_position, drag_through, finish_search, odd_link, open_settled, summary,
+  census, click_at, dot_position, drag_through, finish_search, map, odd_link, open_settled, summary,
 }
 
 with test_tabs
@@ -54,4 +54,94 @@ test "Undo takes back a Back, and the address follows" {
   expect census(tab) == (64, 32)
   wait(301ms)
   expect tab.address() == "/?map={link.write(Scene.spiral.town())}&rounds=1"
+}
+
+// The counts and the shapes of the panes, which is enough to tell one map from another.
+data Sight { census: (Int, Int), panes: List<Text?> }
+
+fn look(tab: BrowserTab) -> Sight {
+  tab.press("escape")
+  Sight {
+    census: census(tab),
+    panes: List.filled_by(
+      tab.count(css(".pane")),
+      i => tab.attribute(css(".panes > :nth-child({i + 1}) .glass"), "points"),
+    ),
+  }
+}
+
+table Replacement | button: Str {
+  clear           | "Clear"
+  surprise        | "Surprise me"
+  first_scene     | "Lopsided town"
+  small_scene     | "One street"
+}
+
+table Change | key: Str {
+  add        | "c"
+  remove     | "delete"
+  cut        | "x"
+  mend       | "m"
+  undo       | "ctrl+z"
+  redo       | "ctrl+shift+z"
+}
+
+type Step = replace(Replacement) | change(Change) | share | back | forward | reload
+type Steps = List<Step> where 4 <= it.size <= 12
+
+// What each step of the browser's history should show. An edit may take 300 ms to get there.
+data Trail { sights: List<Sight>, at: Int = 0, may_lag: Bool = false }
+
+fn Trail.go(edit self, tab: BrowserTab, by: Int) {
+  if @may_lag { wait(301ms) }
+  @may_lag = false
+  @at += by
+  if by < 0 { tab.back() } else if by > 0 { tab.forward() } else { tab.reload() }
+  expect look(tab) == @sights[@at]
+}
+
+fn Trail.follow(edit self, tab: BrowserTab, step: Step) {
+  match step {
+    :replace(how) => {
+      if tab.is_disabled(how.button) { return }
+
+      // A key does it, since the browser's steps mustn't merge for want of a click between them.
+      tab.press_in(how.button, "enter")
+      sight = look(tab)
+      if sight == @sights[@at] { return }
+      self = Trail { sights: @sights[..=@at] + [sight], at: @at + 1 }
+    }
+    :change(how) => {
+      tab.press_in(map(), how.key)
+      @sights[@at] = look(tab)
+      @may_lag = true
+    }
+    :share => tab.click("Share")
+    :back => if @at > 0 { @go(tab, -1) }
+    :forward => if @at + 1 < @sights.size { @go(tab, 1) }
+    :reload => @go(tab, 0)
+  }
+}
+
+type Start = no_link | linked | damaged
+
+test "every map that was replaced is a step back as it was last seen, and nothing else is" (
+  start: Start,
+  steps: Steps,
+) {
+  set_time_limit(2m)
+  tab = open_tab("/?before")
+  tab.set_frame_rate(4)
+  tab.visit(match start {
+    :no_link => "/"
+    :linked => "{odd_link}&rounds=2"
+    :damaged => "/?map=dwd&rounds=2"
+  })
+
+  var trail = Trail { sights: [look(tab)] }
+  for step in steps { trail.follow(tab, step) }
+  while trail.at + 1 < trail.sights.size { trail.go(tab, 1) }
+  while trail.at > 0 { trail.go(tab, -1) }
+  tab.back()
+  expect tab.address() == "/?before"
 }
