@@ -5,6 +5,7 @@ However lopsided a town's cats and dogs are, one straight line halves both. This
 - **Drag a dot,** and the cuts follow. The tools add and erase dots, and there are scenes to start from.
 - **Cut again** halves every piece, up to 32 shards. **Apart** and **Lined up** show what each one holds.
 - **Drag along the chart** to turn the blade yourself, and see why half a turn is always enough.
+- **Back** in the browser returns to a map that Clear, a scene or a surprise replaced.
 - **Share** copies a link to your map, and **Help** lists the keys.
 
 It's written in Stet, whose pages are experimental. It has only been tried in Chromium. It needs Node 22.15 or later to run, and Chromium for some tests.
@@ -31,7 +32,7 @@ These are proved for every town, however it was edited or loaded:
 8. **Dots stay on the map and at least 25 units apart,** with ids of their own, and at most 128 of a kind.
 9. **Adding, moving or removing a dot leaves every other dot as it was.**
 
-The proofs end at the town, the list of shards and the list of dots to draw. No claim covers a view or a handler. The rest is only tested:
+The proofs end at the town, the list of shards and the list of dots to draw. No claim says what a view draws. The rest is only tested:
 
 - **That the page draws those lists truly.** A judge (`picture/judge.tests`) works out which pane has each dot from the shapes and the drops alone, so it also checks which way a drop points. Page tests read the picture back for it, and check the shares, the blades and the captions. They cover every scene, round and layout, a full map, a map that's being edited, and random use. Without a page, it also judges thousands of generated maps.
 - **That it can be seen.** `test/pixels.mjs` reads screenshots of every scene and three packed maps, in each round and layout. It looks for every face, the point of every white-rimmed drop, and the color of every loose shard that its dots don't cover. It doesn't ask whether two tints are easy to tell apart.
@@ -40,6 +41,7 @@ The proofs end at the town, the list of shards and the list of dots to draw. No 
 - That cutting again moves no earlier cut, and that the page offers just the rounds that are allowed.
 - The faint drops, the blade's motion, the card's counts, the chart and the line-up.
 - Dragging, painting, Undo, the keys and links.
+- That Back brings back a replaced map. A claim in `app.stet` only stops other code from calling `replace_town`. Random steps are checked against what was seen at each.
 - That a cut is eased toward the angle with the most room. It's proved to still halve both.
 
 ## What the brief left open
@@ -53,7 +55,9 @@ The proofs end at the town, the list of shards and the list of dots to draw. No 
 - In the line-up each shard is scaled to fit its card, which gives its real share of the map.
 - The chart shows the search's half turn, moved along if the cut was eased past one of its ends.
 - The map is kept in the address and nowhere else. A finished edit is written at once, or within 300 ms if it closely follows another. A damaged link stays in the address until the first edit, or Share.
-- Undo covers the last 200 changes to the dots, and Mend takes back cuts. A drag or a held key is one change.
+- Clear, a scene and Surprise me are each one step in the browser's history, unless they leave the map as it was. The earlier step keeps its last edit and its number of shards. Edits, Cut again, Mend, Undo, Redo and Share add no step. Chromium keeps only 50 steps. After some 50 changes of address in ten seconds, Stet's router also skips a map that's replaced within half a second.
+- An address that Back or Forward reaches shows what it would if opened afresh: in Whole, with the Move tool, and with a warning if it's damaged. If they outrun an edit's 300 ms, only Undo has that edit.
+- Undo covers the last 200 changes to the dots, and Mend takes back cuts. A drag or a held key is one change. So is a Clear, a scene, a surprise, or a Back or Forward that changes the dots.
 
 ## Questions for the owner
 
@@ -61,7 +65,6 @@ The proofs end at the town, the list of shards and the list of dots to draw. No 
 - **Should drops stay while a blade is turned by hand?** All of them are hidden until it's back on its cut, even those of other pieces.
 - **Are 32 tints enough to name the shards?** Some are close, such as fern and moss, though not the two halves of a cut. Numbers on the shards and drops wouldn't depend on color, but would crowd the picture.
 - **Should a faint drop have an arrowhead too?** Its dot is strictly inside its shard, but a neighbor can hide its point.
-- **Should a replaced map outlast a reload?** After Clear, a scene or a surprise, only Undo has the old map, and a reload empties Undo. Each could be a step in the browser's history instead.
 - **Should links carry a count?** One that's cut off just between two dogs opens with fewer dogs, and no warning. Catching that would change the links' format.
 - **Should the keys have a finer step?** They move a dot by 8 or 50 units, so on open glass it skips every other row and column.
 

@@ -1,6 +1,8 @@
+import browser
 import widgets/toasts
 import ./state/address
 import ./state/commands
+import ./state/editor
 import ./state/spinner
 import ./views/balance { Balance }
 import ./views/cutting { Cutting }
@@ -9,9 +11,13 @@ import ./views/maps { Maps }
 import ./views/tools { Tools }
 import ./views/window { Stage }
 
+// Nothing replaces the map but a step in the browser's history, or a move along it.
+claim never uses editor.replace_town except [address.step_to, address.return_to_linked_map]
+
 task begin {
   address.open_linked_map()
   spinner.show_search()
+  browser.window.on_popstate(_ => commands.follow_history())
 }
 
 view Page() {

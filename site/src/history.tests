@@ -56,6 +56,72 @@ test "Undo takes back a Back, and the address follows" {
   expect tab.address() == "/?map={link.write(Scene.spiral.town())}&rounds=1"
 }
 
+test "a Back that changes only the cuts leaves nothing more to undo" {
+  tab = open_settled("{odd_link}&rounds=1")
+
+  // This leaves a gap in the ids, which the link doesn't keep.
+  tab.press_in(map(), "delete")
+  for control in ["Clear", "Undo", "Cut again"] { tab.click(control) }
+  wait(301ms)
+  tab.back()
+  expect census(tab) == (10, 7) and tab.count(css(".pane")) == 2
+  tab.click("Undo")
+  expect census(tab) == (11, 7) and tab.is_disabled("Undo")
+}
+
+test "an edit that Back outruns is written over no other map, and Undo has it" {
+  tab = open_settled()
+  tab.click("Odd numbers")
+  for _ in 0..2 { tab.press_in(map(), "c") }
+  tab.back()
+  wait(1s)
+  expect census(tab) == (48, 32) and tab.address() == "/"
+  tab.click("Undo")
+  expect census(tab) == (13, 7)
+}
+
+test "Back ends a drag, which Undo can still bring back" {
+  tab = open_settled("/?map=dwdw-&rounds=1")
+  tab.click("Odd numbers")
+  drag_through(tab, [dot_position(tab, 1), Point { y: 410.0 }])
+  tab.back()
+  tab.point_at(map(), 200.0, 0.0)
+  tab.pointer_up()
+  expect census(tab) == (1, 0) and dot_position(tab, 1) == Point {}
+  tab.click("Undo")
+  expect census(tab) == (11, 7) and dot_position(tab, 1) == Point { y: 410.0 }
+}
+
+test "an address that Back reaches shows what it would in a new tab, and is left alone" {
+  set_time_limit(2m)
+  address = each("/", "{odd_link}&rounds=3", "{odd_link}&rounds=99", "/?map=dwd&rounds=3")
+  tab = open_settled(address)
+  for control in ["Spiral", "Cut again", "Next piece", "Erase"] { tab.click(control) }
+  tab.press_in(map(), "n")
+  for control in ["Lined up", "Help"] { tab.click(control) }
+
+  // Any warning from the first visit has gone by then.
+  wait(11s)
+  tab.back()
+  expect summary(tab).starts_with("Turning")
+  fresh = open_settled(address)
+  finish_search(tab)
+  expect tab.screen() == fresh.screen().replace("[Undo, disabled]", "[Undo]")
+  expect look(tab) == look(fresh) and tab.address() == address
+}
+
+test "Back to the same address still forgets the cuts that its link doesn't have" {
+  tab = open_settled("{odd_link}&rounds=4")
+  tab.click("One street")
+  for control in ["Clear", "Undo"] { tab.click(control) }
+  wait(301ms)
+  street = tab.address()
+  tab.back()
+  expect tab.address() == street
+  tab.click("Spiral")
+  expect tab.count(css(".pane")) == 8
+}
+
 // The counts and the shapes of the panes, which is enough to tell one map from another.
 data Sight { census: (Int, Int), panes: List<Text?> }
 

@@ -1,8 +1,10 @@
-// The address follows the map, so a reload keeps it and a link shares it.
+// The address follows the map, so a reload keeps it and a link shares it. An edit writes over
+// it, but a whole new map is a step in the browser's history.
 import browser
 import router
 import widgets/toasts
 import ../map/link
+import ../map/town { Town }
 import ../rules/mosaic { Rounds }
 import ./editor
 
@@ -15,21 +17,45 @@ live wanted = (link.write(editor.town), editor.rounds)
 var kept = @wanted
 
 pub fn open_linked_map() {
-  text = router.query("map") else return
-  town = link.read_town(text) else return toasts.show(
-    "That link is damaged, so here's the usual town.",
-    kind: :warning,
-    duration: 10s,
-  )
+  (town, rounds) = read_address()
+  editor.start_with(town, rounds)
+  @kept = @wanted
+}
 
-  editor.start_with(town, Rounds.of(router.query("rounds")?.to_int() else 1) else 1)
+// For an address that Back or Forward has reached.
+pub fn return_to_linked_map() {
+  (town, rounds) = read_address()
+  editor.return_to(town, rounds)
+  @kept = @wanted
+}
+
+fn read_address() -> (Town, Rounds) {
+  text = router.query("map") else return (editor.first_town, 1)
+  town = link.read_town(text) else {
+    toasts.show("That link is damaged, so here's the usual town.", kind: :warning, duration: 10s)
+    return (editor.first_town, 1)
+  }
+
+  (town, Rounds.of(router.query("rounds")?.to_int() else 1) else 1)
+}
+
+pub fn step_to(take town: Town) {
+  // The old map's last edit may still be waiting its turn, and this is its last chance.
+  if @kept != @wanted { keep_in_address() }
+  editor.replace_town(town)
+  if @kept == @wanted { return }
+  router.step(wanted_address())
   @kept = @wanted
 }
 
 fn keep_in_address() {
-  (map, rounds) = @wanted
-  router.replace("?map={map}&rounds={rounds}")
+  router.replace(wanted_address())
   @kept = @wanted
+}
+
+fn wanted_address() -> Href {
+  (map, rounds) = @wanted
+  "?map={map}&rounds={rounds}"
 }
 
 pub action copy_link() {

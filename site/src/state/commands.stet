@@ -2,6 +2,7 @@
 import widgets/shortcuts { Command, Listener }
 import ../map/scenes
 import ../map/town { Town }
+import ./address
 import ./display { Layout }
 import ./editor
 import ./hand
@@ -37,7 +38,7 @@ pub fn mend() {
 }
 
 pub fn open_map(take town: Town) {
-  editor.replace_town(town)
+  address.step_to(town)
   spinner.show_search()
 }
 
@@ -45,8 +46,17 @@ pub fn surprise() { open_map(scenes.surprise(Random.below(1_000_000_000))) }
 
 // An empty map is only good for adding to, so this picks up the cats' tool too.
 pub fn clear() {
-  editor.replace_town(Town())
+  address.step_to(Town())
   hand.choose(:cats)
+}
+
+// After Back or Forward, the page is as it would be if opened there, except that Undo remembers.
+pub fn follow_history() {
+  address.return_to_linked_map()
+  hand.choose(:move)  // This gathers the shards too.
+  set_help(false)
+  spinner.watch_first()
+  spinner.show_search()
 }
 
 pub fn set_help(is_open: Bool) { @is_help_open = is_open }

@@ -1,12 +1,13 @@
 // The map and how often it's cut. All else on the page is worked out from these.
 import extra/undo { History }
+import ../map/link
 import ../map/point { Point }
 import ../map/scenes { Scene }
 import ../map/town { Town }
 import ../rules/mosaic { Rounds, cut_up, rounds_possible }
 import ../rules/plane { Dot, Kind }
 
-const first_town = Scene.lopsided.town()
+pub const first_town = Scene.lopsided.town()
 
 pub var town = first_town
 
@@ -37,6 +38,14 @@ pub live can_redo = @history.can_redo()
 pub fn start_with(take linked: Town, linked_rounds: Rounds) {
   @town = linked
   @rounds_wanted = linked_rounds
+  @chosen_id = 0
+}
+
+// Begins again from another link. That's a step to undo if it changes the dots, whatever their ids.
+pub fn return_to(take linked: Town, linked_rounds: Rounds) {
+  end_stroke()
+  if link.write(linked) != link.write(@town) { replace_town(linked) }
+  start_with(linked, linked_rounds)
 }
 
 pub fn cut_again() {

@@ -44,6 +44,8 @@ pub fn turn_by_hand(degrees: Int) {
   }
 }
 
+pub fn watch_first() { @chosen_piece = 0 }
+
 pub fn watch_next(step: Int) {
   if @motion is :by_hand(_) { rest() }
   @chosen_piece = (@watched + step).floor_mod(editor.window.splits.size)
