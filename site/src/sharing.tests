@@ -1,8 +1,12 @@
-import test_tabs { BrowserTab, css, wait }
+import test_tabs { BrowserTab, css, open_tab, wait }
 import ./map/point { Point }
-import ./reading { click_at, drag_through, finish_search, map, open_settled, summary }
+import ./reading {
+  census, click_at, drag_through, finish_search, map, odd_link, open_settled, summary,
+}
 
 with test_tabs
+
+const warning = "That link is damaged, so here's the usual town."
 
 test "the map and its cuts outlast a reload" {
   tab = open_settled()
@@ -28,8 +32,28 @@ test "Share copies a link to the map as it is at that moment" {
 
 test "a damaged link says so, and shows the usual town" {
   tab = open_settled("/?map=dwd&rounds=3")
-  expect tab.is_visible("That link is damaged, so here's the usual town.")
+  expect tab.is_visible(warning)
   expect tab.count(css(".dot")) == 80
+}
+
+fn expect_damaged(address: Str) {
+  tab = open_tab(address)
+  tab.set_frame_rate(4)
+  wait(400ms)
+  expect census(tab) == (48, 32) and tab.count(css(".pane")) == 2
+  expect tab.is_visible(warning) and tab.address() == address
+}
+
+test "every shorter beginning of a scene's link is damaged" {
+  set_time_limit(2m)
+  whole = "{odd_link}&rounds=1"
+  expect_damaged(whole.first_bytes(each("/?map=".size..whole.size)))
+}
+
+test "a whole link has no warning, even if its map is empty" {
+  (address, dots) = each(("{odd_link}&rounds=1", (11, 7)), ("/?map=-&rounds=1", (0, 0)))
+  tab = open_tab(address)
+  expect census(tab) == dots and not tab.is_visible(warning)
 }
 
 test "a link can't ask for more cuts than its dots allow" {
