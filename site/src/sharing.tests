@@ -1,8 +1,13 @@
+import sim
 import test_tabs { BrowserTab, css, open_tab, wait }
+import ./map/link
 import ./map/point { Point }
+import ./map/town { Town }
 import ./reading {
   census, click_at, drag_through, finish_search, map, odd_link, open_settled, summary,
 }
+import ./rules/mosaic { Rounds }
+import ./rules/plane { Coordinate, Kind }
 
 with test_tabs
 
@@ -48,6 +53,22 @@ test "every shorter beginning of a scene's link is damaged" {
   set_time_limit(2m)
   whole = "{odd_link}&rounds=1"
   expect_damaged(whole.first_bytes(each("/?map=".size..whole.size)))
+}
+
+test "any link that the page writes opens with all its dots, and is damaged if it's cut short" (
+  dots: List<(Kind, Coordinate, Coordinate)>,
+  rounds: Rounds,
+) {
+  set_time_limit(2m)
+  var town = Town()
+  for (kind, x, y) in dots { town.add(kind, Point { x: F64(x), y: F64(y) }) }
+  tab = open_tab("/?map={link.write(town)}&rounds={rounds}")
+  tab.click("Share")
+  written = tab.address()
+  tab.reload()
+  expect census(tab) == (town.crowd.cats.size, town.crowd.dogs.size)
+  expect written.contains("={link.write(town)}&") and not tab.is_visible(warning)
+  expect_damaged(written.first_bytes(written.size - 1 - Sim.below(written.size - "/?map=".size)))
 }
 
 test "a whole link has no warning, even if its map is empty" {
