@@ -54,7 +54,8 @@ The proofs end at the town, the list of shards and the list of dots to draw. No 
 - If a piece's dots all lie along its edge, one half can be a hairline with no area. It shows its color once the shards are apart or lined up. Try "One street".
 - In the line-up each shard is scaled to fit its card, which gives its real share of the map.
 - The chart shows the search's half turn, moved along if the cut was eased past one of its ends.
-- The map is kept in the address and nowhere else. A finished edit is written at once, or within 300 ms if it closely follows another. A damaged link stays in the address until the first edit, or Share.
+- The map is kept in the address and nowhere else. A finished edit is written at once, or within 300 ms if it closely follows another.
+- A damaged link gets a warning and the usual town, and stays in the address until the first edit, or Share. Every link that the page writes ends with its rounds, so one that has a map and no rounds, or empty rounds, counts as damaged. **A link that's written by hand needs its rounds too,** as in `?map=dwdw-&rounds=1`. Rounds such as 99 or x give one cut.
 - Clear, a scene and Surprise me are each one step in the browser's history, unless they leave the map as it was. The earlier step keeps its last edit and its number of shards. Edits, Cut again, Mend, Undo, Redo and Share add no step. Chromium keeps only 50 steps. After some 50 changes of address in ten seconds, Stet's router also skips a map that's replaced within half a second.
 - An address that Back or Forward reaches shows what it would if opened afresh: in Whole, with the Move tool, and with a warning if it's damaged. If they outrun an edit's 300 ms, only Undo has that edit.
 - Undo covers the last 200 changes to the dots, and Mend takes back cuts. A drag or a held key is one change. So is a Clear, a scene, a surprise, or a Back or Forward that changes the dots.
@@ -65,7 +66,6 @@ The proofs end at the town, the list of shards and the list of dots to draw. No 
 - **Should drops stay while a blade is turned by hand?** All of them are hidden until it's back on its cut, even those of other pieces.
 - **Are 32 tints enough to name the shards?** Some are close, such as fern and moss, though not the two halves of a cut. Numbers on the shards and drops wouldn't depend on color, but would crowd the picture.
 - **Should a faint drop have an arrowhead too?** Its dot is strictly inside its shard, but a neighbor can hide its point.
-- **Should links carry a count?** One that's cut off just between two dogs opens with fewer dogs, and no warning. Catching that would change the links' format.
 - **Should the keys have a finer step?** They move a dot by 8 or 50 units, so on open glass it skips every other row and column.
 
 ## The code

@@ -102,14 +102,14 @@ await withTab(async (tab) => {
 
   // Dots that a link stacks on one spot are packed round it, and odd numbers put some on every cut.
   for (const [cats, dogs] of [[7, 3], [31, 15], [127, 127]]) {
-    await tab.visit(`/?map=${"dwdw".repeat(cats)}-${"dwdw".repeat(dogs)}`);
+    await tab.visit(`/?map=${"dwdw".repeat(cats)}-${"dwdw".repeat(dogs)}&rounds=1`);
     await expectEachRoundSeen(`A throng of ${cats + dogs}`);
   }
 
-  await tab.visit("/?map=dwdw-");
+  await tab.visit("/?map=dwdw-&rounds=1");
   await expectSeen("A lone cat", "Whole", [loneDropShows]);
 
-  await tab.visit("/?map=d7dwdwdweldw-");
+  await tab.visit("/?map=d7dwdwdweldw-&rounds=1");
   await expectSeen("Three cats side by side", "Whole", [facesShow, dropsPoint]);
 
   await tab.click("One street");

@@ -87,7 +87,7 @@ test "an odd dog out sits on the line, and is marked with the side that gets it"
 }
 
 test "a full map says that it has no room for another cat, and still takes a dog" {
-  tab = open_settled("/?map={"dwdw".repeat(128)}-")
+  tab = open_settled("/?map={"dwdw".repeat(128)}-&rounds=1")
   tab.click("Cats")
   click_at(tab, clearing.x, clearing.y)
   expect tab.is_visible("There's no room for more than 128 cats.") and tab.is_disabled("Undo")

@@ -78,7 +78,7 @@ test "the picture keeps up with each edit, even in the middle of a drag" {
 }
 
 test "the drops are in sight, whole or apart" {
-  tab = open_settled("/?map=99dw-hhdw")
+  tab = open_settled("/?map=99dw-hhdw&rounds=1")
   tab.click(each("Whole", "Apart"))
   wait(2s)
   expect tab.is_visible(css(".for-cat .pointer")) and tab.is_visible(css(".for-dog .pointer"))

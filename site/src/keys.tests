@@ -8,7 +8,7 @@ import ./reading { click_at, dot_position, drag_through, finish_search, map, ope
 with test_tabs
 
 test "a map can be built with the keys alone" {
-  tab = open_settled("/?map=-")
+  tab = open_settled("/?map=-&rounds=1")
   tab.press_in(map(), "c")
   tab.press("shift+left")
   tab.press("up")
@@ -25,7 +25,7 @@ test "a map can be built with the keys alone" {
 }
 
 test "an arrow that's held down is one step to undo" {
-  tab = open_settled("/?map=dwdw-")
+  tab = open_settled("/?map=dwdw-&rounds=1")
   tab.focus(map())
   tab.key_down("right")
   for _ in 0..3 { tab.key_repeat("right") }
@@ -36,7 +36,7 @@ test "an arrow that's held down is one step to undo" {
 }
 
 test "Delete removes the dot that was last picked up" {
-  tab = open_settled("/?map=dwdwhhhh-")
+  tab = open_settled("/?map=dwdwhhhh-&rounds=1")
   click_at(tab, 129.0, 129.0)
   tab.press("delete")
   expect tab.count(css(".dot")) == 1 and dot_position(tab, 1) == Point {}
@@ -57,7 +57,7 @@ test "the shortcuts cut, lay out and mend" {
 }
 
 test "Undo in the middle of a drag takes back that drag, and ends it" {
-  tab = open_settled("/?map=dwdw-")
+  tab = open_settled("/?map=dwdw-&rounds=1")
   drag_through(tab, [Point {}, Point { x: 100.0 }])
   tab.press("ctrl+z")
   tab.point_at(map(), 200.0, 0.0)
@@ -74,7 +74,7 @@ test "the help opens and closes" {
 }
 
 test "P chooses the dot before, and the keys do nothing on an empty map" {
-  tab = open_settled("/?map=dwdwhhhh-9999")
+  tab = open_settled("/?map=dwdwhhhh-9999&rounds=1")
   tab.press_in(map(), "p")
   tab.press("down")
   expect dot_position(tab, 3) == Point { x: -167.0, y: -159.0 } and dot_position(tab, 1) == Point {}
@@ -94,7 +94,7 @@ test "R replays the search, and ? opens the help" {
 }
 
 test "a held arrow can be undone even if its first press was blocked" {
-  tab = open_settled("/?map={link.write(Scene.rivals.town())}")
+  tab = open_settled("/?map={link.write(Scene.rivals.town())}&rounds=1")
   home = dot_position(tab, 1)
   tab.focus(map())
   tab.key_down("right")
@@ -111,7 +111,7 @@ test "a held arrow can be undone even if its first press was blocked" {
 
 test "Undo brings back a full map that a held Delete has emptied" {
   set_time_limit(2m)
-  tab = open_settled("/?map={link.write(full_town())}")
+  tab = open_settled("/?map={link.write(full_town())}&rounds=1")
   tab.focus(map())
   tab.key_down("delete")
   for _ in 1..256 { tab.key_repeat("delete") }

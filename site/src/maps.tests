@@ -19,7 +19,7 @@ test "a scene replaces the map, and Undo brings the old one back" {
 
 test "dots on the line point into the glass of the color that the card names" {
   // A cat and a dog on a level line. The cat goes up to ruby, and the dog down to sapphire.
-  tab = open_settled("/?map=99dw-hhdw")
+  tab = open_settled("/?map=99dw-hhdw&rounds=1")
   expect tab.has_text(css(".verdict"), "1 cat goes to ruby and 1 dog goes to sapphire")
   expect numbers(tab, ".for-cat .pointer", "transform") == [270.0]
   expect numbers(tab, ".for-dog .pointer", "transform") == [90.0]

@@ -107,7 +107,7 @@ test "whatever the address is, only a change to the map or its cuts rewrites it"
 }
 
 test "a stroke outlasts a reload that comes straight after it" {
-  tab = open_settled("/?map=dwdw-")
+  tab = open_settled("/?map=dwdw-&rounds=1")
   tab.click("Dogs")
   drag_through(tab, [Point { x: 100.0 }, Point { x: 200.0 }, Point { x: 300.0 }])
   tab.pointer_up()
@@ -123,7 +123,7 @@ fn cats_in_address(tab: BrowserTab) -> Int { (tab.address().cut('-').0.size - "/
 // The gaps are the milliseconds before each new cat.
 test "an edit is in the address at once after a pause, and within 300 ms at any pace" (gaps: Gaps) {
   set_time_limit(2m)
-  tab = open_settled("/?map=-")
+  tab = open_settled("/?map=-&rounds=1")
   var ages = List<Int>()
   for gap in gaps {
     wait(Duration.from_ms(gap))
@@ -136,7 +136,7 @@ test "an edit is in the address at once after a pause, and within 300 ms at any 
 }
 
 test "a key that's held down doesn't change the address more often than browsers allow" {
-  tab = open_settled("/?map=-")
+  tab = open_settled("/?map=-&rounds=1")
   tab.focus(map())
   tab.key_down("c")
   var addresses = Set<Text>()

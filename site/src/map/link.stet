@@ -1,5 +1,6 @@
 // A map as text for an address: the cats, a hyphen, and the dogs. Each dot takes four characters,
 // which are two base-36 digits for each of its coordinates.
+import ../rules/mosaic { Rounds }
 import ../rules/plane { Dot }
 import ./point { Point }
 import ./town { Town }
@@ -10,6 +11,13 @@ const digits = "0123456789abcdefghijklmnopqrstuvwxyz"
 const offset = 500
 
 pub fn write(map: Town) -> Text { "{write_dots(map.crowd.cats)}-{write_dots(map.crowd.dogs)}" }
+
+// This is none if the link is damaged. Every link ends with its rounds, so one that has none has
+// been cut off, perhaps between two dots.
+pub fn read(map: Str, rounds: Str) -> (Town, Rounds)? {
+  if rounds.is_empty() { return none }
+  (try read_town(map), Rounds.of(rounds.to_int() else 1) else 1)
+}
 
 // This is none if the text is damaged, or has more dots than a map can hold.
 pub fn read_town(text: Str) -> Town? {

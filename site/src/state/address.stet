@@ -31,12 +31,10 @@ pub fn return_to_linked_map() {
 
 fn read_address() -> (Town, Rounds) {
   text = router.query("map") else return (editor.first_town, 1)
-  town = link.read_town(text) else {
+  link.read(text, router.query("rounds") else "") else {
     toasts.show("That link is damaged, so here's the usual town.", kind: :warning, duration: 10s)
-    return (editor.first_town, 1)
+    (editor.first_town, 1)
   }
-
-  (town, Rounds.of(router.query("rounds")?.to_int() else 1) else 1)
 }
 
 pub fn step_to(take town: Town) {
