@@ -2,7 +2,7 @@
 // Checks that what the page draws can really be seen. The page tests check where it's drawn.
 import { withTab } from "./support/browser.mjs";
 
-// Each check runs in the page, so it can use nothing else from this file.
+// Each check runs in the page, so it can use nothing else from this file but isShadeOf.
 
 // More than a third of each face shows its fur. Its eyes, ears and outline take up most of the rest.
 function facesShow(colorAt) {
@@ -34,15 +34,16 @@ function dropsPoint(colorAt) {
   });
 }
 
-// Each shard shows its own color somewhere, though perhaps lighter or darker. Drops have that color
-// too, so this looks only where no dot is near.
-function shardsShow(colorAt) {
-  function isShadeOf(seen, tint) {
-    const [a, b] = [seen, tint].map(([r, g, b]) => [r, g, b].map((part) => part - (r + g + b) / 3));
-    const [strength, full] = [Math.hypot(...a), Math.hypot(...b)];
-    return strength > 0.4 * full && a[0] * b[0] + a[1] * b[1] + a[2] * b[2] > 0.98 * strength * full;
-  }
+// Whether a color is a tint, though perhaps lighter or darker.
+function isShadeOf(seen, tint) {
+  const [a, b] = [seen, tint].map(([r, g, b]) => [r, g, b].map((part) => part - (r + g + b) / 3));
+  const [strength, full] = [Math.hypot(...a), Math.hypot(...b)];
+  return strength > 0.4 * full && a[0] * b[0] + a[1] * b[1] + a[2] * b[2] > 0.98 * strength * full;
+}
 
+// Each shard shows its own color somewhere. Drops have that color too, so this looks only where no
+// dot is near.
+function shardsShow(colorAt) {
   const dots = [...document.querySelectorAll("#map .dot")].map((dot) => dot.getScreenCTM().inverse());
   return [...document.querySelectorAll("#map .glass")].flatMap((glass, index) => {
     const tint = glass.getAttribute("fill").match(/\w\w/g).map((part) => parseInt(part, 16));
@@ -65,6 +66,25 @@ function shardsShow(colorAt) {
   });
 }
 
+// In the whole window, each shard shows a few square units of its color, or the note names it with a
+// swatch of that color. Nothing is excused for being under a dot.
+function shardsShowOrAreNamed(colorAt) {
+  const named = [...document.querySelectorAll(".too-thin .tint")].map((name) => getComputedStyle(name).borderLeftColor);
+  return [...document.querySelectorAll("#map .glass")].flatMap((glass, index) => {
+    const tint = glass.getAttribute("fill").match(/\w\w/g).map((part) => parseInt(part, 16));
+    if (named.includes(getComputedStyle(glass).fill)) return [];
+    const box = glass.getBBox();
+    let seen = 0;
+    for (let x = box.x; x < box.x + box.width; x++) {
+      for (let y = box.y; y < box.y + box.height; y++) {
+        if (glass.isPointInFill({ x, y }) && isShadeOf(colorAt(glass, x, y), tint) && ++seen === 7) return [];
+      }
+    }
+
+    return [`shard ${index + 1} is neither seen nor named`];
+  });
+}
+
 // With nothing near it, a drop's round part shows too. This also fails if the page renames what the
 // other checks look for, which would leave them nothing to check.
 function loneDropShows(colorAt) {
@@ -78,7 +98,7 @@ function loneDropShows(colorAt) {
 await withTab(async (tab) => {
   async function expectSeen(what, layout, checks) {
     await tab.click(layout);
-    for (const complaint of await tab.look(checks)) {
+    for (const complaint of await tab.look(checks, [isShadeOf])) {
       console.error(`${what}, ${layout}: ${complaint}`);
       process.exitCode = 1;
     }
@@ -88,7 +108,7 @@ await withTab(async (tab) => {
     let round = 0;
     do {
       const what = `${map}, round ${++round}`;
-      await expectSeen(what, "Whole", [facesShow, dropsPoint]);
+      await expectSeen(what, "Whole", [facesShow, dropsPoint, shardsShowOrAreNamed]);
       await expectSeen(what, "Apart", [facesShow, dropsPoint, shardsShow]);
       await expectSeen(what, "Lined up", [facesShow, shardsShow]);
     } while (await tab.click("Cut again"));
@@ -104,6 +124,13 @@ await withTab(async (tab) => {
   for (const [cats, dogs] of [[7, 3], [31, 15], [127, 127]]) {
     await tab.visit(`/?map=${"dwdw".repeat(cats)}-${"dwdw".repeat(dogs)}&rounds=1`);
     await expectEachRoundSeen(`A throng of ${cats + dogs}`);
+  }
+
+  // With a dot or two to a shard, the dots of a throng can cover one that the lead doesn't.
+  for (let dots = 32; dots < 44; dots++) {
+    const dogs = 3 * (dots % 6);
+    await tab.visit(`/?map=${"dwdw".repeat(dots - dogs)}-${"dwdw".repeat(dogs)}&rounds=5`);
+    await expectSeen(`A throng of ${dots} in 32 shards`, "Whole", [shardsShowOrAreNamed]);
   }
 
   await tab.visit("/?map=dwdw-&rounds=1");

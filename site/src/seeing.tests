@@ -2,6 +2,7 @@
 import test_tabs { BrowserTab, css }
 import ./map/point { Point }
 import ./picture/judge { Picture, SeenDot, SeenDrop, SeenPane, blur, expect_even }
+import ./picture/tints { Tint }
 import ./reading { dot_position, numbers, summary }
 import ./rules/plane { Crowd }
 
@@ -58,10 +59,14 @@ pub fn expect_fair(tab: BrowserTab, crowd: Crowd) -> ignorable List<Int> {
   expect_even(shares)
   (cats, dogs) = (wording(shares.map(it => it.0), "cat"), wording(shares.map(it => it.1), "dog"))
   expect summary(tab) == "{shares.size} shards, each with {cats} and {dogs}"
+  is_whole = tab.count(css("#map.layout-whole")) == 1
+  named = tab.texts(css(".too-thin .tint")).filter_map(name => Tint.from_name(name))
+  expect tab.is_visible(css(".too-thin")) == (is_whole and not named.is_empty())
   if is_lined_up {
     expect tab.texts(css(".holds.cat")) == shares.map(it => wording([it.0], "cat"))
     expect tab.texts(css(".holds.dog")) == shares.map(it => wording([it.1], "dog"))
-  } else if tab.count(css("#map.layout-whole")) == 1 {
+  } else if is_whole {
+    picture.expect_named(named.map(tint => "{tint.color}"))
     expect picture.dots.map(dot => dot.at) == (crowd.cats + crowd.dogs).map(point.of_dot)
     for piece in 0..shares.size / 2 { expect_halved(tab, picture, owners, piece) }
   }

@@ -95,9 +95,10 @@ async function openTab(send, origin) {
     click: (label) => evaluate(`(${click})(${JSON.stringify(label)})`),
 
     // Runs each check in the page, with a screenshot to read, and gives all their complaints.
-    async look(checks) {
+    async look(checks, helpers) {
       const { data } = await command("Page.captureScreenshot", { optimizeForSpeed: true });
-      return evaluate(`(${readScreenshot})("${data}").then((colorAt) => [${checks}].flatMap((f) => f(colorAt)))`);
+      const run = `(colorAt) => { ${helpers.join("\n")}; return [${checks}].flatMap((f) => f(colorAt)); }`;
+      return evaluate(`(${readScreenshot})("${data}").then(${run})`);
     },
   };
 }

@@ -16,6 +16,17 @@ pub fn SeenPane.area(self) -> F64 {
   @sides().sum(((from, to)) => from.x * to.y - from.y * to.x) / 2.0
 }
 
+// The narrowest strip that it fits in.
+pub fn SeenPane.width(self) -> F64 {
+  var widths = List<F64>()
+  for (from, to) in @sides() {
+    heights = @corners.map(corner => corner.turned(-(to.y - from.y).atan2(to.x - from.x).to_degrees()).y)
+    widths.push((heights.max_by(it => it) else 0.0) - (heights.min_by(it => it) else 0.0))
+  }
+
+  widths.min_by(it => it) else 0.0
+}
+
 fn SeenPane.sides(self) -> List<(Point, Point)> {
   List.filled_by(@corners.size, i => (@corners[i], @corners[(i + 1) % @corners.size]))
 }
@@ -79,6 +90,16 @@ pub fn Picture.shares(self, owners: [Int]) -> List<(Int, Int)> {
   }
 
   shares
+}
+
+// The note names each pane that leaves under 3 units of glass between its leads, and none that's
+// much wider than a drop.
+pub fn Picture.expect_named(self, colors: [Text]) {
+  least = if @panes.size == 32 { 6.5 } else if @panes.size == 16 { 7.5 } else { 9.0 }
+  named = @panes.filter(pane => colors.has(pane.color))
+  expect named.map(pane => pane.color) == colors
+  expect named.all(pane => pane.width() < 60.0)
+  for pane in @panes { expect pane.width() > least - blur or colors.has(pane.color) }
 }
 
 // The shards are within one of each other, and so were the pieces of every round before.
