@@ -34,8 +34,8 @@ These are proved for every town, however it was edited or loaded:
 
 The proofs end at the town, the list of shards and the list of dots to draw. No claim says what a view draws. The rest is only tested:
 
-- **That the page draws those lists truly.** A judge (`picture/judge.tests`) works out which pane has each dot from the shapes and the drops alone, so it also checks which way a drop points. Page tests read the picture back for it, and check the shares, the blades and the captions. They cover every scene, round and layout, a full map, a map that's being edited, and random use. Without a page, it also judges thousands of generated maps.
-- **That it can be seen.** `test/pixels.mjs` reads screenshots of every scene and three packed maps, in each round and layout. It looks for every face, the point of every white-rimmed drop, and the color of every loose shard that its dots don't cover. It doesn't ask whether two tints are easy to tell apart.
+- **That the page draws those lists truly.** A judge (`picture/judge.tests`) works out which pane has each dot from the shapes and the drops alone, so it also checks which way a drop points. Page tests read the picture back for it, and check the shares, the blades, the captions and the note on thin shards. They cover every scene, round and layout, a full map, a map that's being edited, and random use. Without a page, it also judges thousands of generated maps.
+- **That it can be seen.** `test/pixels.mjs` reads screenshots of every scene and three packed maps, in each round and layout. It looks for every face, the point of every white-rimmed drop, and the color of every loose shard that its dots don't cover. In Whole, each shard has to show some glass or be named in the note, there and in twelve more packed maps. It doesn't ask whether two tints are easy to tell apart.
 - **That an edit is carried out.** The claims would allow a town that refused every new dot, or put it far from its spot.
 - What "on the map" and "apart" mean. They're two formulas in `town.stet` that the code and the claims share, so tests measure them again.
 - That cutting again moves no earlier cut, and that the page offers just the rounds that are allowed.
@@ -51,7 +51,11 @@ The proofs end at the town, the list of shards and the list of dots to draw. No 
 - If several cuts would do, the blade takes the first that it meets. So a cut can jump when a dot is dragged.
 - The blade on the screen retraces the search's real tries, leaving out all but the first few swings back. It doesn't start by itself for someone who has asked for less motion.
 - A map holds up to 128 of each kind, and is cut again only if every shard would get a dot.
-- If a piece's dots all lie along its edge, one half can be a hairline with no area. It shows its color once the shards are apart or lined up. Try "One street".
+- If a piece's dots all lie along its edge, one half can be a hairline with no area. The glass is never widened, so it shows its color only once the shards are apart or lined up. Try "One street".
+- In Whole, a note under the summary counts the shards that are too thin to show, and names each by its tint, with a swatch. The map is 1,000 units wide, and a shard's width is that of the largest circle in it.
+  - A shard counts if it's less than 3 units wider than the lead. That's under 9 units up to 8 shards, 7.5 at 16, and 6.5 at 32. So one with no area always counts.
+  - One that's under 40 units wide, as a drop is, also counts if faces and drops cover it. That's judged by circles round them, so a few specks of it may still show.
+  - The note follows edits, and never moves the map. It's about the cuts, wherever a blade has been turned to. It's absent in the other layouts, except while a blade that's turned by hand holds the window closed.
 - In the line-up each shard is scaled to fit its card, which gives its real share of the map.
 - The chart shows the search's half turn, moved along if the cut was eased past one of its ends.
 - The map is kept in the address and nowhere else. A finished edit is written at once, or within 300 ms if it closely follows another.
@@ -62,7 +66,6 @@ The proofs end at the town, the list of shards and the list of dots to draw. No 
 
 ## Questions for the owner
 
-- **Should the whole window show its hairlines?** They're under the lead, so "One street" at 4 shards looks like 2, and a hairline's dots point both ways. Widening them would put glass where there's none.
 - **Should drops stay while a blade is turned by hand?** All of them are hidden until it's back on its cut, even those of other pieces.
 - **Are 32 tints enough to name the shards?** Some are close, such as fern and moss, though not the two halves of a cut. Numbers on the shards and drops wouldn't depend on color, but would crowd the picture.
 - **Should a faint drop have an arrowhead too?** Its dot is strictly inside its shard, but a neighbor can hide its point.

@@ -1,5 +1,6 @@
 #!/usr/bin/env node
 // Checks that what the page draws can really be seen. The page tests check where it's drawn.
+import assert from "node:assert/strict";
 import { withTab } from "./support/browser.mjs";
 
 // Each check runs in the page, so it can use nothing else from this file but isShadeOf.
@@ -66,18 +67,24 @@ function shardsShow(colorAt) {
   });
 }
 
-// In the whole window, each shard shows a few square units of its color, or the note names it with a
-// swatch of that color. Nothing is excused for being under a dot.
+// In the whole window, each shard shows a few square units of its glass, or the note names it with a
+// swatch of that color. Fur or a drop of the same color doesn't count.
 function shardsShowOrAreNamed(colorAt) {
   const named = [...document.querySelectorAll(".too-thin .tint")].map((name) => getComputedStyle(name).borderLeftColor);
   return [...document.querySelectorAll("#map .glass")].flatMap((glass, index) => {
     const tint = glass.getAttribute("fill").match(/\w\w/g).map((part) => parseInt(part, 16));
     if (named.includes(getComputedStyle(glass).fill)) return [];
     const box = glass.getBBox();
-    let seen = 0;
-    for (let x = box.x; x < box.x + box.width; x++) {
-      for (let y = box.y; y < box.y + box.height; y++) {
-        if (glass.isPointInFill({ x, y }) && isShadeOf(colorAt(glass, x, y), tint) && ++seen === 7) return [];
+
+    // A coarse look is enough for most.
+    for (const step of [12, 1]) {
+      let seen = 0;
+      for (let x = box.x; x < box.x + box.width; x += step) {
+        for (let y = box.y; y < box.y + box.height; y += step) {
+          if (!glass.isPointInFill({ x, y }) || !isShadeOf(colorAt(glass, x, y), tint)) continue;
+          const at = new DOMPoint(x, y).matrixTransform(glass.getScreenCTM());
+          if (document.elementFromPoint(at.x, at.y).closest(".pane") && ++seen === 7) return [];
+        }
       }
     }
 
@@ -142,4 +149,13 @@ await withTab(async (tab) => {
   await tab.click("One street");
   await tab.click("Cut again");
   await expectSeen("A street with two hairlines", "Apart", [shardsShow]);
+
+  // The note makes this window scroll. That's checked here, since a page test has no scroll bars.
+  await tab.resize(1400, 840);
+  const measure = () => tab.evaluate(`[document.documentElement.clientWidth, map.getBoundingClientRect().x]`);
+  const [roomBefore, before] = await measure();
+  await tab.click("Whole");
+  const [room, after] = await measure();
+  assert.ok(room < roomBefore, "the note no longer brings a scroll bar at this size");
+  assert.equal(after, before, "the note's scroll bar moved the map");
 });

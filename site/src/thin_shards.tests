@@ -1,6 +1,9 @@
 // The note that names the shards which the lead hides.
-import test_tabs { BrowserTab, css }
-import ./reading { finish_search, open_settled }
+import test_tabs { BrowserTab, css, wait }
+import ./map/link
+import ./map/scenes { Scene }
+import ./map/towns { long_street }
+import ./reading { finish_search, map, open_settled }
 
 with test_tabs
 
@@ -29,5 +32,49 @@ test "the first town has no note at any number of shards" {
     expect tab.count(css(".pane")) == 1 << rounds and note(tab) == ""
     tab.press("x")
     finish_search(tab)
+  }
+}
+
+fn open_street() -> BrowserTab {
+  open_settled("/?map={link.write(Scene.street.town())}&rounds=2")
+}
+
+test "the note follows an edit, and its Undo" {
+  tab = open_street()
+  before = note(tab)
+  for _ in 0..2 { tab.press_in(map(), "d") }
+  expect note(tab) == "1 shard is too thin to show here: ruby. Apart shows it."
+  tab.click("Undo")
+  expect note(tab) == before
+}
+
+test "a blade that's turned by hand closes the window, and so brings the note, but a search doesn't" {
+  tab = open_street()
+  before = note(tab)
+  for control in ["Apart", "Replay"] { tab.click(control) }
+  expect note(tab) == ""
+  tab.type("Turn the blade", "10")
+  expect note(tab) == before and before != ""
+}
+
+test "the longest note fits, and its coming and going never moves the map" {
+  set_time_limit(2m)
+  (width, height) = each((320, 568), (340, 640), (390, 844), (768, 1024), (1000, 640), (1400, 860))
+  tab = open_settled("/?map={link.write(long_street(65535))}&rounds=5")
+  tab.resize(width, height)
+  expect tab.count(css(".too-thin .tint")) == 30
+  expect not tab.overflows_horizontally(css("html, .cutting, .too-thin"))
+
+  // At the foot of the page, the map may be out of sight altogether.
+  for scroll in [0.0, 2000.0] {
+    tab.scroll_by(css(".legend"), 0.0, scroll)
+    wait(1s)
+    place = tab.bounding_box(map())
+    for key in ["2", "1"] {
+      tab.press(key)
+      expect (note(tab) == "") == (key == "2")
+      now = tab.bounding_box(map())
+      expect now == place or max(now.y, place.y) + place.height <= 0.0
+    }
   }
 }

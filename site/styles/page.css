@@ -1,6 +1,11 @@
 /* The layout of the page, and the panel beside the window. */
 body { background: var(--night); color: var(--ink) }
 
+/* The panel can grow tall enough to need a scroll bar, which mustn't push the map aside. */
+@media (width > 60rem) {
+  html { scrollbar-gutter: stable; background: var(--night) }
+}
+
 .app {
   display: grid;
   grid-template: "tools stage title" auto "tools stage panel" 1fr / auto minmax(0, auto) 24rem;
@@ -64,6 +69,7 @@ h2 { margin: 0; font-size: 1.2rem }
 span.cat { color: var(--cat) }
 span.dog { color: var(--dog) }
 .summary { font-family: var(--font-heading); font-size: 1.1rem }
+.too-thin .tint { display: inline-block; padding-left: 0.3em; border-left: 1em solid; color: var(--ink); line-height: 1 }
 .buttons { display: flex; gap: 0.5rem }
 .buttons .primary, .segmented button { flex: 1 }
 .segmented { display: flex; width: 100% }
@@ -98,6 +104,9 @@ span.dog { color: var(--dog) }
   h1 { font-size: 1.9rem }
   .stage { display: contents }
   .legend { margin: 0 }
+
+  /* A page that shrinks while it's scrolled to its foot slides down, which mustn't move a map that's in sight. */
+  .panel { min-height: 100dvh }
   .tools { position: static; align-self: stretch; grid-template-columns: repeat(8, minmax(0, 1fr)); gap: 0 }
   .tools button { min-width: 0; padding-inline: 0 }
   .tools hr { display: none }

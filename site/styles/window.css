@@ -31,6 +31,8 @@
 .unlit .glass { fill-opacity: 0.62 }
 .avenue, .lane { fill: none; stroke: white; stroke-opacity: 0.075; stroke-width: 2 }
 .avenue { stroke-width: 5 }
+
+/* picture/hidden.stet has these widths too. */
 .lead { stroke: var(--lead); stroke-width: 6; stroke-linejoin: round }
 .rounds-4 .lead { stroke-width: 4.5 }
 .rounds-5 .lead { stroke-width: 3.5 }

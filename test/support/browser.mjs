@@ -86,11 +86,15 @@ async function openTab(send, origin) {
     return reply.result.value;
   }
 
+  const resize = (width, height) =>
+    command("Emulation.setDeviceMetricsOverride", { width, height, deviceScaleFactor: 2, mobile: false });
+
   // The map nearly fills this screen, which keeps the screenshots quick.
-  const screen = { width: 700, height: 800, deviceScaleFactor: 2, mobile: false };
-  await command("Emulation.setDeviceMetricsOverride", screen);
+  await resize(700, 800);
   await command("Emulation.setEmulatedMedia", { features: [{ name: "prefers-reduced-motion", value: "reduce" }] });
   return {
+    evaluate,
+    resize,
     visit: (address) => command("Page.navigate", { url: origin + address }),
     click: (label) => evaluate(`(${click})(${JSON.stringify(label)})`),
 

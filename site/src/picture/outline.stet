@@ -12,17 +12,19 @@ const tolerance = 0.000_001
 // A convex polygon, with its corners in clockwise order.
 pub data Outline { corners: List<Point> }
 
-pub fn within(edges: [Edge]) -> Outline {
-  var shape = Outline { corners: List.filled_by(90, i => point.polar(window_radius, F64(4 * i))) }
-  for edge in edges { shape = shape.clipped(edge) }
+// With an inset, it's just the part that's so far from every side, which may have no corners.
+pub fn within(edges: [Edge], inset: F64 = 0.0) -> Outline {
+  radius = window_radius - inset
+  var shape = Outline { corners: List.filled_by(90, i => point.polar(radius, F64(4 * i))) }
+  for edge in edges { shape = shape.clipped(edge, inset: inset) }
   shape
 }
 
-pub fn Outline.clipped(self, edge: Edge) -> Outline {
+pub fn Outline.clipped(self, edge: Edge, inset: F64 = 0.0) -> Outline {
   sign = if edge.side == :ahead { 1.0 } else { -1.0 }
   var kept = List<Point>()
   for (from, to) in @sides() {
-    (here, there) = (sign * offset(edge.cut, from), sign * offset(edge.cut, to))
+    (here, there) = (sign * offset(edge.cut, from) - inset, sign * offset(edge.cut, to) - inset)
     if here >= -tolerance { kept.push(from) }
     if min(here, there) < -tolerance and max(here, there) > tolerance {
       kept.push(from + (to - from) * (here / (here - there)))
@@ -52,6 +54,20 @@ pub fn Outline.center(self) -> Point {
 
   for (from, to) in @sides() { total += (from + to) * cross(from, to) }
   total / (6.0 * @area())
+}
+
+// Points all over it, on rays from its sides to its center.
+pub fn Outline.spots(self) -> List<Point> {
+  center = @center()
+  var spots = List<Point>()
+  for (from, to) in @sides() {
+    for ray in 0..6 {
+      start = from + (to - from) * (F64(ray) / 6.0)
+      for step in 0..4 { spots.push(start + (center - start) * (F64(step) / 4.0)) }
+    }
+  }
+
+  spots
 }
 
 // As an SVG polygon's `points`.

@@ -4,6 +4,7 @@ import ../map/town { Town }
 import ../rules/mosaic { Rounds, cut_up, rounds_possible }
 import ../rules/plane { Kind }
 import ../rules/shard { Shard }
+import ./hidden { hidden_tints }
 import ./judge { Picture, SeenDot, SeenDrop, SeenPane, expect_even }
 import ./tints { tint_of }
 import ./tokens { tokens_of }
@@ -34,6 +35,7 @@ fn expect_shown_truly(map: Town, rounds: Rounds) {
   expect whole.owners() == holders
   expect_even(whole.shares(holders))
   expect whole.panes.sum(pane => pane.area()).is_near(within([]).area(), 0.01)
+  whole.expect_named(hidden_tints(shards, tokens_of(shards)).map(tint => "{tint.name}"))
 
   // Once the shards are apart, each dot touches just one, so that it needs no drop.
   var apart = picture_of(shards, shards.map(part => drifted(part.edges)))

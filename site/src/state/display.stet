@@ -1,9 +1,10 @@
 // How the shards are laid out.
 import ../map/point { Point }
+import ../picture/hidden { hidden_tints }
 import ../picture/lineup { Lineup }
 import ../picture/outline { within }
 import ../picture/placement { Placement, drifted }
-import ../picture/tokens { Token }
+import ../picture/tokens { Token, tokens_of }
 import ./editor
 import ./spinner
 
@@ -17,6 +18,13 @@ pub var chosen = Layout.whole
 
 // The window closes up while a blade turns, and opens again afterward.
 pub live layout = if spinner.turning_count > 0 { Layout.whole } else { @chosen }
+
+pub live tokens = tokens_of(editor.window.shards)
+
+pub live hidden_in_whole = hidden_tints(editor.window.shards, @tokens)
+
+// Closing up for a search is only for a moment, but a blade that's turned by hand keeps it closed.
+pub live stays_whole = @chosen == :whole or (@layout == :whole and not spinner.replay.running)
 
 pub live cards = Lineup(editor.window.shards)
 

@@ -1,5 +1,6 @@
 // The buttons that cut and mend, and the sentence that says what the shards hold.
 import icons { Icon }
+import ../picture/tints { Tint }
 import ../rules/mosaic { most_rounds }
 import ../rules/plane { Kind }
 import ../state/commands
@@ -29,6 +30,9 @@ pub view Cutting() {
         <span class="dog">{share(:dog)}</span>
       }
     </p>
+    if display.stays_whole and not display.hidden_in_whole.is_empty() {
+      <TooThin tints={display.hidden_in_whole}/>
+    }
     <div class="buttons">
       <button class="primary" disabled={not editor.can_cut} on.click={commands.cut_again()}>
         <Icon name={icons.slice}/>"Cut again"
@@ -48,6 +52,17 @@ pub view Cutting() {
       </p>
     }
   </section>
+}
+
+view TooThin(tints: [Tint]) {
+  <p class="hint too-thin" role="note">
+    "{tints.size.with_noun("shard is", "shards are")} too thin to show here: "
+    for i, tint in tints key i {
+      if i > 0 { if i == tints.size - 1 { " and " } else { ", " } }
+      <span class="tint" style.border-color={tint.color}>{tint.name}</span>
+    }
+    if tints.size == 1 { ". Apart shows it." } else { ". Apart shows them." }
+  </p>
 }
 
 // Such as "3 cats" or "1 or 2 dogs". It's read off the shards, and not worked out by dividing.

@@ -1,6 +1,6 @@
 // The cats and dogs.
 import ../picture/artwork { Arrowhead, Drop, Face }
-import ../picture/tokens { Token, tokens_of }
+import ../picture/tokens { Token }
 import ../state/display
 import ../state/editor
 import ../state/hand
@@ -8,16 +8,14 @@ import ../state/spinner
 import ./placed { Placed }
 
 pub view Dots() {
-  live tokens = tokens_of(editor.window.shards)
-
   // The pointers have a layer of their own, so that none covers a neighbor's face.
   if spinner.turning_count == 0 {
     <g class="pointers">
-      for token in @tokens if not token.pointers.is_empty() { <Pointers token={token}/> }
+      for token in display.tokens if not token.pointers.is_empty() { <Pointers token={token}/> }
     </g>
   }
   <g class="dots">
-    for token in @tokens {
+    for token in display.tokens {
       <Placed
         at={display.place_token(token)}
         class="dot {token.kind.name}"
@@ -32,8 +30,8 @@ pub view Dots() {
 
   // The arrowheads are drawn twice, so that where two cross, neither covers the other's rim.
   if spinner.turning_count == 0 {
-    <g class="arrowheads"><Arrowheads tokens={@tokens}/></g>
-    <g class="arrowheads rims"><Arrowheads tokens={@tokens}/></g>
+    <g class="arrowheads"><Arrowheads tokens={display.tokens}/></g>
+    <g class="arrowheads rims"><Arrowheads tokens={display.tokens}/></g>
   }
 }
 
