@@ -35,7 +35,7 @@ These are proved for every town, however it was edited or loaded:
 The proofs end at the town, the list of shards and the list of dots to draw. No claim says what a view draws. The rest is only tested:
 
 - **That the page draws those lists truly.** A judge (`picture/judge.tests`) works out which pane has each dot from the shapes and the drops alone, so it also checks which way a drop points. Page tests read the picture back for it, and check the shares, the blades, the captions and the note on thin shards. They cover every scene, round and layout, a full map, a map that's being edited, and random use. Without a page, it also judges thousands of generated maps.
-- **That it can be seen.** `test/pixels.mjs` reads screenshots of every scene and three packed maps, in each round and layout. It looks for every face, the point of every white-rimmed drop, and the color of every loose shard that its dots don't cover. In Whole, each shard has to show some glass or be named in the note, there and in twelve more packed maps. It doesn't ask whether two tints are easy to tell apart.
+- **That it can be seen.** `test/pixels.mjs` reads screenshots of every scene, and `test/throngs.mjs` of three packed maps, in each round and layout. They look for every face, the point of every white-rimmed drop, and the color of every loose shard that its dots don't cover. In Whole, each shard has to show some glass or be named in the note, there and in twelve more packed maps. They don't ask whether two tints are easy to tell apart.
 - **That an edit is carried out.** The claims would allow a town that refused every new dot, or put it far from its spot.
 - What "on the map" and "apart" mean. They're two formulas in `town.stet` that the code and the claims share, so tests measure them again.
 - That cutting again moves no earlier cut, and that the page offers just the rounds that are allowed.

@@ -1,0 +1,118 @@
+// What the scripts look for in a screenshot.
+
+// Each check runs in the page, so it can use nothing else from this file but isShadeOf.
+
+// More than a third of each face shows its fur. Its eyes, ears and outline take up most of the rest.
+export function facesShow(colorAt) {
+  return [...document.querySelectorAll("#map .dot")].flatMap((dot) => {
+    const fur = dot.matches(".cat") ? [255, 196, 77] : [211, 241, 255];
+    const seen = [];
+    for (let x = -9; x <= 9; x++) {
+      for (let y = -9; y <= 9; y++) if (Math.hypot(x, y) <= 9) seen.push(colorAt(dot, x, y));
+    }
+
+    const furry = seen.filter((color) => color.every((part, i) => Math.abs(part - fur[i]) < 30));
+    return 3 * furry.length > seen.length ? [] : [`the face at ${dot.style.transform} is hidden`];
+  });
+}
+
+// Going out from a dot the way that its drop points, the shard's color ends in a white point, which
+// is beyond the drop's round part.
+export function dropsPoint(colorAt) {
+  const hex = (color) => "#" + color.map((part) => part.toString(16).padStart(2, "0")).join("");
+  return [...document.querySelectorAll("#map .pointer.exact")].flatMap((drop) => {
+    // Another drop's rim may cross this one, so the color needn't reach right up to the point.
+    let hasColor = false;
+    for (let x = 13; x <= 34; x += 0.5) {
+      hasColor ||= [-2, -1, 0, 1, 2].some((y) => hex(colorAt(drop, x, y)) === drop.getAttribute("fill"));
+      if (hasColor && x >= 21 && hex(colorAt(drop, x, 0)) === "#ffffff") return [];
+    }
+
+    return [`the point of the drop at ${drop.parentNode.style.transform} is hidden`];
+  });
+}
+
+// Whether a color is a tint, though perhaps lighter or darker.
+function isShadeOf(seen, tint) {
+  const [a, b] = [seen, tint].map(([r, g, b]) => [r, g, b].map((part) => part - (r + g + b) / 3));
+  const [strength, full] = [Math.hypot(...a), Math.hypot(...b)];
+  return strength > 0.4 * full && a[0] * b[0] + a[1] * b[1] + a[2] * b[2] > 0.98 * strength * full;
+}
+
+// Each shard shows its own color somewhere. Drops have that color too, so this looks only where no
+// dot is near.
+export function shardsShow(colorAt) {
+  const dots = [...document.querySelectorAll("#map .dot")].map((dot) => dot.getScreenCTM().inverse());
+  return [...document.querySelectorAll("#map .glass")].flatMap((glass, index) => {
+    const tint = glass.getAttribute("fill").match(/\w\w/g).map((part) => parseInt(part, 16));
+    const corners = [...glass.points];
+    const between = (a, b, part) => new DOMPoint(a.x + (b.x - a.x) * part, a.y + (b.y - a.y) * part);
+    const toScreen = glass.getScreenCTM();
+    const isClear = (at) => dots.map((dot) => at.matrixTransform(dot)).every(({ x, y }) => Math.hypot(x, y) > 35);
+    let isCovered = true;
+    for (const [i, corner] of corners.entries()) {
+      const opposite = corners[(i + (corners.length >> 1)) % corners.length];
+      for (let step = 1; step < 40; step++) {
+        const at = between(corner, opposite, step / 40);
+        if (!isClear(at.matrixTransform(toScreen))) continue;
+        if (isShadeOf(colorAt(glass, at.x, at.y), tint)) return [];
+        isCovered = false;
+      }
+    }
+
+    return isCovered ? [] : [`shard ${index + 1} doesn't show its color`];
+  });
+}
+
+// In the whole window, each shard shows a few square units of its glass, or the note names it with a
+// swatch of that color. Fur or a drop of the same color doesn't count.
+export function shardsShowOrAreNamed(colorAt) {
+  const named = [...document.querySelectorAll(".too-thin .tint")].map((name) => getComputedStyle(name).borderLeftColor);
+  return [...document.querySelectorAll("#map .glass")].flatMap((glass, index) => {
+    const tint = glass.getAttribute("fill").match(/\w\w/g).map((part) => parseInt(part, 16));
+    if (named.includes(getComputedStyle(glass).fill)) return [];
+    const box = glass.getBBox();
+
+    // A coarse look is enough for most.
+    for (const step of [12, 1]) {
+      let seen = 0;
+      for (let x = box.x; x < box.x + box.width; x += step) {
+        for (let y = box.y; y < box.y + box.height; y += step) {
+          if (!glass.isPointInFill({ x, y }) || !isShadeOf(colorAt(glass, x, y), tint)) continue;
+          const at = new DOMPoint(x, y).matrixTransform(glass.getScreenCTM());
+          if (document.elementFromPoint(at.x, at.y).closest(".pane") && ++seen === 7) return [];
+        }
+      }
+    }
+
+    return [`shard ${index + 1} is neither seen nor named`];
+  });
+}
+
+// With nothing near it, a drop's round part shows too. This also fails if the page renames what the
+// other checks look for, which would leave them nothing to check.
+export function loneDropShows(colorAt) {
+  const counts = [".dot", ".pointer.exact", ".glass"].map((name) => document.querySelectorAll(`#map ${name}`).length);
+  if (`${counts}` !== "1,1,2") return [`the dots, drops and shards number ${counts}`];
+  const drop = document.querySelector("#map .pointer.exact");
+  const [fill, rim] = [colorAt(drop, -14.5, 0), colorAt(drop, -18, 0)];
+  return `${fill}` === "184,33,79" && `${rim}` === "255,255,255" ? [] : [`the drop is ${fill} with a rim of ${rim}`];
+}
+
+export async function expectSeen(tab, what, layout, checks) {
+  await tab.click(layout);
+  for (const complaint of await tab.look(checks, [isShadeOf])) {
+    console.error(`${what}, ${layout}: ${complaint}`);
+    process.exitCode = 1;
+  }
+}
+
+export async function expectEachRoundSeen(tab, map) {
+  let round = 0;
+  do {
+    const what = `${map}, round ${++round}`;
+    await expectSeen(tab, what, "Whole", [facesShow, dropsPoint, shardsShowOrAreNamed]);
+    await expectSeen(tab, what, "Apart", [facesShow, dropsPoint, shardsShow]);
+    await expectSeen(tab, what, "Lined up", [facesShow, shardsShow]);
+  } while (await tab.click("Cut again"));
+}
