@@ -1,7 +1,11 @@
 // Which drops and arrowheads show while a blade turns.
-import test_tabs { BrowserTab, css, wait }
+import test_tabs { BrowserTab, css, open_tab, wait }
+import ./map/link
+import ./map/scenes
+import ./map/towns { long_street }
 import ./picture/tints { Tint }
 import ./reading { odd_link, open_settled }
+import ./rules/mosaic { Rounds }
 
 with test_tabs
 
@@ -44,6 +48,48 @@ test "turning one piece's blade leaves the other piece its drops and arrowheads"
   expect_marked(tab, [:ruby], [:amethyst])
   tab.click("Back to the cut")
   expect_marked(tab, [:ruby, :sapphire], [:amethyst, :emerald])
+}
+
+data Mark { layer: Text, tint: Tint, class: Text?, turn: Text? }
+
+fn marks(tab: BrowserTab) -> List<Mark> {
+  var found = List<Mark>()
+  for layer in [".pointers", ".arrowheads:not(.rims)", ".rims"] {
+    for shape in shapes_in(tab, layer) {
+      found.push(Mark {
+        layer,
+        tint: tint_of_shape(tab, shape),
+        class: tab.attribute(css(shape), "class"),
+        turn: tab.attribute(css(shape), "transform"),
+      })
+    }
+  }
+
+  found
+}
+
+type Piece = Int where 0 <= it < 16
+type Offset = Int where 1 <= it <= 180
+
+test "any blade that's turned by hand hides the marks of its own two shards, and changes no others" (
+  seed: Int,
+  is_street: Bool,
+  rounds: Rounds,
+  piece: Piece,
+  offset: Offset,
+) {
+  set_time_limit(2m)
+  town = if is_street { long_street(u64.wrap(seed)) } else { scenes.surprise(seed) }
+  tab = open_tab("/?map={link.write(town)}&rounds={rounds}")
+  tab.press("escape")
+  before = marks(tab)
+  for _ in 0..piece % tab.count(css(".blade")) { tab.click("Next piece") }
+  own = tab.texts(css(".sides span"))
+  on_cut = tab.value("Turn the blade").to_int() else panic("the slider has no value")
+  tab.type("Turn the blade", "{(on_cut + offset) % 181}")
+  expect marks(tab) == before.filter(mark => not own.has(mark.tint.name))
+  tab.type("Turn the blade", "{on_cut}")
+  expect marks(tab) == before
 }
 
 test "a search hides every drop until its last blade has come to rest" {
