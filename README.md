@@ -46,7 +46,8 @@ The proofs end at the town, the list of shards and the list of dots to draw. No 
 
 ## What the brief left open
 
-- A dot on a line sits in a drop of its shard's color, which points to that shard. The drop has a white rim if the dot is exactly on the line, and a faint one if it only grazes it. A white-rimmed drop also has an arrowhead, which is drawn over its neighbors' faces. Drops are hidden while a blade turns, and in the line-up.
+- A dot on a line sits in a drop of its shard's color, which points to that shard. The drop has a white rim if the dot is exactly on the line, and a faint one if it only grazes it. A white-rimmed drop also has an arrowhead, which is drawn over its neighbors' faces.
+- Drops and arrowheads are hidden during a search, and in the line-up. A blade that's turned by hand hides only those of its own piece, until it's back on its cut.
 - A spare cat and a spare dog go to opposite sides.
 - If several cuts would do, the blade takes the first that it meets. So a cut can jump when a dot is dragged.
 - The blade on the screen retraces the search's real tries, leaving out all but the first few swings back. It doesn't start by itself for someone who has asked for less motion.
@@ -66,7 +67,6 @@ The proofs end at the town, the list of shards and the list of dots to draw. No 
 
 ## Questions for the owner
 
-- **Should drops stay while a blade is turned by hand?** All of them are hidden until it's back on its cut, even those of other pieces.
 - **Are 32 tints enough to name the shards?** Some are close, such as fern and moss, though not the two halves of a cut. Numbers on the shards and drops wouldn't depend on color, but would crowd the picture.
 - **Should a faint drop have an arrowhead too?** Its dot is strictly inside its shard, but a neighbor can hide its point.
 - **Should the keys have a finer step?** They move a dot by 8 or 50 units, so on open glass it skips every other row and column.

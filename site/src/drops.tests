@@ -1,11 +1,14 @@
 // Which drops and arrowheads show while a blade turns.
 import test_tabs { BrowserTab, css, open_tab, wait }
 import ./map/link
+import ./map/point { Point }
 import ./map/scenes
+import ./map/town { Town }
 import ./map/towns { long_street }
 import ./picture/tints { Tint }
 import ./reading { odd_link, open_settled }
 import ./rules/mosaic { Rounds }
+import ./rules/plane { Kind }
 
 with test_tabs
 
@@ -71,15 +74,7 @@ fn marks(tab: BrowserTab) -> List<Mark> {
 type Piece = Int where 0 <= it < 16
 type Offset = Int where 1 <= it <= 180
 
-test "any blade that's turned by hand hides the marks of its own two shards, and changes no others" (
-  seed: Int,
-  is_street: Bool,
-  rounds: Rounds,
-  piece: Piece,
-  offset: Offset,
-) {
-  set_time_limit(2m)
-  town = if is_street { long_street(u64.wrap(seed)) } else { scenes.surprise(seed) }
+fn expect_only_own_marks_hidden(town: Town, rounds: Rounds, piece: Piece, offset: Offset) {
   tab = open_tab("/?map={link.write(town)}&rounds={rounds}")
   tab.press("escape")
   before = marks(tab)
@@ -90,6 +85,29 @@ test "any blade that's turned by hand hides the marks of its own two shards, and
   expect marks(tab) == before.filter(mark => not own.has(mark.tint.name))
   tab.type("Turn the blade", "{on_cut}")
   expect marks(tab) == before
+}
+
+// On a grid, many dots share a line.
+type Block = Int where -2 <= it <= 2
+type Houses = List<(Kind, Block, Block)> where 4 <= it.size <= 10
+
+test "any blade that's turned by hand hides the marks of its own two shards, and changes no others" (
+  houses: Houses,
+  rounds: Rounds,
+  piece: Piece,
+  offset: Offset,
+) {
+  set_time_limit(2m)
+  var town = Town()
+  for (kind, x, y) in houses { town.add(kind, Point { x: F64(x), y: F64(y) } * 140.0) }
+  expect_only_own_marks_hidden(town, rounds, piece, offset)
+}
+
+test "so does one of many, in a crowd or on a street" {
+  set_time_limit(2m)
+  town = each(scenes.surprise(0), long_street(3))
+  (rounds, piece) = each((2, 0), (4, 7), (5, 10))
+  expect_only_own_marks_hidden(town, rounds, piece, 1)
 }
 
 test "a search hides every drop until its last blade has come to rest" {

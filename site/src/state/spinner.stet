@@ -27,6 +27,10 @@ pub live blades: List<Blade?> =
 
 pub live turning_count = @turns.count(turn => turn is not none)
 
+// For each piece, whether its dots show which side they're on. A search hides them all to its end.
+pub live shows_drops: List<Bool> =
+  @turns.map(turn => if @motion is :searching(_) { @turning_count == 0 } else { turn is none })
+
 pub live watched_split = editor.window.splits[@watched]
 
 // These two are measured along the chart.

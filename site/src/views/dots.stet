@@ -8,10 +8,14 @@ import ../state/spinner
 import ./placed { Placed }
 
 pub view Dots() {
+  live marked = display.tokens.filter(
+    token => not token.pointers.is_empty() and spinner.shows_drops[token.shard / 2],
+  )
+
   // The pointers have a layer of their own, so that none covers a neighbor's face.
-  if spinner.turning_count == 0 {
+  if not @marked.is_empty() {
     <g class="pointers">
-      for token in display.tokens if not token.pointers.is_empty() { <Pointers token={token}/> }
+      for token in @marked { <Pointers token={token}/> }
     </g>
   }
   <g class="dots">
@@ -29,9 +33,9 @@ pub view Dots() {
   </g>
 
   // The arrowheads are drawn twice, so that where two cross, neither covers the other's rim.
-  if spinner.turning_count == 0 {
-    <g class="arrowheads"><Arrowheads tokens={display.tokens}/></g>
-    <g class="arrowheads rims"><Arrowheads tokens={display.tokens}/></g>
+  if not @marked.is_empty() {
+    <g class="arrowheads"><Arrowheads tokens={@marked}/></g>
+    <g class="arrowheads rims"><Arrowheads tokens={@marked}/></g>
   }
 }
 
