@@ -62,7 +62,7 @@ The proofs end at the town, the list of shards and the list of dots to draw. No 
 - The map is kept in the address and nowhere else. A finished edit is written at once, or within 300 ms if it closely follows another.
 - A damaged link gets a warning and the usual town, and stays in the address until the first edit, or Share. Every link that the page writes ends with its rounds, so one that has a map and no rounds, or empty rounds, counts as damaged. **A link that's written by hand needs its rounds too,** as in `?map=dwdw-&rounds=1`. Rounds such as 99 or x give one cut.
 - Clear, a scene and Surprise me are each one step in the browser's history, unless they leave the map as it was. The earlier step keeps its last edit and its number of shards. Edits, Cut again, Mend, Undo, Redo and Share add no step. Chromium keeps only 50 steps. After some 50 changes of address in ten seconds, Stet's router also skips a map that's replaced within half a second.
-- An address that Back or Forward reaches shows what it would if opened afresh: in Whole, with the Move tool, and with a warning if it's damaged. If they outrun an edit's 300 ms, only Undo has that edit.
+- An address that Back or Forward reaches shows what it would if opened afresh: in Whole, with the Move tool, and with a warning only if it's damaged. If they outrun an edit's 300 ms, only Undo has that edit.
 - Undo covers the last 200 changes to the dots, and Mend takes back cuts. A drag or a held key is one change. So is a Clear, a scene, a surprise, or a Back or Forward that changes the dots.
 
 ## Questions for the owner

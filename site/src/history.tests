@@ -99,15 +99,24 @@ test "an address that Back reaches shows what it would in a new tab, and is left
   for control in ["Spiral", "Cut again", "Next piece", "Erase"] { tab.click(control) }
   tab.press_in(map(), "n")
   for control in ["Lined up", "Help"] { tab.click(control) }
-
-  // Any warning from the first visit has gone by then.
-  wait(11s)
   tab.back()
   expect summary(tab).starts_with("Turning")
   fresh = open_settled(address)
   finish_search(tab)
   expect tab.screen() == fresh.screen().replace("[Undo, disabled]", "[Undo]")
   expect look(tab) == look(fresh) and tab.address() == address
+}
+
+test "a damaged link's warning comes once with its address, and goes with it" {
+  tab = open_settled("/?map=dwd&rounds=3")
+  expect tab.screen().ends_with("That link is damaged, so here's the usual town. [Dismiss: ×]")
+  tab.click("Spiral")
+  for _ in 0..2 {
+    tab.back()
+    expect tab.count(css(".toast")) == 1
+    tab.forward()
+    expect tab.count(css(".toast")) == 0
+  }
 }
 
 test "Back to the same address still forgets the cuts that its link doesn't have" {

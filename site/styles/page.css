@@ -82,6 +82,9 @@ span.dog { color: var(--dog) }
 .legend svg { flex: none; width: 2.1rem }
 .stage:has(.layout-lined_up) .legend { visibility: hidden }
 
+/* The warning about a damaged link has a blank button, which comes with a hint of its key. */
+.toast button:empty, .toast button:empty + kbd { display: none }
+
 .help { width: 38rem; background: #1d192c }
 .help h2 { margin-bottom: 1.25rem; font-size: 1.5rem; outline: none }
 .help p:not(.hint) { color: var(--ink) }

@@ -24,6 +24,7 @@ pub fn open_linked_map() {
 
 // For an address that Back or Forward has reached.
 pub fn return_to_linked_map() {
+  warn_of_damage.stop()
   (town, rounds) = read_address()
   editor.return_to(town, rounds)
   @kept = @wanted
@@ -32,9 +33,17 @@ pub fn return_to_linked_map() {
 fn read_address() -> (Town, Rounds) {
   text = router.query("map") else return (editor.first_town, 1)
   link.read(text, router.query("rounds") else "") else {
-    toasts.show("That link is damaged, so here's the usual town.", kind: :warning, duration: 10s)
+    warn_of_damage()
     (editor.first_town, 1)
   }
+}
+
+// Only a toast that has a button can be taken down early, so this has a blank one, which is hidden.
+action warn_of_damage() {
+  restart if running
+
+  text = "That link is damaged, so here's the usual town."
+  _ = await toasts.show_with_button(text, "", kind: :warning, duration: 10s)
 }
 
 pub fn step_to(take town: Town) {
