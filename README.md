@@ -39,15 +39,17 @@ The proofs end at the town, the list of shards and the list of dots to draw. No 
 - **That an edit is carried out.** The claims would allow a town that refused every new dot, or put it far from its spot.
 - What "on the map" and "apart" mean. They're two formulas in `town.stet` that the code and the claims share, so tests measure them again.
 - That cutting again moves no earlier cut, and that the page offers just the rounds that are allowed.
-- The faint drops, the blade's motion, the card's counts, the chart and the line-up.
-- Dragging, painting, Undo, the keys and links.
+- The faint drops, which drops show while a blade turns, the blade's motion, the card's counts, the chart and the line-up.
+- Dragging, painting, Undo and the keys.
+- That a link which the page wrote opens with all its dots, and is called damaged if it's cut short anywhere after `map=`.
 - That Back brings back a replaced map. A claim in `app.stet` only stops other code from calling `replace_town`. Random steps are checked against what was seen at each.
 - That a cut is eased toward the angle with the most room. It's proved to still halve both.
 
 ## What the brief left open
 
-- A dot on a line sits in a drop of its shard's color, which points to that shard. The drop has a white rim if the dot is exactly on the line, and a faint one if it only grazes it. A white-rimmed drop also has an arrowhead, which is drawn over its neighbors' faces.
+- A dot on a line sits in a drop of its shard's color, which points to that shard. The drop has a white rim if the dot is exactly on the line, and a faint one if it only grazes it. A white-rimmed drop also has an arrowhead, which is drawn over its neighbors' faces. A faint drop has none, so a neighbor can hide its point.
 - Drops and arrowheads are hidden during a search, and in the line-up. A blade that's turned by hand hides only those of its own piece, until it's back on its cut.
+- Shards are named by 32 tints, and have no numbers. Some tints are close, such as fern and moss, though not the two halves of a cut.
 - A spare cat and a spare dog go to opposite sides.
 - If several cuts would do, the blade takes the first that it meets. So a cut can jump when a dot is dragged.
 - The blade on the screen retraces the search's real tries, leaving out all but the first few swings back. It doesn't start by itself for someone who has asked for less motion.
@@ -63,13 +65,8 @@ The proofs end at the town, the list of shards and the list of dots to draw. No 
 - A damaged link gets a warning and the usual town, and stays in the address until the first edit, or Share. Every link that the page writes ends with its rounds, so one that has a map and no rounds, or empty rounds, counts as damaged. **A link that's written by hand needs its rounds too,** as in `?map=dwdw-&rounds=1`. Rounds such as 99 or x give one cut.
 - Clear, a scene and Surprise me are each one step in the browser's history, unless they leave the map as it was. The earlier step keeps its last edit and its number of shards. Edits, Cut again, Mend, Undo, Redo and Share add no step. Chromium keeps only 50 steps. After some 50 changes of address in ten seconds, Stet's router also skips a map that's replaced within half a second.
 - An address that Back or Forward reaches shows what it would if opened afresh: in Whole, with the Move tool, and with a warning only if it's damaged. If they outrun an edit's 300 ms, only Undo has that edit.
+- The keys move a dot by 8 units, or 50 with Shift, and have no finer step.
 - Undo covers the last 200 changes to the dots, and Mend takes back cuts. A drag or a held key is one change. So is a Clear, a scene, a surprise, or a Back or Forward that changes the dots.
-
-## Questions for the owner
-
-- **Are 32 tints enough to name the shards?** Some are close, such as fern and moss, though not the two halves of a cut. Numbers on the shards and drops wouldn't depend on color, but would crowd the picture.
-- **Should a faint drop have an arrowhead too?** Its dot is strictly inside its shard, but a neighbor can hide its point.
-- **Should the keys have a finer step?** They move a dot by 8 or 50 units, so on open glass it skips every other row and column.
 
 ## The code
 
@@ -77,7 +74,7 @@ The proofs end at the town, the list of shards and the list of dots to draw. No 
 |-|-|
 | rules/ | The search and the sharing out, with the claims. Start at `plane`, then `blade`, `search`, `shard` and `mosaic` |
 | map/ | Placing dots, the scenes and links |
-| picture/ | Shapes, colors, the blade's motion and the line-up |
+| picture/ | Shapes, colors, which shards are too thin to show, the blade's motion and the line-up |
 | state/ | The vars, and what changes them |
 | views/ | The markup. Its styles are in site/styles |
 
