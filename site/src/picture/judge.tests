@@ -20,7 +20,8 @@ pub fn SeenPane.area(self) -> F64 {
 pub fn SeenPane.width(self) -> F64 {
   var widths = List<F64>()
   for (from, to) in @sides() {
-    heights = @corners.map(corner => corner.turned(-(to.y - from.y).atan2(to.x - from.x).to_degrees()).y)
+    heights =
+      @corners.map(corner => corner.turned(-(to.y - from.y).atan2(to.x - from.x).to_degrees()).y)
     widths.push((heights.max_by(it => it) else 0.0) - (heights.min_by(it => it) else 0.0))
   }
 

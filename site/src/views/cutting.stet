@@ -58,7 +58,9 @@ view TooThin(tints: [Tint]) {
   <p class="hint too-thin" role="note">
     "{tints.size.with_noun("shard is", "shards are")} too thin to show here: "
     for i, tint in tints key i {
-      if i > 0 { if i == tints.size - 1 { " and " } else { ", " } }
+      if i > 0 {
+        if i == tints.size - 1 { " and " } else { ", " }
+      }
       <span class="tint" style.border-color={tint.color}>{tint.name}</span>
     }
     if tints.size == 1 { ". Apart shows it." } else { ". Apart shows them." }

@@ -9,7 +9,7 @@ import ./placed { Placed }
 
 pub view Dots() {
   live marked = display.tokens.filter(
-    token => not token.pointers.is_empty() and spinner.shows_drops[token.shard / 2],
+    token => not token.pointers.is_empty() and spinner.shows_drops[token.shard / 2]
   )
 
   // The pointers have a layer of their own, so that none covers a neighbor's face.
