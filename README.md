@@ -5,6 +5,7 @@ However lopsided a town's cats and dogs are, one straight line halves both. This
 - **Drag a dot,** and the cuts follow. The tools add and erase dots, and there are scenes to start from.
 - **Cut again** halves every piece, up to 32 shards. **Apart** and **Lined up** show what each one holds.
 - **Drag along the chart** to turn the blade yourself, and see why half a turn is always enough.
+- **Knife** hides the page's answer, so you can hunt for a fair line, keep it, and build a window of your own.
 - **Back** in the browser returns to a map that Clear, a scene or a surprise replaced.
 - **Share** copies a link to your map, and **Help** lists the keys.
 
@@ -45,6 +46,16 @@ The proofs end at the town, the list of shards and the list of dots to draw. No 
 - That Back brings back a replaced map. A claim in `app.stet` only stops other code from calling `replace_town`. Random steps are checked against what was seen at each.
 - That a cut is eased toward the angle with the most room. It's proved to still halve both.
 
+## The knife and kept cuts
+
+- **Knife** shows the window in Whole, without the page's own cuts of the last round, or their drops, search and chart. It cuts the piece that the blade's card follows, and the others dim. It stays out through Keep, Undo, Cut again, Mend, a scene or a surprise. Another tool or layout puts it away, and so do Clear and Back, which choose a tool. R does nothing while it's out.
+- **A try** is a line through two ends, and either can be dragged again. Ends have whole coordinates from -500 to 500, so they can lie on the frame. One snaps to a dot of the piece from as far as Move picks a dot up. Equal ends make no line, so a click takes a try away. A try changes no dot or address. It goes when it's kept, when the knife is put away, and when the piece changes, to another or in its dots or edges.
+- **A line is fair** if it leaves at most half of either kind strictly on each side. Otherwise the card says how many are too many, and names the side by its tint and its direction. "Show me" puts the knife away, and plays the search in each piece whose cut is the page's.
+- **"Keep this cut"** makes a fair line that piece's cut, exactly as drawn. Looking from the first end to the second, the left half keeps the piece's tint and gets a spare cat, and the right gets a spare dog. It has gold lead, which is a gold rim on a loose shard, and no search or chart. "Forget my cut" returns the piece to the page.
+- **A kept cut belongs to a round and a piece's tint,** and never moves. While it isn't fair for that piece's dots, it's set aside and the page's cut stands in. A round that's mended, or no longer allowed, remembers its kept cuts. A note counts those that are used and those that are set aside, in the rounds shown.
+- **Kept cuts are part of the map.** Keeping or forgetting one is a step for Undo, and none in the browser's history. Clear, a scene and a surprise drop them. A link has them all, after its dogs and a second hyphen, and is damaged if they can't be read. A map with none has no second hyphen.
+- **With the knife out, the keys on the map change no dot.** The arrows move an end, N and P put it on the next or previous dot of the piece from left to right, Space changes ends, and Enter keeps the cut.
+
 ## What the brief left open
 
 - A dot on a line sits in a drop of its shard's color, which points to that shard. The drop has a white rim if the dot is exactly on the line, and a faint one if it only grazes it. A white-rimmed drop also has an arrowhead, which is drawn over its neighbors' faces. A faint drop has none, so a neighbor can hide its point.
@@ -59,7 +70,7 @@ The proofs end at the town, the list of shards and the list of dots to draw. No 
   - A shard counts if it's less than 3 units wider than the lead. That's under 9 units up to 8 shards, 7.5 at 16, and 6.5 at 32. So one with no area always counts.
   - One that's under 40 units wide, as a drop is, also counts if faces and drops cover it. That's judged by circles round them, so a few specks of it may still show.
   - The note follows edits, and never moves the map. It's about the cuts, wherever a blade has been turned to. It's absent in the other layouts, except while a blade that's turned by hand holds the window closed.
-- In the line-up each shard is scaled to fit its card, which gives its real share of the map.
+- In the line-up each shard is scaled to fit its card, which gives its tint's name and its real share of the map. No caption's type is under 10 pixels, so on a small screen the cards grow, and scroll up and down in the window's place.
 - The chart shows the search's half turn, moved along if the cut was eased past one of its ends.
 - The map is kept in the address and nowhere else. A finished edit is written at once, or within 300 ms if it closely follows another.
 - A damaged link gets a warning and the usual town, and stays in the address until the first edit, or Share. Every link that the page writes ends with its rounds, so one that has a map and no rounds, or empty rounds, counts as damaged. **A link that's written by hand needs its rounds too,** as in `?map=dwdw-&rounds=1`. Rounds such as 99 or x give one cut.
