@@ -1,4 +1,5 @@
 // The colors of the glass. They have names so that the page can say which side it means.
+import ../rules/line { Kept }
 import ../rules/mosaic { Rounds, cut_up, most_rounds }
 import ../rules/plane { Crowd }
 import ../rules/shard { Edge, Split }
@@ -58,8 +59,8 @@ pub proof fn halves_differ(split: Split) {
 
 // Nor do any other two shards. Hairlines can lie on top of each other, and then a drop's tint is
 // all that tells them apart.
-pub proof fn shards_differ(crowd: Crowd, rounds: Rounds) {
-  spec shards = cut_up(crowd, rounds).shards
+pub proof fn shards_differ(crowd: Crowd, rounds: Rounds, kept: Kept) {
+  spec shards = cut_up(crowd, rounds, kept: kept).shards
   claim every j in 0..shards.size {
     every i in 0..j { tint_of(shards[i].edges) != tint_of(shards[j].edges) }
   } by {

@@ -1,6 +1,7 @@
 // The whole window: a map that's been cut in rounds, each of which halves every piece.
+import ./line { Kept, Slot }
 import ./plane { Crowd, Dot }
-import ./shard { Shard, Split, whole }
+import ./shard { Shard, Split, follows, whole }
 
 pub const most_rounds = 5
 
@@ -10,11 +11,12 @@ pub type Rounds = Int where 1 <= it <= most_rounds
 // cuts of every round, which only the proofs keep.
 pub data Mosaic { splits: List<Split>, shards: List<Shard>, history: ProofOnly<List<List<Split>>> }
 
-pub fn cut_up(crowd: Crowd, rounds: Rounds) -> Mosaic {
+pub fn cut_up(crowd: Crowd, rounds: Rounds, kept: Kept = Map()) -> Mosaic {
   claim result.shards.size == 1 << rounds
   claim result.shards == result.splits.flat_map(halves)
   claim result.history.size == rounds and result.history[rounds - 1] == result.splits
   claim each_round_divides_the_last(result.history, crowd)
+  claim every splits in result.history { each_follows(splits, kept) }
   claim every part in result.shards { part.edges.size == rounds }
   claim are_parted(result.shards)
   claim holds_exactly(result.shards, crowd)
@@ -34,17 +36,26 @@ pub fn cut_up(crowd: Crowd, rounds: Rounds) -> Mosaic {
     invariant round == 0 or mosaic.history[round - 1] == mosaic.splits
     invariant every part in mosaic.shards { part.crowd.size() >= crowd.size() >> round }
 
-    mosaic = cut_each(mosaic.shards, mosaic.history)
+    mosaic = cut_each(mosaic.shards, kept, mosaic.history)
   }
 
   mosaic
 }
 
-fn cut_each(pieces: [Shard], history: ProofOnly<List<List<Split>>>) -> Mosaic {
+// The slot of the cut that divides one of a round's pieces.
+pub fn slot_of(piece: Int, pieces: Int) -> Slot {
+  require 0 <= piece < pieces <= 16
+
+  pieces + piece
+}
+
+fn cut_each(pieces: [Shard], kept: Kept, history: ProofOnly<List<List<Split>>>) -> Mosaic {
+  proved require pieces.size <= 16
   proved require are_even(pieces) and are_parted(pieces)
   claim result.shards.size == 2 * pieces.size
   claim result.shards == result.splits.flat_map(halves)
   claim result.splits.map(split => split.piece) == pieces
+  claim each_follows(result.splits, kept)
   claim result.history == history + [result.splits]
   claim every i, part in result.shards { is_cut_from(part, pieces[i / 2]) }
   claim every i, part in result.shards { is_about_half(part, pieces[i / 2]) }
@@ -63,7 +74,7 @@ fn cut_each(pieces: [Shard], history: ProofOnly<List<List<Split>>>) -> Mosaic {
       are_across(shards[2 * i], shards[2 * i + 1], pieces[i].edges.size)
     }
 
-    split = Split(piece)
+    split = Split(piece, kept: kept.get(slot_of(at, pieces.size)))
     proof split_keeps_the_dots(shards, pieces[..at], split)
     shards.push(split.behind)
     shards.push(split.ahead)
@@ -87,6 +98,11 @@ spec fn each_round_divides_the_last(history: [List<Split>], crowd: Crowd) -> Boo
     splits.map(split => split.piece)
       == if round == 0 { [whole(crowd)] } else { history[round - 1].flat_map(halves) }
   }
+}
+
+// Each cut of a round goes by the line that's kept in its own slot, and by no other.
+spec fn each_follows(splits: [Split], kept: Kept) -> Bool {
+  splits.size <= 16 and every at, split in splits { follows(split, kept.get(splits.size + at)) }
 }
 
 // No dot is lost or doubled between the shards.

@@ -1,4 +1,4 @@
-import ./samples { Cell, cramped, crowd_at, is_halved }
+import ./samples { Cell, cramped, crowd_at, is_halved, line_at, looks_fair }
 
 fn sizes(mosaic: Mosaic) -> List<(Int, Int)> {
   mosaic.shards.map(part => (Int(part.crowd.cats.size), Int(part.crowd.dogs.size)))
@@ -43,5 +43,39 @@ test "cutting again moves no earlier cut" (cats: List<(Cell, Cell)>, dogs: List<
   for rounds in 2..=most_rounds {
     pieces = cut_up(crowd, rounds).splits.map(split => split.piece)
     expect pieces == cut_up(crowd, rounds - 1).shards
+  }
+}
+
+test "a kept line's left half gets the spare cat, and its right the spare dog" {
+  crowd = crowd_at([(0, -50), (-90, 0), (90, 0)], [(0, 50)])
+  (down, up) = (line_at(0, -9, 0, 9), line_at(0, 9, 0, -9))
+  (line, left_cats) = each((down, [2, 0]), (up, [1, 0]))
+  mosaic = cut_up(crowd, 1, kept: Map.of([line], it => (Slot(1), it)))
+  expect sizes(mosaic) == [(2, 0), (1, 1)]
+  expect mosaic.shards[0].crowd.cats.map(dot => dot.id) == left_cats
+}
+
+test "each piece is cut by its own kept line while that's fair, and otherwise as if it had none" (
+  cats: List<(Cell, Cell)>,
+  dogs: List<(Cell, Cell)>,
+  drawn: List<(Slot, Cell, Cell, Cell, Cell)>,
+) {
+  crowd = cramped(cats, dogs)
+  var kept: Kept = Map()
+  for (slot, x1, y1, x2, y2) in drawn {
+    if (x1, y1) != (x2, y2) { kept[slot] = line_at(x1, y1, x2, y2) }
+  }
+
+  var slot = 1
+  for rounds in 1..=most_rounds {
+    for split in cut_up(crowd, rounds, kept: kept).splits {
+      if kept.get(slot) is some(line) and looks_fair(line, split.piece.crowd) {
+        expect split.is_kept and split.cut == line.cut()
+      } else {
+        expect split == Split(split.piece)
+      }
+
+      slot += 1
+    }
   }
 }

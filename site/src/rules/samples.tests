@@ -1,4 +1,5 @@
 // Crowds for the tests of the rules, and a count of a cut's sides that shares no code with them.
+import ./line { End, Line }
 import ./plane { Crowd, Cut, Dot }
 
 pub fn crowd_at(cats: [(Int, Int)], dogs: [(Int, Int)]) -> Crowd {
@@ -24,4 +25,22 @@ pub fn tally(cut: Cut, dots: [Dot]) -> (Int, Int, Int) {
 pub fn is_halved(cut: Cut, dots: [Dot]) -> Bool {
   (behind, _, ahead) = tally(cut, dots)
   max(behind, ahead) <= dots.size / 2
+}
+
+pub fn line_at(x1: Int, y1: Int, x2: Int, y2: Int) -> Line {
+  Line { from: End { x: x1, y: y1 }, to: End { x: x2, y: y2 } }
+}
+
+// How many dots are to the left of a line, on it and to its right, as it's seen on the screen.
+pub fn sides_of(line: Line, dots: [Dot]) -> (Int, Int, Int) {
+  (across, down) = (line.to.x - line.from.x, line.to.y - line.from.y)
+  lefts = dots.map(dot => down * (dot.x - line.to.x) - across * (dot.y - line.to.y))
+  (lefts.count(left => left > 0), lefts.count(left => left == 0), lefts.count(left => left < 0))
+}
+
+pub fn looks_fair(line: Line, crowd: Crowd) -> Bool {
+  [crowd.cats, crowd.dogs].all(dots => {
+    (left, _, right) = sides_of(line, dots)
+    max(left, right) <= dots.size / 2
+  })
 }
