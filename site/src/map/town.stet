@@ -1,5 +1,7 @@
 // The dots that someone has put on the round map. They keep a little apart, so none hides another.
+// The cuts that they've kept are part of the map too.
 import math
+import ../rules/line { Kept, Line, Slot }
 import ../rules/plane { Crowd, Dot, Kind }
 import ./point { Point }
 
@@ -8,7 +10,7 @@ pub const radius = 425
 pub const spacing = 25
 pub const most_of_a_kind = 128
 
-pub type Town { pub readonly crowd: Crowd, next_id: Int }
+pub type Town { pub readonly crowd: Crowd, pub readonly kept: Kept, next_id: Int }
   claim @crowd.cats.size <= most_of_a_kind and @crowd.dogs.size <= most_of_a_kind
   claim every dot in @crowd.cats + @crowd.dogs { is_on_map(dot) and dot.id < @next_id }
   claim are_apart(@crowd.cats + @crowd.dogs)
@@ -20,7 +22,7 @@ spec fn are_apart(dots: [Dot]) -> Bool {
   }
 }
 
-pub fn Town.new() -> Town { Town { crowd: Crowd {}, next_id: 0 } }
+pub fn Town.new() -> Town { Town { crowd: Crowd {}, kept: Map(), next_id: 0 } }
 
 pub fn Town.dots(self) -> List<Dot> { @crowd.cats + @crowd.dogs }
 
@@ -38,6 +40,7 @@ pub fn Town.nearest(self, spot: Point, within: F64) -> Dot? {
 // Puts a dot as near to the spot as there's room, and gives its id. That's none if it won't fit.
 pub fn Town.add(edit self, kind: Kind, spot: Point) -> ignorable Int? {
   claim if result is none { identical(self, old self) }
+  claim identical(@kept, old @kept)
   claim every other: Kind {
     if result is some(id) and other == kind {
       gains_one(old @crowd.of_kind(other), @crowd.of_kind(other), id)
@@ -60,6 +63,7 @@ pub fn Town.add(edit self, kind: Kind, spot: Point) -> ignorable Int? {
 pub fn Town.move(edit self, id: Int, spot: Point) {
   claim only_moves(id, old @crowd.cats, @crowd.cats)
     and only_moves(id, old @crowd.dogs, @crowd.dogs)
+  claim identical(@kept, old @kept)
 
   moved = place(id, spot, @dots().filter(dot => dot.id != id)) else return
   for edit dot in @crowd.cats {
@@ -74,9 +78,24 @@ pub fn Town.move(edit self, id: Int, spot: Point) {
 pub fn Town.remove(edit self, id: Int) {
   claim @crowd.cats == (old @crowd.cats).filter(dot => dot.id != id)
   claim @crowd.dogs == (old @crowd.dogs).filter(dot => dot.id != id)
+  claim identical(@kept, old @kept)
 
   @crowd.cats.retain(dot => dot.id != id)
   @crowd.dogs.retain(dot => dot.id != id)
+}
+
+pub fn Town.keep(edit self, slot: Slot, line: Line) {
+  claim @crowd == old @crowd and @kept.get(slot) == line
+  claim every other: Slot { other == slot or @kept.get(other) == (old @kept).get(other) }
+
+  @kept[slot] = line
+}
+
+pub fn Town.forget(edit self, slot: Slot) {
+  claim @crowd == old @crowd and not @kept.has(slot)
+  claim every other: Slot { other == slot or @kept.get(other) == (old @kept).get(other) }
+
+  _ = @kept.swap_remove(slot)
 }
 
 spec fn gains_one(before: [Dot], after: [Dot], id: Int) -> Bool {
