@@ -9,6 +9,7 @@
 :root {
   --night: #12101c;
   --lead: #0c0a12;
+  --gold: #e8b923;
   --stone: #262236;
   --ink: #f1ecfa;
   --faint: #aca5c2;

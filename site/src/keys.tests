@@ -1,9 +1,11 @@
-import test_tabs { BrowserTab, css, role, wait }
+import test_tabs { css, role }
 import ./map/link
 import ./map/point { Point }
 import ./map/scenes { Scene }
 import ./map/towns { full_town }
-import ./reading { click_at, dot_position, drag_through, finish_search, map, open_settled, summary }
+import ./reading {
+  click_at, dot_position, drag_through, finish_search, map, open_settled, settled_address, summary,
+}
 
 with test_tabs
 
@@ -119,11 +121,6 @@ test "Undo brings back a full map that a held Delete has emptied" {
   expect tab.count(css(".dot")) == 0
   while tab.is_enabled("Undo") { tab.click("Undo") }
   expect tab.count(css(".dot")) == 256
-}
-
-fn settled_address(tab: BrowserTab) -> Text {
-  wait(400ms)
-  tab.address()
 }
 
 // What may come between a key's first press and its repeats.

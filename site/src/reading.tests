@@ -1,10 +1,13 @@
 // Helpers for the page tests, which work the map and read back what it draws.
-import test_tabs { BrowserTab, becomes_true, css, open_tab }
+import test_tabs { BrowserTab, becomes_true, css, open_tab, wait }
 import ./map/point { Point }
 
 // The link of "Odd numbers", without its rounds.
 pub const odd_link =
   "/?map=3vhedjga4n8sc9f7h96l8za08tedfjfbc3mj9khpch5k-b07ha7bah6fqg7jvhskjnbewi5cv"
+
+// Four cats at y = -100 and four dogs at y = 100, each at x = -300, -100, 100 and 300.
+pub const rows_link = "/?map=5kb4b4b4gob4m8b4-5kgob4gogogom8go"
 
 pub fn map() -> Text { css("#map") }
 
@@ -55,4 +58,37 @@ pub fn summary(tab: BrowserTab) -> Text { tab.texts(css(".summary")).join("") }
 // How many cats and dogs are drawn.
 pub fn census(tab: BrowserTab) -> (Int, Int) {
   (tab.count(css(".dot.cat")), tab.count(css(".dot.dog")))
+}
+
+pub fn credit(tab: BrowserTab) -> Text { tab.texts(css(".credit")).join("") }
+
+// The two ends of each stretch of gold lead. Each shard that lies along a kept cut has one.
+pub fn gold(tab: BrowserTab) -> List<(Point, Point)> {
+  var stretches = List<(Point, Point)>()
+  for n in 1..=tab.count(css(".gilding.over > *")) {
+    shard = ".gilding.over > :nth-child({n})"
+    for m in 1..=tab.count(css("{shard} > *")) {
+      [x1, y1, x2, y2] =
+        numbers(tab, "{shard} > :nth-child({m})", "points") else panic("the gold has no ends")
+      stretches.push((Point { x: x1, y: y1 }, Point { x: x2, y: y2 }))
+    }
+  }
+
+  stretches
+}
+
+// Where the gold cuts are, from west to east, if they're all upright.
+pub fn upright_gold(tab: BrowserTab) -> List<Int> {
+  var places = List<Int>()
+  for (from, to) in gold(tab) {
+    expect from.x == to.x
+    if not places.has(from.x.to_int_clamped()) { places.push(from.x.to_int_clamped()) }
+  }
+
+  places.sorted()
+}
+
+pub fn settled_address(tab: BrowserTab) -> Text {
+  wait(400ms)
+  tab.address()
 }

@@ -4,7 +4,7 @@ import ./map/link
 import ./map/point { Point }
 import ./map/town { Town }
 import ./reading {
-  census, click_at, drag_through, finish_search, map, odd_link, open_settled, summary,
+  census, click_at, drag_through, finish_search, map, odd_link, open_settled, rows_link, summary,
 }
 import ./rules/mosaic { Rounds }
 import ./rules/plane { Coordinate, Kind }
@@ -53,6 +53,13 @@ test "every shorter beginning of a scene's link is damaged" {
   set_time_limit(2m)
   whole = "{odd_link}&rounds=1"
   expect_damaged(whole.first_bytes(each("/?map=".size..whole.size)))
+}
+
+test "so is every shorter beginning of a link with kept cuts, and one whose cuts can't be read" {
+  set_time_limit(2m)
+  whole = "{rows_link}-1dw5kdwm82jg5kjgm8&rounds=2"
+  beginnings = List.filled_by(whole.size - "/?map=".size, i => Text(whole.first_bytes(i + 6)))
+  expect_damaged(each(beginnings + [whole.replace("jgm8", "jg5k"), whole.replace("jgm8", "jgm")]))
 }
 
 test "any link that the page writes opens with all its dots, and is damaged if it's cut short" (

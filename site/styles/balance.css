@@ -29,6 +29,8 @@
 /* The verdict has room for two lines, so the chart stays under the pointer when it changes. */
 .verdict { display: flex; align-items: center; min-height: 2lh; font-size: 0.9rem; line-height: 1.3 }
 
+.own-cut { display: flex; justify-content: space-between; align-items: center; gap: 0.5rem }
+
 .chart { position: relative; border-radius: 6px; background: #00000040 }
 .chart svg { display: block; width: 100%; overflow: visible }
 .chart:has(:focus-visible) { outline: 2px solid var(--cat); outline-offset: 2px }

@@ -33,12 +33,16 @@
 .avenue { stroke-width: 5 }
 
 /* picture/hidden.stet has these widths too. */
-.lead { stroke: var(--lead); stroke-width: 6; stroke-linejoin: round }
-.rounds-4 .lead { stroke-width: 4.5 }
-.rounds-5 .lead { stroke-width: 3.5 }
+.lead, .gilding { stroke: var(--lead); stroke-width: 6; stroke-linejoin: round }
+.rounds-4 :is(.lead, .gilding) { stroke-width: 4.5 }
+.rounds-5 :is(.lead, .gilding) { stroke-width: 3.5 }
 
 /* A loose shard has a bright edge of its own color in place of lead. That's all that a hairline shows. */
 .map:not(.layout-whole) .lead { stroke: color-mix(in srgb, currentColor 85%, white); stroke-width: 2; vector-effect: non-scaling-stroke }
+
+.gilding { stroke: var(--gold); pointer-events: none }
+.under polyline { stroke-width: 7; vector-effect: non-scaling-stroke }
+.layout-whole .gilding.under, .map:not(.layout-whole) .gilding.over { visibility: hidden }
 
 .stone { fill: var(--stone); stroke: #3d3753; stroke-width: 3 }
 .petal { fill-opacity: 0.7; stroke: var(--lead); stroke-width: 3 }

@@ -1,6 +1,7 @@
-// The figures that show whether a cut is fair.
+// The figures that show whether a cut is fair, and whose it is.
+import ../rules/line { Kept }
 import ../rules/plane { Cut, Dot, Kind, Side }
-import ../rules/shard { Split }
+import ../rules/shard { Shard, Split }
 import ./swing { blade_at }
 import ./tints { Tint, tint_of }
 
@@ -39,4 +40,26 @@ pub fn tilt(split: Split, turn: F64) -> F64 {
   if blade.heavy_side is none { return 0.0 }
   dogs = tally(blade.cut, split.piece.crowd.dogs)
   F64(dogs.ahead - dogs.behind) / F64(split.piece.crowd.dogs.size)
+}
+
+// Such as "2 of 3 cuts are yours." It's none if no cut is kept in the rounds that made these shards.
+pub fn credit(shards: [Shard], kept: Kept) -> Text? {
+  cuts = shards.size - 1
+  in_rounds = kept.count((slot, _) => slot <= cuts)
+  if in_rounds == 0 { return none }
+
+  // A cut is an edge of every shard that came from its piece, so only the first of those counts it.
+  var used = 0
+  for index, part in shards {
+    for round, edge in part.edges {
+      if edge.is_kept and index % (shards.size >> round) == 0 { used += 1 }
+    }
+  }
+
+  yours = "{used} of {cuts} cuts {if used == 1 { "is" } else { "are" }} yours."
+  match in_rounds - used {
+    0 => yours
+    1 => "{yours} 1 is set aside until it's fair again."
+    else => "{yours} {in_rounds - used} are set aside until they're fair again."
+  }
 }

@@ -37,6 +37,11 @@ pub fn mend() {
   editor.mend()
 }
 
+pub fn forget_cut() {
+  spinner.rest()
+  editor.forget(spinner.watched_slot)
+}
+
 pub fn open_map(take town: Town) {
   address.step_to(town)
   spinner.show_search()

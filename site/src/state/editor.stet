@@ -1,9 +1,10 @@
-// The map and how often it's cut. All else on the page is worked out from these.
+// The map, with its kept cuts, and how often it's cut. All else on the page is worked out from these.
 import extra/undo { History }
 import ../map/link
 import ../map/point { Point }
 import ../map/scenes { Scene }
 import ../map/town { Town }
+import ../rules/line { Slot }
 import ../rules/mosaic { Rounds, cut_up, rounds_possible }
 import ../rules/plane { Dot, Kind }
 
@@ -29,7 +30,7 @@ pub live chosen: Dot? = @town.dots().min_by(dot => (dot.id < @chosen_id, dot.id)
 
 pub live rounds: Rounds = min(@rounds_wanted, rounds_possible(@town.crowd.size()))
 pub live can_cut = @rounds < rounds_possible(@town.crowd.size())
-pub live window = cut_up(@town.crowd, @rounds)
+pub live window = cut_up(@town.crowd, @rounds, kept: @town.kept)
 pub live is_in_stroke = @before_stroke is not none
 pub live can_undo = @history.can_undo()
 pub live can_redo = @history.can_redo()
@@ -41,7 +42,7 @@ pub fn start_with(take linked: Town, linked_rounds: Rounds) {
   @chosen_id = 0
 }
 
-// Begins again from another link. That's a step to undo if it changes the dots, whatever their ids.
+// Begins again from another link. That's a step to undo if it changes the map, whatever the ids.
 pub fn return_to(take linked: Town, linked_rounds: Rounds) {
   end_stroke()
   if link.write(linked) != link.write(@town) { replace_town(linked) }
@@ -85,6 +86,12 @@ pub fn cancel_stroke() { @town = @before_stroke.take() else return }
 pub fn add(kind: Kind, spot: Point) -> ignorable Int? { @town.add(kind, spot) }
 pub fn move(id: Int, spot: Point) { @town.move(id, spot) }
 pub fn remove(id: Int) { @town.remove(id) }
+
+pub fn forget(slot: Slot) {
+  begin_stroke()
+  @town.forget(slot)
+  end_stroke()
+}
 
 pub fn replace_town(take new_town: Town) {
   begin_stroke()

@@ -1,6 +1,7 @@
 // Where the blades are. The cuts are always known already, so this only changes what's shown.
 import ../picture/swing { Swing, blade_at, chart_start, turn_to }
 import ../rules/blade { Blade }
+import ../rules/mosaic { slot_of }
 import ./editor
 
 type Motion = at_rest | searching(seconds: F64) | by_hand(turn: F64)
@@ -15,12 +16,19 @@ pub live watched = if @chosen_piece < editor.window.splits.size { @chosen_piece 
 live swings = editor.window.splits.map(split => Swing(split))
 
 // For each cut of the last round, how far its blade has turned, or none if it's on its cut.
-pub live turns: List<F64?> = match @motion {
-  :at_rest => editor.window.splits.map(_ => none)
-  :searching(seconds) => @swings.map(swing => swing.turn_at(seconds))
-  :by_hand(turn) =>
-    List.filled_by(editor.window.splits.size, i => if i == @watched { some(turn) } else { none })
+pub live turns: List<F64?> = List.filled_by(editor.window.splits.size, i => turn_of(i))
+
+fn turn_of(piece: Int) -> F64? {
+  if editor.window.splits[piece].is_kept { return none }
+  match @motion {
+    :at_rest => none
+    :searching(seconds) => @swings[piece].turn_at(seconds)
+    :by_hand(turn) => if piece == @watched { turn } else { none }
+  }
 }
+
+// How many cuts of the last round are the page's, and so have a search to show.
+pub live search_count = editor.window.splits.count(split => not split.is_kept)
 
 pub live blades: List<Blade?> =
   List.filled_by(@turns.size, i => @turns[i].map(turn => blade_at(editor.window.splits[i], turn)))
@@ -32,6 +40,7 @@ pub live shows_drops: List<Bool> =
   @turns.map(turn => if @motion is :searching(_) { @turning_count == 0 } else { turn is none })
 
 pub live watched_split = editor.window.splits[@watched]
+pub live watched_slot = slot_of(@watched, editor.window.splits.size)
 
 // These two are measured along the chart.
 pub live found_turn = on_chart(turn_to(@watched_split, @watched_split.cut.facing))
@@ -57,6 +66,11 @@ pub fn watch_next(step: Int) {
 
 pub action replay() {
   restart if running
+
+  if @search_count == 0 { 
+    @motion = :at_rest
+    return
+  }
 
   var seconds = 0.0
   @motion = :searching(seconds)

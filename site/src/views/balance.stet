@@ -3,6 +3,7 @@ import icons { Icon }
 import ../picture/tally { dealing, tally, tint_on }
 import ../rules/plane { Cut, Kind, Side }
 import ../rules/shard { Split }
+import ../state/commands
 import ../state/editor
 import ../state/spinner
 import ./chart { TiltChart }
@@ -15,9 +16,11 @@ pub view Balance() {
     <header>
       <h2>"The blade"</h2>
       if editor.rounds > 1 { <PiecePicker/> }
-      <button class="ghost small end" on.click={spinner.replay()}>
-        <Icon name={icons.rotate_cw}/>"Replay"
-      </button>
+      if not @split.is_kept {
+        <button class="ghost small end" on.click={spinner.replay()}>
+          <Icon name={icons.rotate_cw}/>"Replay"
+        </button>
+      }
     </header>
     <div class="sides">
       for side in Side.all {
@@ -39,11 +42,23 @@ pub view Balance() {
         "Both are halved, with nobody on the line."
       }
     </p>
-    <TiltChart split={@split}/>
-    <p class="hint">
-      "Drag along the chart to turn the blade. It always halves the cats. Half a turn swaps its sides, so somewhere between, the dogs have to balance too."
-    </p>
+    if not @split.is_kept {
+      <TiltChart split={@split}/>
+      <p class="hint">
+        "Drag along the chart to turn the blade. It always halves the cats. Half a turn swaps its sides, so somewhere between, the dogs have to balance too."
+      </p>
+    }
+    if editor.town.kept.has(spinner.watched_slot) { <OwnCut is_used={@split.is_kept}/> }
   </section>
+}
+
+view OwnCut(is_used: Bool) {
+  <div class="own-cut">
+    <p class="hint">
+      if is_used { "This piece has your cut." } else { "Your cut isn't fair for these dots." }
+    </p>
+    <button class="small" on.click={commands.forget_cut()}>"Forget my cut"</button>
+  </div>
 }
 
 view PiecePicker() {

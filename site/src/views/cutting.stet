@@ -1,5 +1,6 @@
 // The buttons that cut and mend, and the sentence that says what the shards hold.
 import icons { Icon }
+import ../picture/tally { credit }
 import ../picture/tints { Tint }
 import ../rules/mosaic { most_rounds }
 import ../rules/plane { Kind }
@@ -14,10 +15,10 @@ pub view Cutting() {
   <section class="cutting" aria-label="Cutting">
     <p class="summary" role="status">
       if spinner.replay.running {
-        if editor.rounds == 1 {
+        if spinner.search_count == 1 {
           "Turning the blade…"
         } else {
-          "Turning a blade in each of {editor.window.splits.size} pieces…"
+          "Turning a blade in each of {spinner.search_count} pieces…"
         }
       } else if spinner.turning_count > 0 {
         "You have the blade. "
@@ -30,6 +31,9 @@ pub view Cutting() {
         <span class="dog">{share(:dog)}</span>
       }
     </p>
+    if credit(editor.window.shards, editor.town.kept) is some(note) {
+      <p class="hint credit" role="note">{note}</p>
+    }
     if display.stays_whole and not display.hidden_in_whole.is_empty() {
       <TooThin tints={display.hidden_in_whole}/>
     }

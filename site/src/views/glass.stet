@@ -1,5 +1,5 @@
 // The panes of glass, and the blades that are cutting them.
-import ../picture/outline { within }
+import ../picture/outline { Outline, within }
 import ../picture/tints { tint_of }
 import ../rules/plane { Cut, Side }
 import ../rules/shard { Edge }
@@ -28,6 +28,23 @@ view Pane(edges: List<Edge>, is_lit: Bool) {
     <polygon class="glass" fill={tint_of(edges).color} points={@points}/>
     <polygon class="streets" fill="url(#streets)" points={@points}/>
     <polygon class="lead" fill="url(#sheen)" points={@points}/>
+  </g>
+}
+
+// The gold along each shard's kept edges.
+pub view Gilding(...g) {
+  <g class="gilding" ...>
+    for index, part in editor.window.shards key index {
+      if not part.edges.any(edge => edge.is_kept) { continue }
+      shape = within(part.edges)
+      <Placed at={display.placements[index]}>
+        for round, edge in part.edges key round {
+          if edge.is_kept and shape.chord(edge.cut) is some((from, to)) {
+            <polyline points={Outline { corners: [from, to] }.points()}/>
+          }
+        }
+      </Placed>
+    }
   </g>
 }
 

@@ -15,7 +15,7 @@ pub view Maps() {
       </button>
       <button
         class="ghost small"
-        disabled={editor.town.crowd.size() == 0}
+        disabled={editor.town.crowd.size() == 0 and editor.town.kept.is_empty()}
         on.click={commands.clear()}
       >
         "Clear"

@@ -7,7 +7,7 @@ import ../state/hand
 import ../state/keyboard
 import ./cards { Cards }
 import ./dots { Dots }
-import ./glass { Blades, Panes }
+import ./glass { Blades, Gilding, Panes }
 
 pub view Stage() {
   <div class="stage">
@@ -44,7 +44,12 @@ view RoseWindow() {
     <Textures/>
     <Frame/>
     if display.layout == :lined_up { <Cards/> }
+
+    // Gold covers the lead of the whole window. On a loose shard it would cover a hairline's only
+    // color, so there it's a rim that shows from underneath.
+    <Gilding class="under"/>
     <g class="panes"><Panes/></g>
+    <Gilding class="over"/>
     if display.layout == :whole { <Blades/> }
     <Dots/>
   </svg>
