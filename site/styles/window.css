@@ -5,7 +5,7 @@
 .map.tool-move .dot { cursor: grab }
 .map.tool-move.in-stroke, .map.tool-move.in-stroke .dot { cursor: grabbing }
 .map.tool-cats, .map.tool-dogs { cursor: copy }
-.map.tool-erase { cursor: crosshair }
+.map.tool-erase, .map.tool-knife { cursor: crosshair }
 .map:not(.layout-whole), .map:not(.layout-whole) .dot { cursor: pointer }
 
 .placed { transition: transform 1.1s cubic-bezier(0.45, 0, 0.2, 1) }
@@ -29,6 +29,8 @@
 
 .glass { transition: fill-opacity 0.5s }
 .unlit .glass { fill-opacity: 0.62 }
+.dim .glass { fill-opacity: 0.3 }
+:is(.dots, .pointers, .arrowheads) > .dim { opacity: 0.4 }
 .avenue, .lane { fill: none; stroke: white; stroke-opacity: 0.075; stroke-width: 2 }
 .avenue { stroke-width: 5 }
 
@@ -40,7 +42,7 @@
 /* A loose shard has a bright edge of its own color in place of lead. That's all that a hairline shows. */
 .map:not(.layout-whole) .lead { stroke: color-mix(in srgb, currentColor 85%, white); stroke-width: 2; vector-effect: non-scaling-stroke }
 
-.gilding { stroke: var(--gold); pointer-events: none }
+.gilding { stroke: var(--gold); stroke-linecap: round; pointer-events: none }
 .under polyline { stroke-width: 7; vector-effect: non-scaling-stroke }
 .layout-whole .gilding.under, .map:not(.layout-whole) .gilding.over { visibility: hidden }
 

@@ -6,6 +6,7 @@ import ./address
 import ./display { Layout }
 import ./editor
 import ./hand
+import ./knife
 import ./spinner
 
 pub type Shortcut = cut | mend | replay | show(Layout) | undo | redo | let_go | help
@@ -29,7 +30,22 @@ var listener = Listener()
 pub fn cut_again() {
   if not editor.can_cut { return }
   editor.cut_again()
-  spinner.show_search()
+  show_search()
+}
+
+// A search would give the answer away, so there's none while the knife is out.
+fn show_search() {
+  if not knife.is_out { spinner.show_search() }
+}
+
+pub fn show_me() {
+  hand.choose(:move)
+  spinner.replay()
+}
+
+pub fn lay_out(layout: Layout) {
+  if knife.is_out and layout != :whole { hand.choose(:move) }
+  display.choose(layout)
 }
 
 pub fn mend() {
@@ -44,7 +60,7 @@ pub fn forget_cut() {
 
 pub fn open_map(take town: Town) {
   address.step_to(town)
-  spinner.show_search()
+  show_search()
 }
 
 pub fn surprise() { open_map(scenes.surprise(Random.below(1_000_000_000))) }
@@ -71,8 +87,8 @@ pub fn press_key(event: KeyEvent) {
   match shortcut {
     :cut => cut_again()
     :mend => mend()
-    :replay => spinner.replay()
-    :show(layout) => display.choose(layout)
+    :replay => if not knife.is_out { spinner.replay() }
+    :show(layout) => lay_out(layout)
     :undo => editor.undo()
     :redo => editor.redo()
     :let_go => let_go()

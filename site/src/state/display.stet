@@ -5,7 +5,9 @@ import ../picture/lineup { Lineup }
 import ../picture/outline { within }
 import ../picture/placement { Placement, drifted }
 import ../picture/tokens { Token, tokens_of }
+import ../rules/shard { Shard }
 import ./editor
+import ./knife
 import ./spinner
 
 pub table Layout | label: Str {
@@ -19,9 +21,21 @@ pub var chosen = Layout.whole
 // The window closes up while a blade turns, and opens again afterward.
 pub live layout = if spinner.turning_count > 0 { Layout.whole } else { @chosen }
 
-pub live tokens = tokens_of(editor.window.shards)
+// The knife leaves a piece in one unless its cut is kept, so not even a drop's tint gives it away.
+live parts: List<Shard> = if knife.is_out { parts_under_knife() } else { editor.window.shards }
 
-pub live hidden_in_whole = hidden_tints(editor.window.shards, @tokens)
+fn parts_under_knife() -> List<Shard> {
+  var found = List<Shard>()
+  for split in editor.window.splits {
+    if split.is_kept { found.extend([split.behind, split.ahead]) } else { found.push(split.piece) }
+  }
+
+  found
+}
+
+pub live tokens = tokens_of(@parts)
+
+pub live hidden_in_whole = hidden_tints(@parts, @tokens)
 
 // Closing up for a search is only for a moment, but a blade that's turned by hand keeps it closed.
 pub live stays_whole = @chosen == :whole or (@layout == :whole and not spinner.replay.running)
@@ -52,6 +66,8 @@ pub fn place_token(token: Token) -> Placement {
       scale: 0.9 * @cards.zoom,
     }
   }
+
+  if @layout == :whole { return Placement { shift: point.of_dot(token.dot) } }
 
   // A dot shrinks with its shard, or it would crowd its neighbors.
   shard = @placements[token.shard]

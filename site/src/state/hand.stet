@@ -15,6 +15,7 @@ const paint_spacing = 38.0
 
 pub table Tool | label: Str {
   move         | "Move"
+  knife        | "Knife"
   cats         | "Cats"
   dogs         | "Dogs"
   erase        | "Erase"
@@ -85,6 +86,7 @@ fn job_at(event: PointerEvent) -> Job? {
       dot = try editor.town.nearest(spot, reach(event))
       :carry(dot.id, point.of_dot(dot) - spot)
     }
+    :knife => none
     :cats => if is_on_map { :paint(:cat) } else { none }
     :dogs => if is_on_map { :paint(:dog) } else { none }
     :erase => :erase

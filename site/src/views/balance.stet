@@ -1,55 +1,81 @@
 // The card that follows one blade: what's on each side of it, and how that changes as it turns.
 import icons { Icon }
 import ../picture/tally { dealing, tally, tint_on }
-import ../rules/plane { Cut, Kind, Side }
+import ../rules/plane { Crowd, Cut, Kind, Side }
 import ../rules/shard { Split }
 import ../state/commands
 import ../state/editor
+import ../state/knife
 import ../state/spinner
 import ./chart { TiltChart }
 
 pub view Balance() {
   live split = spinner.watched_split
-  live blade = spinner.blades[spinner.watched]
 
   <section class="balance" aria-label="The blade">
     <header>
       <h2>"The blade"</h2>
       if editor.rounds > 1 { <PiecePicker/> }
-      if not @split.is_kept {
+      if not knife.is_out and not @split.is_kept {
         <button class="ghost small end" on.click={spinner.replay()}>
           <Icon name={icons.rotate_cw}/>"Replay"
         </button>
       }
     </header>
-    <div class="sides">
-      for side in Side.all {
-        tint = tint_on(@split, side)
-        <span style.border-color={tint.color}>{tint.name}</span>
-      }
-    </div>
-    for kind in Kind.all {
-      <Scale split={@split} cut={@blade?.cut else @split.cut} kind={kind}/>
-    }
-    <p class="verdict">
-      if @blade?.heavy_side is some(side) {
-        "The cats are halved, but {tint_on(@split, side).name} has too many dogs."
-      } else if @blade is not none {
-        "This angle halves both."
-      } else if dealing(@split) is some(deal) {
-        "Both are halved. On the line, {deal}."
-      } else {
-        "Both are halved, with nobody on the line."
-      }
-    </p>
-    if not @split.is_kept {
-      <TiltChart split={@split}/>
-      <p class="hint">
-        "Drag along the chart to turn the blade. It always halves the cats. Half a turn swaps its sides, so somewhere between, the dogs have to balance too."
-      </p>
-    }
+    if knife.is_out { <Trial split={@split}/> } else { <Search split={@split}/> }
     if editor.town.kept.has(spinner.watched_slot) { <OwnCut is_used={@split.is_kept}/> }
   </section>
+}
+
+view Search(split: Split) {
+  live blade = spinner.blades[spinner.watched]
+
+  <Scales split={split} cut={@blade?.cut else split.cut}/>
+  <p class="verdict">
+    if @blade?.heavy_side is some(side) {
+      "The cats are halved, but {tint_on(split, side).name} has too many dogs."
+    } else if @blade is not none {
+      "This angle halves both."
+    } else {
+      {outcome(split)}
+    }
+  </p>
+  if not split.is_kept {
+    <TiltChart split={split}/>
+    <p class="hint">
+      "Drag along the chart to turn the blade. It always halves the cats. Half a turn swaps its sides, so somewhere between, the dogs have to balance too."
+    </p>
+  }
+}
+
+view Trial(split: Split) {
+  if split.is_kept { <Scales split={split} cut={split.cut}/> }
+  <p class="verdict">
+    if split.is_kept { {outcome(split)} } else { {challenge(split.piece.crowd)} }
+  </p>
+  <div class="buttons">
+    <button on.click={commands.show_me()}>"Show me"</button>
+  </div>
+}
+
+fn outcome(split: Split) -> Text {
+  deal = dealing(split) else return "Both are halved, with nobody on the line."
+  "Both are halved. On the line, {deal}."
+}
+
+fn challenge(crowd: Crowd) -> Text {
+  counts = Kind.all.map(kind => crowd.of_kind(kind).size.with_noun(kind.singular, kind.plural))
+  "This piece has {counts.join(" and ")}. Drag a line across it that halves both."
+}
+
+view Scales(split: Split, cut: Cut) {
+  <div class="sides">
+    for side in Side.all {
+      tint = tint_on(split, side)
+      <span style.border-color={tint.color}>{tint.name}</span>
+    }
+  </div>
+  for kind in Kind.all { <Scale split={split} cut={cut} kind={kind}/> }
 }
 
 view OwnCut(is_used: Bool) {

@@ -45,7 +45,7 @@ pub view Cutting() {
     </div>
     <div class="segmented" role="group" aria-label="Layout">
       for layout in Layout.all {
-        <button aria-pressed={display.chosen == layout} on.click={display.choose(layout)}>
+        <button aria-pressed={display.chosen == layout} on.click={commands.lay_out(layout)}>
           {layout.label}
         </button>
       }

@@ -4,12 +4,13 @@ import ../picture/tokens { Token }
 import ../state/display
 import ../state/editor
 import ../state/hand
+import ../state/knife
 import ../state/spinner
 import ./placed { Placed }
 
 pub view Dots() {
   live marked = display.tokens.filter(
-    token => not token.pointers.is_empty() and spinner.shows_drops[token.shard / 2]
+    token => not token.pointers.is_empty() and (knife.is_out or spinner.shows_drops[token.shard / 2])
   )
 
   // The pointers have a layer of their own, so that none covers a neighbor's face.
@@ -24,6 +25,7 @@ pub view Dots() {
         at={display.place_token(token)}
         class="dot {token.kind.name}"
         class.chosen={editor.chosen?.id == token.id}
+        class.dim={knife.dims(token.id)}
         class.held={hand.held == token.id}
       >
         if editor.chosen?.id == token.id { <circle class="ring" r="23"/> }
@@ -44,6 +46,7 @@ view Pointers(token: Token) {
     at={display.place_token(token)}
     class="for-{token.kind.name}"
     class.chosen={editor.chosen?.id == token.id}
+    class.dim={knife.dims(token.id)}
   >
     for i, pointer in token.pointers key i {
       <Drop pointer={pointer} tint={token.tint}/>
@@ -53,7 +56,7 @@ view Pointers(token: Token) {
 
 view Arrowheads(tokens: [Token]) {
   for token in tokens if token.pointers.any(pointer => pointer.is_exactly_on) {
-    <Placed at={display.place_token(token)} class.chosen={editor.chosen?.id == token.id}>
+    <Placed at={display.place_token(token)} class.chosen={editor.chosen?.id == token.id} class.dim={knife.dims(token.id)}>
       for i, pointer in token.pointers key i {
         if pointer.is_exactly_on { <Arrowhead degrees={pointer.degrees} tint={token.tint}/> }
       }

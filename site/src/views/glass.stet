@@ -2,23 +2,27 @@
 import ../picture/outline { Outline, within }
 import ../picture/tints { tint_of }
 import ../rules/plane { Cut, Side }
-import ../rules/shard { Edge }
+import ../rules/shard { Edge, Shard }
 import ../state/display
 import ../state/editor
+import ../state/knife
 import ../state/spinner
 import ./placed { Placed }
 
 pub view Panes() {
   for i, split in editor.window.splits key i {
-    for side in Side.all {
-      <Placed at={display.placements[2 * i + Int(side)]}>
-        <Pane
-          edges={split.piece.edges + [Edge { cut: cut_shown(i), side }]}
-          is_lit={spinner.turns[i] is none}
-        />
+    for half, edges in panes_of(i, split.piece) key half {
+      <Placed at={display.placements[2 * i + half]} class.dim={knife.is_out and i != spinner.watched}>
+        <Pane edges={edges} is_lit={spinner.turns[i] is none}/>
       </Placed>
     }
   }
+}
+
+// The edges of a piece's two panes, or of just one if its cut is hidden.
+fn panes_of(index: Int, piece: Shard) -> List<List<Edge>> {
+  cut = cut_shown(index) else return [piece.edges]
+  Side.all.map(side => piece.edges + [Edge { cut, side }])
 }
 
 view Pane(edges: List<Edge>, is_lit: Bool) {
@@ -50,10 +54,11 @@ pub view Gilding(...g) {
 
 pub view Blades() {
   for i, split in editor.window.splits key i {
-    (from, to) = within(split.piece.edges).chord(cut_shown(i)) else continue
+    cut = cut_shown(i) else continue
+    (from, to) = within(split.piece.edges).chord(cut) else continue
 
     // The angle comes from the cut, since both ends are the same point if it crosses a hairline.
-    degrees = cut_shown(i).facing.degrees() + 90.0
+    degrees = cut.facing.degrees() + 90.0
 
     // The first blade is long enough to reach across the frame.
     length = (to - from).length() + if editor.rounds == 1 { 90.0 } else { 12.0 }
@@ -73,6 +78,8 @@ pub view Blades() {
 }
 
 // While a blade is turning, the glass is divided wherever it has got to.
-fn cut_shown(index: Int) -> Cut {
-  spinner.blades[index]?.cut else editor.window.splits[index].cut
+fn cut_shown(index: Int) -> Cut? {
+  split = editor.window.splits[index]
+  if knife.is_out and not split.is_kept { return none }
+  spinner.blades[index]?.cut else split.cut
 }

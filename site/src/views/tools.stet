@@ -34,6 +34,7 @@ pub view Tools() {
 fn icon_of(tool: Tool) -> icons.Drawing {
   match tool {
     :move => icons.hand
+    :knife => icons.pocket_knife
     :cats => icons.cat
     :dogs => icons.dog
     :erase => icons.eraser

@@ -5,6 +5,7 @@ import ../state/display
 import ../state/editor
 import ../state/hand
 import ../state/keyboard
+import ../state/knife
 import ./cards { Cards }
 import ./dots { Dots }
 import ./glass { Blades, Gilding, Panes }
@@ -50,7 +51,7 @@ view RoseWindow() {
     <Gilding class="under"/>
     <g class="panes"><Panes/></g>
     <Gilding class="over"/>
-    if display.layout == :whole { <Blades/> }
+    if display.layout == :whole and not knife.is_out { <Blades/> }
     <Dots/>
   </svg>
 }
