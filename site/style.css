@@ -10,6 +10,7 @@
   --night: #12101c;
   --lead: #0c0a12;
   --gold: #e8b923;
+  --fair: #8dffb8;
   --stone: #262236;
   --ink: #f1ecfa;
   --faint: #aca5c2;

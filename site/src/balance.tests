@@ -1,6 +1,6 @@
 import test_tabs { BrowserTab, css }
 import ./map/scenes { Scene }
-import ./reading { dot_position, finish_search, numbers, open_settled, summary }
+import ./reading { dot_position, finish_search, numbers, open_settled, summary, verdict }
 
 with test_tabs
 
@@ -17,8 +17,6 @@ fn counted_in_picture(tab: BrowserTab) -> List<Text> {
 
   ["{counts[0]} cats", "{counts[1]} cats", "{counts[2]} dogs", "{counts[3]} dogs"]
 }
-
-fn verdict(tab: BrowserTab) -> Text { tab.texts(css(".verdict")).join("") }
 
 test "the card's counts are those of the picture" {
   tab = open_settled()

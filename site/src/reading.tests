@@ -92,3 +92,17 @@ pub fn settled_address(tab: BrowserTab) -> Text {
   wait(400ms)
   tab.address()
 }
+
+// Drags from one spot to another, and lets go.
+pub fn draw(tab: BrowserTab, x1: Int, y1: Int, x2: Int, y2: Int) {
+  drag_through(tab, [Point { x: F64(x1), y: F64(y1) }, Point { x: F64(x2), y: F64(y2) }])
+  tab.pointer_up()
+}
+
+// The two ends of the line that's being tried, or nothing if there's none.
+pub fn tried(tab: BrowserTab) -> List<Int> {
+  if tab.count(css(".tried")) == 0 { return [] }
+  ["x1", "y1", "x2", "y2"].map(name => numbers(tab, ".tried line", name)[0].to_int_clamped())
+}
+
+pub fn verdict(tab: BrowserTab) -> Text { tab.texts(css(".verdict")).join("") }

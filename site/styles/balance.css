@@ -29,6 +29,7 @@
 /* The verdict has room for two lines, so the chart stays under the pointer when it changes. */
 .verdict { display: flex; align-items: center; min-height: 2lh; font-size: 0.9rem; line-height: 1.3 }
 
+.verdict.trial { min-height: 3lh }
 .own-cut { display: flex; justify-content: space-between; align-items: center; gap: 0.5rem }
 
 .chart { position: relative; border-radius: 6px; background: #00000040 }

@@ -111,7 +111,7 @@ span.dog { color: var(--dog) }
   /* A page that shrinks while it's scrolled to its foot slides down, which mustn't move a map that's in sight. */
   .panel { min-height: 100dvh }
   .tools { position: static; align-self: stretch; grid-template-columns: repeat(9, minmax(0, 1fr)); gap: 0 }
-  .tools button { min-width: 0; padding-inline: 0 }
+  .tools button { min-width: 0; padding-inline: 0; font-size: min(0.75rem, 3.3vw) }
   .tools hr { display: none }
 }
 

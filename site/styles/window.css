@@ -57,6 +57,12 @@
 .steel { fill: white }
 .bevel { fill: #aab6d4 }
 
+.tried { fill: none; stroke: white; stroke-width: 2.5; pointer-events: none }
+.tried.fair { stroke: var(--fair) }
+.beyond { stroke-dasharray: 10 8 }
+.handle { fill: white; filter: drop-shadow(0 0 2px black); cursor: grab }
+.handle circle { fill: transparent; stroke: white; stroke-width: 4 }
+
 .pointer { stroke: #ffffff70; stroke-width: 1.5; stroke-linejoin: round }
 .pointer.exact { stroke: white; stroke-width: 2.5 }
 .arrowheads { stroke: var(--lead); stroke-width: 4; paint-order: stroke; pointer-events: none }

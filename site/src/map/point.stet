@@ -1,3 +1,4 @@
+import ../rules/line { End }
 import ../rules/plane { Dot }
 
 // A place in the picture, or a step from one place to another. The rules never use these.
@@ -5,6 +6,8 @@ pub data Point { x: F64 = 0.0, y: F64 = 0.0 }
 pub Point is vector
 
 pub fn of_dot(dot: Dot) -> Point { Point { x: F64(dot.x), y: F64(dot.y) } }
+
+pub fn of_end(end: End) -> Point { Point { x: F64(end.x), y: F64(end.y) } }
 
 pub fn polar(length: F64, degrees: F64) -> Point { Point { x: length }.turned(degrees) }
 

@@ -33,7 +33,7 @@ fn SeenPane.sides(self) -> List<(Point, Point)> {
 }
 
 // A hairline has no inside, and only touches what's on its sides.
-fn SeenPane.touches(self, at: Point) -> Bool {
+pub fn SeenPane.touches(self, at: Point) -> Bool {
   var is_inside = false
   for (from, to) in @sides() {
     side = to - from

@@ -1,5 +1,5 @@
 // The figures that show whether a cut is fair, and whose it is.
-import ../rules/line { Kept }
+import ../rules/line { Kept, Line }
 import ../rules/plane { Cut, Dot, Kind, Side }
 import ../rules/shard { Shard, Split }
 import ./swing { blade_at }
@@ -33,6 +33,34 @@ pub fn dealing(split: Split) -> Text? {
   if phrases.is_empty() { last } else { "{phrases.join(", ")} and {last}" }
 }
 
+// What's wrong with a line that's tried in place of a cut, as in "1 cat and 2 dogs too many in
+// ruby, to the east".
+pub fn faults(line: Line, split: Split) -> Text {
+  var phrases = List<Text>()
+  for side in Side.all {
+    var extras = List<Text>()
+    for kind in Kind.all {
+      count = line.too_many(split.piece.crowd.of_kind(kind), side)
+      if count > 0 { extras.push(count.with_noun(kind.singular, kind.plural)) }
+    }
+
+    if extras.is_empty() { continue }
+    place = "{tint_on(split, side).name}, {bearing(line.cut(), side)}"
+    phrases.push("{extras.join(" and ")} too many in {place}")
+  }
+
+  phrases.join(", and ")
+}
+
+fn bearing(cut: Cut, side: Side) -> Str {
+  is_ahead = side == :ahead
+  if cut.facing.x.abs() > cut.facing.y.abs() {
+    if (cut.facing.x > 0) == is_ahead { "to the east" } else { "to the west" }
+  } else {
+    if (cut.facing.y > 0) == is_ahead { "below the line" } else { "above the line" }
+  }
+}
+
 // How uneven the dogs are when the blade has turned so far, from -1 if all are behind it to 1 if
 // all are ahead.
 pub fn tilt(split: Split, turn: F64) -> F64 {
@@ -42,7 +70,8 @@ pub fn tilt(split: Split, turn: F64) -> F64 {
   F64(dogs.ahead - dogs.behind) / F64(split.piece.crowd.dogs.size)
 }
 
-// Such as "2 of 3 cuts are yours." It's none if no cut is kept in the rounds that made these shards.
+// Such as "2 of 3 cuts are yours." It's none if no cut is kept in the rounds that made these
+// shards.
 pub fn credit(shards: [Shard], kept: Kept) -> Text? {
   cuts = shards.size - 1
   in_rounds = kept.count((slot, _) => slot <= cuts)

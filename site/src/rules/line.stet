@@ -19,6 +19,16 @@ pub fn Line.is_fair(self, crowd: Crowd) -> Bool {
   @cut().halves_both(crowd)
 }
 
+// How many dots one side has beyond half of them.
+pub fn Line.too_many(self, dots: [Dot], side: Side) -> Int {
+  spec there = dots.count(dot => side_seen(self, dot) == side)
+  claim result >= 0 and 2 * (there - result) <= dots.size
+  claim result == 0 or 2 * (there - result + 1) > dots.size
+
+  cut = @cut()
+  max(0, dots.count(dot => cut.side_of(dot) == side) - dots.size / 2)
+}
+
 // These two say what's fair from the ends alone, and know nothing of cuts or heights.
 pub spec fn leaves_no_majority(line: Line, dots: [Dot]) -> Bool {
   every side: Side {

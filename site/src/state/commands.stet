@@ -98,5 +98,6 @@ pub fn press_key(event: KeyEvent) {
 
 fn let_go() {
   editor.cancel_stroke()
+  knife.cancel_drag()
   spinner.rest()
 }

@@ -22,12 +22,14 @@ pub var chosen = Layout.whole
 pub live layout = if spinner.turning_count > 0 { Layout.whole } else { @chosen }
 
 // The knife leaves a piece in one unless its cut is kept, so not even a drop's tint gives it away.
+// A try colors the glass in place of a kept cut, whose drops would then point the wrong way.
 live parts: List<Shard> = if knife.is_out { parts_under_knife() } else { editor.window.shards }
 
 fn parts_under_knife() -> List<Shard> {
   var found = List<Shard>()
-  for split in editor.window.splits {
-    if split.is_kept { found.extend([split.behind, split.ahead]) } else { found.push(split.piece) }
+  for i, split in editor.window.splits {
+    is_parted = split.is_kept and knife.line_on(i) is none
+    if is_parted { found.extend([split.behind, split.ahead]) } else { found.push(split.piece) }
   }
 
   found

@@ -1,10 +1,11 @@
-// The map, with its kept cuts, and how often it's cut. All else on the page is worked out from these.
+// The map, with its kept cuts, and how often it's cut. All else on the page is worked out from
+// these.
 import extra/undo { History }
 import ../map/link
 import ../map/point { Point }
 import ../map/scenes { Scene }
 import ../map/town { Town }
-import ../rules/line { Slot }
+import ../rules/line { Line, Slot }
 import ../rules/mosaic { Rounds, cut_up, rounds_possible }
 import ../rules/plane { Dot, Kind }
 
@@ -86,6 +87,12 @@ pub fn cancel_stroke() { @town = @before_stroke.take() else return }
 pub fn add(kind: Kind, spot: Point) -> ignorable Int? { @town.add(kind, spot) }
 pub fn move(id: Int, spot: Point) { @town.move(id, spot) }
 pub fn remove(id: Int) { @town.remove(id) }
+
+pub fn keep(slot: Slot, line: Line) {
+  begin_stroke()
+  @town.keep(slot, line)
+  end_stroke()
+}
 
 pub fn forget(slot: Slot) {
   begin_stroke()

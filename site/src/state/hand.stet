@@ -5,6 +5,7 @@ import ../map/town
 import ../rules/plane { Kind }
 import ./display
 import ./editor
+import ./knife
 
 // A dot can be picked up from this far away, in the map's units, or from a fingertip's width.
 const least_reach = 22.0
@@ -34,6 +35,7 @@ live active: Gesture? = if editor.is_in_stroke { @gesture } else { none }
 pub live held: Int? = if @active?.job is some(:carry(id, _)) { id } else { none }
 
 pub fn choose(chosen: Tool) {
+  if chosen != :knife { knife.drop_try() }
   @tool = chosen
   display.choose(:whole)
 }
@@ -44,6 +46,7 @@ pub fn press(event: PointerEvent) {
 
   // Dots can only be changed where they live, so a press on loose shards just gathers them.
   if display.layout != :whole { return display.choose(:whole) }
+  if knife.is_out { return knife.press(event.id, spot_of(event), reach(event)) }
   job = job_at(event) else return
   display.choose(:whole)
   editor.begin_stroke()
@@ -56,6 +59,7 @@ pub fn press(event: PointerEvent) {
 }
 
 pub fn drag(event: PointerEvent) {
+  if knife.is_out { return knife.drag(event.id, spot_of(event), reach(event)) }
   current = @active else return
   if current.pointer != event.id { return }
   match current.job {
@@ -66,10 +70,12 @@ pub fn drag(event: PointerEvent) {
 }
 
 pub fn release(event: PointerEvent) {
+  knife.release(event.id)
   if @active?.pointer == event.id { editor.end_stroke() }
 }
 
 pub fn interrupt(event: PointerEvent) {
+  knife.interrupt(event.id)
   if @active?.pointer == event.id { editor.cancel_stroke() }
 }
 

@@ -1,13 +1,92 @@
-// The knife, with which someone hunts for a cut of their own.
+// The knife, with which someone hunts for a cut of their own. A try is no part of the map until
+// it's kept.
+import ../map/ends { distance, end_at }
+import ../map/point { Point }
+import ../rules/line { End, Line }
 import ../rules/plane { Dot }
+import ./editor
 import ./hand
 import ./spinner
+
+// `moving` is the end that a drag moves. The two can be equal for a while.
+pub data Try { ends: [End; 2], moving: Int where 0 <= it <= 1 }
+
+// `before` is what a canceled drag goes back to.
+data Grip { pointer: Int, before: Try? }
+
+pub var attempt: Try? = none
+var grip: Grip? = none
 
 pub live is_out = hand.tool == :knife
 
 // The piece that it cuts.
-pub live piece = spinner.watched_split.piece
+live piece = spinner.watched_split.piece
 live dots: List<Dot> = @piece.crowd.cats + @piece.crowd.dogs
 live ids = Set.of(@dots.map(dot => dot.id))
 
+pub live line: Line? = line_of(@attempt)
+pub live is_fair = @line is some(line) and line.is_fair(@piece.crowd)
+
+fn line_of(attempt: Try?) -> Line? {
+  [from, to] = (try attempt).ends
+  if from == to { none } else { Line { from, to } }
+}
+
 pub fn dims(id: Int) -> Bool { @is_out and not @ids.has(id) }
+
+// The line that's being tried on a piece of the last round.
+pub fn line_on(index: Int) -> Line? {
+  if index == spinner.watched { @line } else { none }
+}
+
+pub fn press(pointer: Int, spot: Point, reach: F64) {
+  if @grip is some(other) and other.pointer != pointer { return }
+  @grip = Grip { pointer, before: @attempt }
+  if edit @attempt is some(laid) {
+    nearer = Int(distance(laid.ends[1], spot) <= distance(laid.ends[0], spot))
+    if distance(laid.ends[nearer], spot) <= reach {
+      laid.moving = nearer
+      return
+    }
+  }
+
+  start = end_at(spot, @dots, reach)
+  @attempt = Try { ends: [start, start], moving: 1 }
+}
+
+pub fn drag(pointer: Int, spot: Point, reach: F64) {
+  if @grip?.pointer != pointer { return }
+  end = end_at(spot, @dots, reach)
+  if edit @attempt is some(laid) { laid.ends[laid.moving] = end }
+}
+
+pub fn release(pointer: Int) {
+  if @grip?.pointer != pointer { return }
+  @grip = none
+  if @line is none { @attempt = none }
+}
+
+pub fn interrupt(pointer: Int) {
+  if @grip?.pointer == pointer { cancel_drag() }
+}
+
+pub fn cancel_drag() { @attempt = (@grip.take() else return).before }
+
+pub fn keep() {
+  if @line is some(line) and @is_fair {
+    editor.keep(spinner.watched_slot, line)
+    drop_try()
+  }
+}
+
+pub fn drop_try() {
+  @attempt = none
+  @grip = none
+}
+
+task follow_piece {
+  run while @is_out
+  restart on @piece
+
+  drop_try()
+}

@@ -67,7 +67,7 @@ pub fn watch_next(step: Int) {
 pub action replay() {
   restart if running
 
-  if @search_count == 0 { 
+  if @search_count == 0 {
     @motion = :at_rest
     return
   }

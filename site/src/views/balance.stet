@@ -1,6 +1,6 @@
 // The card that follows one blade: what's on each side of it, and how that changes as it turns.
 import icons { Icon }
-import ../picture/tally { dealing, tally, tint_on }
+import ../picture/tally { dealing, faults, tally, tint_on }
 import ../rules/plane { Crowd, Cut, Kind, Side }
 import ../rules/shard { Split }
 import ../state/commands
@@ -49,11 +49,30 @@ view Search(split: Split) {
 }
 
 view Trial(split: Split) {
-  if split.is_kept { <Scales split={split} cut={split.cut}/> }
-  <p class="verdict">
-    if split.is_kept { {outcome(split)} } else { {challenge(split.piece.crowd)} }
+  live cut: Cut? = if knife.line is some(line) {
+    line.cut()
+  } else if split.is_kept {
+    split.cut
+  } else {
+    none
+  }
+
+  if @cut is some(cut) { <Scales split={split} cut={cut}/> }
+  <p class="verdict trial" aria-live="polite">
+    if knife.is_fair {
+      "That's fair. It halves both."
+    } else if knife.line is some(line) {
+      "Not fair: {faults(line, split)}."
+    } else if split.is_kept {
+      {outcome(split)}
+    } else {
+      {challenge(split.piece.crowd)}
+    }
   </p>
   <div class="buttons">
+    <button class="primary" disabled={not knife.is_fair} on.click={knife.keep()}>
+      "Keep this cut"
+    </button>
     <button on.click={commands.show_me()}>"Show me"</button>
   </div>
 }

@@ -10,7 +10,8 @@ import ./placed { Placed }
 
 pub view Dots() {
   live marked = display.tokens.filter(
-    token => not token.pointers.is_empty() and (knife.is_out or spinner.shows_drops[token.shard / 2])
+    token => not token.pointers.is_empty()
+      and (knife.is_out or spinner.shows_drops[token.shard / 2])
   )
 
   // The pointers have a layer of their own, so that none covers a neighbor's face.
@@ -56,7 +57,11 @@ view Pointers(token: Token) {
 
 view Arrowheads(tokens: [Token]) {
   for token in tokens if token.pointers.any(pointer => pointer.is_exactly_on) {
-    <Placed at={display.place_token(token)} class.chosen={editor.chosen?.id == token.id} class.dim={knife.dims(token.id)}>
+    <Placed
+      at={display.place_token(token)}
+      class.chosen={editor.chosen?.id == token.id}
+      class.dim={knife.dims(token.id)}
+    >
       for i, pointer in token.pointers key i {
         if pointer.is_exactly_on { <Arrowhead degrees={pointer.degrees} tint={token.tint}/> }
       }

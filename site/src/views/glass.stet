@@ -12,7 +12,10 @@ import ./placed { Placed }
 pub view Panes() {
   for i, split in editor.window.splits key i {
     for half, edges in panes_of(i, split.piece) key half {
-      <Placed at={display.placements[2 * i + half]} class.dim={knife.is_out and i != spinner.watched}>
+      <Placed
+        at={display.placements[2 * i + half]}
+        class.dim={knife.is_out and i != spinner.watched}
+      >
         <Pane edges={edges} is_lit={spinner.turns[i] is none}/>
       </Placed>
     }
@@ -77,8 +80,9 @@ pub view Blades() {
   }
 }
 
-// While a blade is turning, the glass is divided wherever it has got to.
+// While a blade is turning, the glass is divided wherever it has got to. So it is by a try.
 fn cut_shown(index: Int) -> Cut? {
+  if knife.line_on(index) is some(line) { return line.cut() }
   split = editor.window.splits[index]
   if knife.is_out and not split.is_kept { return none }
   spinner.blades[index]?.cut else split.cut

@@ -9,6 +9,7 @@ import ../state/knife
 import ./cards { Cards }
 import ./dots { Dots }
 import ./glass { Blades, Gilding, Panes }
+import ./trial { Ends, TriedLine }
 
 pub view Stage() {
   <div class="stage">
@@ -52,7 +53,9 @@ view RoseWindow() {
     <g class="panes"><Panes/></g>
     <Gilding class="over"/>
     if display.layout == :whole and not knife.is_out { <Blades/> }
+    if knife.line is some(line) { <TriedLine line={line}/> }
     <Dots/>
+    if knife.attempt is some(attempt) { <Ends attempt={attempt}/> }
   </svg>
 }
 

@@ -1,0 +1,25 @@
+// Where the ends of the knife's line go.
+import ../rules/line { End }
+import ../rules/plane { Dot }
+import ./point { Point }
+
+// The center of the nearest dot within reach, or else the nearest whole spot on the map.
+pub fn end_at(spot: Point, dots: [Dot], reach: F64) -> End {
+  near = dots.map(of_dot).filter(end => distance(end, spot) <= reach)
+  near.min_by(end => distance(end, spot)) else End {
+    x: spot.x.round().to_int_clamped(-500, 500),
+    y: spot.y.round().to_int_clamped(-500, 500),
+  }
+}
+
+pub fn distance(end: End, spot: Point) -> F64 { (point.of_end(end) - spot).length() }
+
+fn of_dot(dot: Dot) -> End { End { x: dot.x, y: dot.y } }
+
+test "an end snaps to the nearest dot within reach, and otherwise stays whole and on the map" {
+  dots = [Dot { id: 0, x: 0, y: 0 }, Dot { id: 1, x: 30, y: 0 }]
+  expect end_at(Point { x: 16.0 }, dots, 22.0) == End { x: 30, y: 0 }
+  expect end_at(Point { x: -22.0 }, dots, 22.0) == End { x: 0, y: 0 }
+  expect end_at(Point { x: -22.6, y: 0.4 }, dots, 22.0) == End { x: -23, y: 0 }
+  expect end_at(Point { x: 900.0, y: -480.0 }, dots, 22.0) == End { x: 500, y: -480 }
+}
