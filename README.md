@@ -54,7 +54,7 @@ The proofs end at the town, the list of shards and the list of dots to draw. No 
 - **"Keep this cut"** makes a fair line that piece's cut, exactly as drawn. Looking from the first end to the second, the left half keeps the piece's tint and gets a spare cat, and the right gets a spare dog. It has gold lead, which is a gold rim on a loose shard, and no search or chart. "Forget my cut" returns the piece to the page.
 - **A kept cut belongs to a round and a piece's tint,** and never moves. While it isn't fair for that piece's dots, it's set aside and the page's cut stands in. A round that's mended, or no longer allowed, remembers its kept cuts. A note counts those that are used and those that are set aside, in the rounds shown.
 - **Kept cuts are part of the map.** Keeping or forgetting one is a step for Undo, and none in the browser's history. Clear, a scene and a surprise drop them. A link has them all, after its dogs and a second hyphen, and is damaged if they can't be read. A map with none has no second hyphen.
-- **With the knife out, the keys on the map change no dot.** The arrows move an end, N and P put it on the next or previous dot of the piece from left to right, Space changes ends, and Enter keeps the cut.
+- **With the knife out, the keys on the map change no dot.** K picks it up. The arrows move an end, from the middle of the piece if there's no line yet, and far enough to get clear of a dot that it's on. N and P put it on the next or previous dot of the piece from left to right, Space changes ends, and Enter keeps the cut.
 
 ## What the brief left open
 

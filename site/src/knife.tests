@@ -1,5 +1,5 @@
 // Trying a line, judging it and keeping it.
-import test_tabs { BrowserTab, css }
+import test_tabs { BrowserTab, css, role }
 import ./map/point { Point }
 import ./picture/tints { Tint }
 import ./reading {
@@ -198,4 +198,55 @@ test "a finger has a longer reach, a second is ignored, and a canceled drag is t
   expect tried(tab) == [-100, -100, 300, 100]
   if each(true, false) { tab.cancel_touch() } else { tab.press("escape") }
   expect tried(tab) == [-100, -100, 100, 100]
+}
+
+test "a cut can be found and kept with the keys alone, and they change no dot" {
+  tab = open_settled(rows)
+  for key in ["k", "c", "d", "delete", "space", "enter"] { tab.press(key) }
+  expect tab.texts(css("#chosen-dot")) == ["There's no line yet."]
+  for key in ["shift+right", "up", "enter"] { tab.press(key) }
+  expect tried(tab) == [0, 0, 50, -8] and settled_address(tab) == rows and tab.is_disabled("Undo")
+
+  for key in ["n", "n", "space", "p", "p"] { tab.press(key) }
+  expect tried(tab) == [-100, -100, 100, 100]
+  expect tab.texts(css("#chosen-dot")) == ["The line's first end is at -100, 100."]
+  tab.press("enter")
+  expect settled_address(tab) == "{rows_link}-1b4b4gogo&rounds=1"
+}
+
+test "an arrow takes an end clear of a dot and snaps it back, and N and P go round" {
+  tab = open_with_knife()
+  tab.focus(map())
+  for (key, x, y) in [
+    ("n", 100, -100),
+    ("left", 76, -100),
+    ("left", 68, -100),
+    ("right", 76, -100),
+    ("right", 100, -100),
+    ("n", 100, 100),
+    ("n", 300, -100),
+    ("n", 300, 100),
+    ("n", -300, -100),
+    ("p", 300, 100),
+  ] {
+    tab.press(key)
+    expect tried(tab) == [0, 0, x, y]
+  }
+
+  for _ in 0..6 { tab.press("shift+right") }
+  expect tried(tab) == [0, 0, 500, 100]
+}
+
+test "on an empty map, any line is fair" {
+  tab = open_with_knife("/?map=-&rounds=1")
+  for key in ["n", "down", "enter"] { tab.press_in(map(), key) }
+  expect upright_gold(tab) == [0]
+}
+
+test "Help explains the knife, by touch and by keys" {
+  tab = open_with_knife()
+  tab.click("Help")
+  for words in ["or a finger", "Pick up the knife", "Space changes ends"] {
+    expect tab.has_text(role(:dialog, "How it works"), words)
+  }
 }

@@ -62,6 +62,7 @@
 .beyond { stroke-dasharray: 10 8 }
 .handle { fill: white; filter: drop-shadow(0 0 2px black); cursor: grab }
 .handle circle { fill: transparent; stroke: white; stroke-width: 4 }
+.map:focus-visible .handle.moving circle { stroke: var(--cat); stroke-width: 6 }
 
 .pointer { stroke: #ffffff70; stroke-width: 1.5; stroke-linejoin: round }
 .pointer.exact { stroke: white; stroke-width: 2.5 }
@@ -75,7 +76,7 @@
 .map:focus-visible:not(.layout-whole) { outline: 2px solid var(--cat); border-radius: 12px }
 .map:focus-visible.layout-whole .chosen { transition: none }
 .ring { fill: none; stroke-width: 3; stroke-dasharray: 7 5 }
-.map:focus-visible .ring { stroke: white }
+.map:focus-visible:not(.tool-knife) .ring { stroke: white }
 .held .fur { stroke: white }
 .ears { fill: #78b9e0 }
 .features { fill: none; stroke: var(--lead); stroke-width: 2.8; stroke-linecap: round }

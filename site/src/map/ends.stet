@@ -12,6 +12,27 @@ pub fn end_at(spot: Point, dots: [Dot], reach: F64) -> End {
   }
 }
 
+// A short step would snap straight back to the dot that it leaves, so it's repeated until it's
+// clear.
+pub fn nudged(end: End, step: Point, dots: [Dot], reach: F64) -> End {
+  var moved = step
+  loop {
+    next = end_at(point.of_end(end) + moved, dots, reach)
+    if next != end or moved.length() > reach { return next }
+    moved += step
+  }
+}
+
+// The dot that comes after or before an end, going from left to right and round again.
+pub fn next_dot(end: End, dots: [Dot], is_forward: Bool) -> End? {
+  stops = dots.map(of_dot).sorted_by(stop => (stop.x, stop.y))
+  if is_forward {
+    stops.first_where(stop => (stop.x, stop.y) > (end.x, end.y)) else stops.first()
+  } else {
+    stops.last_where(stop => (stop.x, stop.y) < (end.x, end.y)) else stops.last()
+  }
+}
+
 pub fn distance(end: End, spot: Point) -> F64 { (point.of_end(end) - spot).length() }
 
 fn of_dot(dot: Dot) -> End { End { x: dot.x, y: dot.y } }

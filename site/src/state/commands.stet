@@ -9,9 +9,10 @@ import ./hand
 import ./knife
 import ./spinner
 
-pub type Shortcut = cut | mend | replay | show(Layout) | undo | redo | let_go | help
+pub type Shortcut = knife | cut | mend | replay | show(Layout) | undo | redo | let_go | help
 
 pub const keys: List<Command<Shortcut>> = [
+  Command { id: :knife, label: "Pick up the knife", keys: "k" },
   Command { id: :cut, label: "Cut again", keys: "x" },
   Command { id: :mend, label: "Mend the last round", keys: "m" },
   Command { id: :replay, label: "Replay the search", keys: "r" },
@@ -85,6 +86,7 @@ pub fn set_help(is_open: Bool) { @is_help_open = is_open }
 pub fn press_key(event: KeyEvent) {
   shortcut = @listener.press(event, keys) else return
   match shortcut {
+    :knife => pick_up_knife()
     :cut => cut_again()
     :mend => mend()
     :replay => if not knife.is_out { spinner.replay() }
@@ -94,6 +96,12 @@ pub fn press_key(event: KeyEvent) {
     :let_go => let_go()
     :help => set_help(true)
   }
+}
+
+// Its own keys work on the map, so that takes the focus.
+fn pick_up_knife() {
+  hand.choose(:knife)
+  Window.focus("map")
 }
 
 fn let_go() {

@@ -8,7 +8,7 @@ import ./editor
 import ./knife
 
 // A dot can be picked up from this far away, in the map's units, or from a fingertip's width.
-const least_reach = 22.0
+pub const least_reach = 22.0
 const fingertip_pixels = 22.0
 
 // Painting leaves this much room between a new dot and the others.

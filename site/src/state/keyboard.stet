@@ -4,6 +4,7 @@ import ../rules/plane { Kind }
 import ./display
 import ./editor
 import ./hand
+import ./knife
 
 const short_step = 8.0
 const long_step = 50.0
@@ -11,32 +12,51 @@ const long_step = 50.0
 pub fn press(event: KeyEvent) {
   if event.ctrl or event.meta or event.alt { return }
 
+  if knife.is_out { return press_with_knife(event) }
+
   // A key that's held down is one step to undo.
   if not event.repeat { editor.end_run() }
   match event.key.lower_ascii() {
-    "arrowleft" => nudge(Point { x: -1.0 }, event)
-    "arrowright" => nudge(Point { x: 1.0 }, event)
-    "arrowup" => nudge(Point { y: -1.0 }, event)
-    "arrowdown" => nudge(Point { y: 1.0 }, event)
     "n" => choose_next(1)
     "p" => choose_next(-1)
     "c" => add(:cat)
     "d" => add(:dog)
     "delete" | "backspace" => remove()
-    else => return
+    else => nudge(step_of(event) else return)
   }
 
   event.prevent_default()
   display.choose(:whole)
 }
 
-fn nudge(direction: Point, event: KeyEvent) {
+fn press_with_knife(event: KeyEvent) {
+  match event.key.lower_ascii() {
+    "n" => knife.hop(true)
+    "p" => knife.hop(false)
+    " " => knife.change_ends()
+    "enter" => knife.keep()
+    else => knife.nudge(step_of(event) else return)
+  }
+
+  event.prevent_default()
+}
+
+// This is none unless the key is an arrow.
+fn step_of(event: KeyEvent) -> Point? {
+  length = if event.shift { long_step } else { short_step }
+  match event.key {
+    "ArrowLeft" => Point { x: -length }
+    "ArrowRight" => Point { x: length }
+    "ArrowUp" => Point { y: -length }
+    "ArrowDown" => Point { y: length }
+    else => none
+  }
+}
+
+fn nudge(step: Point) {
   dot = editor.chosen else return
   editor.begin_stroke()
-  editor.move(
-    dot.id,
-    point.of_dot(dot) + direction * if event.shift { long_step } else { short_step },
-  )
+  editor.move(dot.id, point.of_dot(dot) + step)
   editor.end_stroke_in_run()
 }
 

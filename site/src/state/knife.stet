@@ -1,14 +1,15 @@
 // The knife, with which someone hunts for a cut of their own. A try is no part of the map until
 // it's kept.
-import ../map/ends { distance, end_at }
+import ../map/ends { distance, end_at, next_dot, nudged }
 import ../map/point { Point }
+import ../picture/outline { within }
 import ../rules/line { End, Line }
 import ../rules/plane { Dot }
 import ./editor
 import ./hand
 import ./spinner
 
-// `moving` is the end that a drag moves. The two can be equal for a while.
+// `moving` is the end that a drag or the keys move. The two can be equal for a while.
 pub data Try { ends: [End; 2], moving: Int where 0 <= it <= 1 }
 
 // `before` is what a canceled drag goes back to.
@@ -50,8 +51,7 @@ pub fn press(pointer: Int, spot: Point, reach: F64) {
     }
   }
 
-  start = end_at(spot, @dots, reach)
-  @attempt = Try { ends: [start, start], moving: 1 }
+  @attempt = begin_at(spot, reach)
 }
 
 pub fn drag(pointer: Int, spot: Point, reach: F64) {
@@ -71,6 +71,26 @@ pub fn interrupt(pointer: Int) {
 }
 
 pub fn cancel_drag() { @attempt = (@grip.take() else return).before }
+
+pub fn nudge(step: Point) { move_end(end => nudged(end, step, @dots, hand.least_reach)) }
+
+pub fn hop(is_forward: Bool) { move_end(end => next_dot(end, @dots, is_forward) else end) }
+
+// With no try yet, the keys begin with both ends in the middle of the piece.
+fn move_end(to: fn(End) -> End) {
+  var laid = @attempt else begin_at(within(@piece.edges).center(), hand.least_reach)
+  laid.ends[laid.moving] = to(laid.ends[laid.moving])
+  @attempt = laid
+}
+
+fn begin_at(spot: Point, reach: F64) -> Try {
+  start = end_at(spot, @dots, reach)
+  Try { ends: [start, start], moving: 1 }
+}
+
+pub fn change_ends() {
+  if edit @attempt is some(laid) { laid.moving = 1 - laid.moving }
+}
 
 pub fn keep() {
   if @line is some(line) and @is_fair {

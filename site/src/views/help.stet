@@ -17,10 +17,20 @@ pub view Help(on.close) {
     <p>
       "An odd crowd can't be split exactly, so the line passes through one of them. Those on the line are dealt out so that the two shares differ by at most one."
     </p>
+    <h3>"Cut it yourself"</h3>
+    <p>
+      "Pick the Knife, and drag a line across the bright piece with a mouse or a finger. Drag either ring to move that end, which snaps to a dot that's near. A fair line leaves at most half of the cats, and half of the dogs, on each side, and you can keep it."
+    </p>
+    <p>
+      "Looking along the arrow, the left half keeps the piece's tint and gets a spare cat, and the right gets a spare dog. Your cuts are gold and never move. If the dots make one unfair, it's set aside until it's fair again."
+    </p>
     <h3>"Keys"</h3>
     <shortcuts.Sheet commands={commands.keys}/>
     <p class="hint">
       "With the focus on the map, N and P choose the next or previous dot, the arrows move it, Shift moves it further, and Delete removes it. C adds a cat, and D adds a dog."
+    </p>
+    <p class="hint">
+      "With the knife out, those keys change no dot. The arrows lay a line and move one end, and N and P put that end on the next or previous dot of the piece. Space changes ends, and Enter keeps the cut."
     </p>
     <footer><button class="primary" on.click={on.close()}>"Close"</button></footer>
   </dialog.Dialog>

@@ -70,6 +70,12 @@ view Legend() {
 }
 
 fn describe_chosen() -> Text {
+  if knife.is_out {
+    laid = knife.attempt else return "There's no line yet."
+    end = laid.ends[laid.moving]
+    return "The line's {if laid.moving == 0 { "first" } else { "second" }} end is at {end.x}, {-end.y}."
+  }
+
   dot = editor.chosen else return "There are no dots."
   "The chosen dot is a {editor.town.kind_of(dot.id).singular} at {dot.x}, {-dot.y}."
 }
