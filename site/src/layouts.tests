@@ -1,6 +1,11 @@
-import test_tabs { BrowserTab, css }
+import test_tabs { BrowserTab, css, wait }
+import ./map/link
 import ./map/point { Point }
-import ./reading { click_at, dot_position, finish_search, numbers, open_settled }
+import ./map/scenes { Scene }
+import ./map/towns { full_town, long_street }
+import ./picture/tints { Tint }
+import ./reading { click_at, dot_position, finish_search, map, numbers, open_settled }
+import ./seeing { expect_fair, read_pane }
 
 with test_tabs
 
@@ -88,4 +93,70 @@ test "a line-up closes for the next search, and then opens with the new shards" 
   expect tab.count(css(".share")) == 0 and tab.count(css(".blade.turning")) == 2
   finish_search(tab)
   expect tab.count(css(".share")) == 4
+}
+
+fn line_up_on_a_phone() -> BrowserTab {
+  tab = open_settled("/?map={link.write(Scene.lopsided.town())}&rounds=5")
+  tab.resize(390, 844)
+  tab.click("Lined up")
+  wait(2s)
+  tab
+}
+
+test "each of 32 cards gives the name of its own shard's tint" {
+  tab = line_up_on_a_phone()
+  tints = tab.texts(css(".share .name")).filter_map(name => Tint.from_name(name))
+  expect Set.of(tints).size == 32 and tints[0] == :ruby
+  for i, tint in tints { expect read_pane(tab, i + 1).color == "{tint.color}" }
+  expect_fair(tab, Scene.lopsided.town().crowd)
+}
+
+fn expect_legible(tab: BrowserTab) {
+  pixels = tab.bounding_box(map()).width / 1000.0
+  for sized in [".cards", ".share:first-child .area"] {
+    expect numbers(tab, sized, "font-size")[0] * pixels >= 10.0
+  }
+
+  cards = tab.bounding_boxes(css(".share rect"))
+  captions = tab.bounding_boxes(css(".share text"))
+  expect captions.size == 4 * cards.size
+  for i, caption in captions {
+    card = cards[i / 4]
+    expect caption.height >= 10.0
+    expect card.x <= caption.x and caption.x + caption.width <= card.x + card.width
+    expect card.y <= caption.y and caption.y + caption.height <= card.y + card.height
+  }
+
+  expect not tab.overflows_horizontally(css("html, .view"))
+}
+
+test "no caption is under 10 pixels high or outside its card, at any size or number of shards" {
+  set_time_limit(2m)
+  town = each(Scene.lopsided.town(), full_town(), long_street(3))
+  tab = open_settled("/?map={link.write(town)}&rounds=5")
+  tab.click("Lined up")
+  for _ in 0..5 {
+    for (width, height) in [(320, 568), (390, 844), (1000, 640), (1280, 660), (1400, 900)] {
+      tab.resize(width, height)
+      wait(200ms)
+      expect_legible(tab)
+    }
+
+    tab.press("m")
+  }
+}
+
+test "a tall line-up scrolls to its last card, and a tap gathers it but a swipe doesn't" {
+  tab = line_up_on_a_phone()
+  view = tab.bounding_box(css(".view"))
+  expect view.height.is_near(view.width, 0.5) and tab.is_visible("Scroll the cards to see all 32.")
+  tab.finger_down(map(), 0.0, 0.0)
+  tab.cancel_touch()
+  tab.scroll_by(css(".view"), 0.0, 2000.0)
+  wait(1s)
+  last = tab.bounding_box(css(".share:last-child rect"))
+  expect last.y + last.height <= tab.bounding_box(css(".view")).y + view.height
+  tab.tap(css(".share:last-child rect"))
+  expect tab.attribute("Whole", "aria-pressed") == "true"
+  expect tab.bounding_box(map()) == tab.bounding_box(css(".view"))
 }

@@ -78,9 +78,10 @@ span.dog { color: var(--dog) }
 .scenes button { padding-inline: 0.25rem }
 .scenes [aria-pressed="true"] { background: #ffc44d26; color: var(--cat) }
 
-.legend { display: flex; justify-content: center; align-items: center; gap: 0.5rem; margin: 0.6rem 0 0; color: var(--faint); font-size: 0.8rem }
+.legend { position: relative; display: flex; justify-content: center; align-items: center; gap: 0.5rem; margin: 0.6rem 0 0; color: var(--faint); font-size: 0.8rem }
 .legend svg { flex: none; width: 2.1rem }
 .stage:has(.layout-lined_up) .legend { visibility: hidden }
+.legend .more { position: absolute; visibility: visible }
 
 /* The warning about a damaged link has a blank button, which comes with a hint of its key. */
 .toast button:empty, .toast button:empty + kbd { display: none }

@@ -14,9 +14,14 @@
 .frame, .pointers, .arrowheads { transition: opacity 0.5s }
 .map:not(.layout-whole) .frame, .layout-lined_up :is(.pointers, .arrowheads) { opacity: 0 }
 
+/* A line-up that's taller than the window scrolls in its place, so the controls stay where they are. */
+.view.scrolls { aspect-ratio: 1; overflow: hidden auto; scrollbar-width: thin }
+.view.scrolls:has(:focus-visible) { outline: 2px solid var(--cat); border-radius: 12px }
+
 .cards { animation: appear 1.1s ease-in; text-anchor: middle; dominant-baseline: central }
 .share rect { fill: #ffffff0a; stroke: #ffffff18 }
-.area { fill: var(--faint); font-size: 0.82em }
+.area { fill: var(--faint) }
+.share .name { fill: var(--ink) }
 .holds { font-weight: 600 }
 .holds.cat { fill: var(--cat) }
 .holds.dog { fill: var(--dog) }

@@ -99,9 +99,25 @@ export function loneDropShows(colorAt) {
   return `${fill}` === "184,33,79" && `${rim}` === "255,255,255" ? [] : [`the drop is ${fill} with a rim of ${rim}`];
 }
 
+// This runs in the page. It moves a tall line-up on by most of a window, and is false at its foot.
+function scrollOn() {
+  const view = document.querySelector(".view");
+  const before = view.scrollTop;
+  view.scrollTop += 0.8 * view.clientHeight;
+  return view.scrollTop > before;
+}
+
+// What has to be scrolled to only needs to show at one of the stops.
 export async function expectSeen(tab, what, layout, checks) {
   await tab.click(layout);
-  for (const complaint of await tab.look(checks, [isShadeOf])) {
+  let complaints = await tab.look(checks, [isShadeOf]);
+  while (complaints.length > 0 && (await tab.evaluate(`(${scrollOn})()`))) {
+    const still = await tab.look(checks, [isShadeOf]);
+    complaints = complaints.filter((complaint) => still.includes(complaint));
+  }
+
+  await tab.evaluate(`document.querySelector(".view").scrollTop = 0`);
+  for (const complaint of complaints) {
     console.error(`${what}, ${layout}: ${complaint}`);
     process.exitCode = 1;
   }

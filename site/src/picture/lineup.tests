@@ -4,15 +4,17 @@ import ./outline { within }
 
 test "even on a full map, each card holds its glass and its dots with no overlap" {
   shards = cut_up(full_town().crowd, each(1..=most_rounds)).shards
-  lineup = Lineup(shards)
+  lineup = Lineup(shards, each(200.0, 296.0, 366.0, 432.0, 560.0, 640.0, 820.0))
   for index, part in shards {
     top = lineup.top_of(index)
+    expect top.y + lineup.card.y < lineup.height - 499.9
     shape = within(part.edges)
     glass = lineup.place_glass(index, shape)
     expect glass.scale > 0.05
     for corner in shape.corners {
       at = glass.apply(corner) - top
-      expect at.x.abs() < lineup.card.x / 2.0 and 0.0 < at.y < lineup.area_caption()
+      expect at.x.abs() < lineup.card.x / 2.0
+        and 0.0 < at.y < lineup.name_caption() - lineup.large_type() / 2.0
     }
 
     var seats = List<Point>()

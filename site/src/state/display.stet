@@ -1,4 +1,5 @@
 // How the shards are laid out.
+import page
 import ../map/point { Point }
 import ../picture/hidden { hidden_tints }
 import ../picture/lineup { Lineup }
@@ -42,7 +43,20 @@ pub live hidden_in_whole = hidden_tints(@parts, @tokens)
 // Closing up for a search is only for a moment, but a blade that's turned by hand keeps it closed.
 pub live stays_whole = @chosen == :whole or (@layout == :whole and not spinner.replay.running)
 
-pub live cards = Lineup(editor.window.shards)
+// How wide the picture is on the screen.
+var pixels = 1000.0
+
+task measure {
+  run while @chosen == :lined_up
+
+  await page.watch_rect("#map", box => {
+    if box is some(drawn) and drawn.width > 0.0 { @pixels = drawn.width }
+  })
+}
+
+pub live cards = Lineup(editor.window.shards, @pixels)
+pub live height = if @layout == :lined_up { @cards.height } else { 1000.0 }
+pub live scrolls = @layout == :lined_up and @cards.scrolls()
 
 pub live placements = List.filled_by(editor.window.shards.size, index => place_shard(index))
 

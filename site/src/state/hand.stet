@@ -29,6 +29,9 @@ data Gesture { pointer: Int, job: Job }
 pub var tool = Tool.move
 var gesture: Gesture? = none
 
+// The finger or pen that's down on a line-up, which may yet turn out to be scrolling it.
+var tapping: Int? = none
+
 // Whatever ends the editor's stroke, such as Undo, ends the gesture too.
 live active: Gesture? = if editor.is_in_stroke { @gesture } else { none }
 
@@ -43,6 +46,11 @@ pub fn choose(chosen: Tool) {
 pub fn press(event: PointerEvent) {
   is_second_finger = @active is some(current) and current.pointer != event.id
   if event.button != 0 or is_second_finger { return }
+
+  if display.scrolls and (event.touch or event.pen) {
+    @tapping = event.id
+    return
+  }
 
   // Dots can only be changed where they live, so a press on loose shards just gathers them.
   if display.layout != :whole { return display.choose(:whole) }
@@ -70,11 +78,13 @@ pub fn drag(event: PointerEvent) {
 }
 
 pub fn release(event: PointerEvent) {
+  if @tapping.take() == event.id { display.choose(:whole) }
   knife.release(event.id)
   if @active?.pointer == event.id { editor.end_stroke() }
 }
 
 pub fn interrupt(event: PointerEvent) {
+  @tapping = none
   knife.interrupt(event.id)
   if @active?.pointer == event.id { editor.cancel_stroke() }
 }

@@ -14,7 +14,7 @@ import ./trial { Ends, TriedLine }
 pub view Stage() {
   <div class="stage">
     <div class="window">
-      <RoseWindow/>
+      <div class="view" class.scrolls={display.scrolls}><RoseWindow/></div>
       if editor.town.crowd.size() == 0 and display.layout == :whole {
         <p class="invitation">
           "Nobody lives here yet. Pick Cats or Dogs, then click or drag on the glass."
@@ -31,7 +31,7 @@ view RoseWindow() {
     id="map"
     class="map tool-{hand.tool.name} layout-{display.layout.name} rounds-{editor.rounds}"
     class.in-stroke={editor.is_in_stroke}
-    viewBox="-500 -500 1000 1000"
+    viewBox="-500 -500 1000 {display.height}"
     role="application"
     tabindex="0"
     aria-label="The map"
@@ -66,6 +66,9 @@ view Legend() {
       <Face kind={:cat}/>
     </svg>
     "A dot on a line points to the shard that gets it. A white rim means exactly on."
+    if display.scrolls {
+      <span class="more">"Scroll the cards to see all {editor.window.shards.size}."</span>
+    }
   </p>
 }
 
