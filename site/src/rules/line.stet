@@ -16,7 +16,19 @@ pub fn Line.cut(self) -> Cut {
 pub fn Line.is_fair(self, crowd: Crowd) -> Bool {
   claim result == (leaves_no_majority(self, crowd.cats) and leaves_no_majority(self, crowd.dogs))
 
+  proof halves_as_seen(self, @cut(), crowd.cats)
+  proof halves_as_seen(self, @cut(), crowd.dogs)
   @cut().halves_both(crowd)
+}
+
+proof fn halves_as_seen(line: Line, cut: Cut, dots: [Dot]) {
+  require every dot: Dot { cut.side_of(dot) == side_seen(line, dot) }
+  claim cut.halves(dots) == leaves_no_majority(line, dots)
+
+  prove dots.count(dot => cut.facing.height(dot) < cut.level)
+    == dots.count(dot => side_seen(line, dot) == :behind)
+  prove dots.count(dot => cut.facing.height(dot) > cut.level)
+    == dots.count(dot => side_seen(line, dot) == :ahead)
 }
 
 // How many dots one side has beyond half of them.

@@ -70,6 +70,7 @@ fn cut_each(pieces: [Shard], kept: Kept, history: ProofOnly<List<List<Split>>>) 
     invariant is_permutation(cats_of(shards), cats_of(pieces[..at]))
       and is_permutation(dogs_of(shards), dogs_of(pieces[..at]))
     invariant every i, part in shards { is_about_half(part, pieces[i / 2]) }
+    invariant every i, split in splits { follows(split, kept.get(pieces.size + i)) }
     invariant every i in 0..at {
       are_across(shards[2 * i], shards[2 * i + 1], pieces[i].edges.size)
     }
