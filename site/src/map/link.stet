@@ -82,6 +82,9 @@ fn read_cuts(text: Str) -> Kept? {
 }
 
 fn read_cut(cut: [u8]) -> (Slot, Line)? {
+  require cut.size == 9
+  claim never panics
+
   slot = try Slot.of(try digits.bytes.find(cut[0]))
   (from, to) = (try read_end(cut[1..5]), try read_end(cut[5..]))
   if from == to { none } else { (slot, Line { from, to }) }
@@ -96,4 +99,27 @@ fn read_end(end: [u8]) -> End? {
 
 fn read_number(pair: [u8]) -> Int? {
   36 * (try digits.bytes.find(pair[0])) + (try digits.bytes.find(pair[1])) - offset
+}
+
+// No kept cut moves, turns round or changes its slot on its way through a link.
+pub proof fn a_cut_reads_back(slot: Slot, line: Line) {
+  claim write_cut(slot, line).size == 9
+  claim read_cut(write_cut(slot, line).bytes) == some((slot, line))
+
+  an_end_reads_back(line.from)
+  an_end_reads_back(line.to)
+  spec written = write_cut(slot, line).bytes
+  prove digits.bytes.find(written[0]) == some(Int(slot))
+  prove written[1..5] == write_end(line.from).bytes and written[5..] == write_end(line.to).bytes
+}
+
+proof fn an_end_reads_back(end: End) {
+  claim write_end(end).size == 4 and read_end(write_end(end).bytes) == end
+
+  a_number_reads_back(end.x)
+  a_number_reads_back(end.y)
+}
+
+proof fn a_number_reads_back(number: Coordinate) {
+  claim write_number(number).size == 2 and read_number(write_number(number).bytes) == Int(number)
 }

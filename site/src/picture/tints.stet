@@ -1,6 +1,6 @@
 // The colors of the glass. They have names so that the page can say which side it means.
 import ../rules/line { Kept }
-import ../rules/mosaic { Rounds, cut_up, most_rounds }
+import ../rules/mosaic { Rounds, cut_up, most_rounds, place_of }
 import ../rules/plane { Crowd }
 import ../rules/shard { Edge, Split }
 
@@ -72,6 +72,35 @@ proof fn other_sides_differ(a: [Edge], b: [Edge]) {
   require a.size == b.size <= most_rounds
   require any round in 0..a.size { a[round].side != b[round].side }
   claim tint_of(a) != tint_of(b)
+}
+
+// A slot's piece has one tint, whatever the dots are and whoever made the cuts before it.
+pub proof fn places_keep_their_tints(
+  crowd: Crowd,
+  kept: Kept,
+  other_crowd: Crowd,
+  other_kept: Kept,
+  rounds: Rounds,
+) {
+  spec shards = cut_up(crowd, rounds, kept: kept).shards
+  spec others = cut_up(other_crowd, rounds, kept: other_kept).shards
+  claim every i in 0..shards.size { tint_of(shards[i].edges) == tint_of(others[i].edges) } by {
+    one_place_has_one_way(shards[i].edges, others[i].edges)
+    same_sides_agree(shards[i].edges, others[i].edges)
+  }
+}
+
+proof fn one_place_has_one_way(a: [Edge], b: [Edge]) {
+  require a.size == b.size and place_of(a) == place_of(b)
+  claim every round in 0..a.size { a[round].side == b[round].side }
+
+  if a.size > 0 { one_place_has_one_way(a[..a.size - 1], b[..b.size - 1]) }
+}
+
+proof fn same_sides_agree(a: [Edge], b: [Edge]) {
+  require a.size == b.size <= most_rounds
+  require every round in 0..a.size { a[round].side == b[round].side }
+  claim tint_of(a) == tint_of(b)
 }
 
 test "no two tints have the same color" {

@@ -1,7 +1,7 @@
 // The whole window: a map that's been cut in rounds, each of which halves every piece.
 import ./line { Kept, Slot }
 import ./plane { Crowd, Dot }
-import ./shard { Shard, Split, follows, whole }
+import ./shard { Edge, Shard, Split, follows, whole }
 
 pub const most_rounds = 5
 
@@ -18,6 +18,7 @@ pub fn cut_up(crowd: Crowd, rounds: Rounds, kept: Kept = Map()) -> Mosaic {
   claim each_round_divides_the_last(result.history, crowd)
   claim every splits in result.history { each_follows(splits, kept) }
   claim every part in result.shards { part.edges.size == rounds }
+  claim every i, part in result.shards { place_of(part.edges) == i }
   claim are_parted(result.shards)
   claim holds_exactly(result.shards, crowd)
   claim are_even(result.shards)
@@ -33,6 +34,7 @@ pub fn cut_up(crowd: Crowd, rounds: Rounds, kept: Kept = Map()) -> Mosaic {
     invariant round == 0 or mosaic.shards == mosaic.splits.flat_map(halves)
     invariant round > 0 or mosaic.shards == [whole(crowd)]
     invariant mosaic.history.size == round
+    invariant every i, part in mosaic.shards { place_of(part.edges) == i }
     invariant round == 0 or mosaic.history[round - 1] == mosaic.splits
     invariant every part in mosaic.shards { part.crowd.size() >= crowd.size() >> round }
 
@@ -59,6 +61,10 @@ fn cut_each(pieces: [Shard], kept: Kept, history: ProofOnly<List<List<Split>>>) 
   claim result.history == history + [result.splits]
   claim every i, part in result.shards { is_cut_from(part, pieces[i / 2]) }
   claim every i, part in result.shards { is_about_half(part, pieces[i / 2]) }
+  claim every i, part in result.shards {
+    place_of(part.edges) == 2 * place_of(pieces[i / 2].edges) + i % 2
+  }
+
   claim are_parted(result.shards)
   claim is_permutation(cats_of(result.shards), cats_of(pieces))
   claim is_permutation(dogs_of(result.shards), dogs_of(pieces))
@@ -71,6 +77,10 @@ fn cut_each(pieces: [Shard], kept: Kept, history: ProofOnly<List<List<Split>>>) 
       and is_permutation(dogs_of(shards), dogs_of(pieces[..at]))
     invariant every i, part in shards { is_about_half(part, pieces[i / 2]) }
     invariant every i, split in splits { follows(split, kept.get(pieces.size + i)) }
+    invariant every i, part in shards {
+      place_of(part.edges) == 2 * place_of(pieces[i / 2].edges) + i % 2
+    }
+
     invariant every i in 0..at {
       are_across(shards[2 * i], shards[2 * i + 1], pieces[i].edges.size)
     }
@@ -104,6 +114,14 @@ spec fn each_round_divides_the_last(history: [List<Split>], crowd: Crowd) -> Boo
 // Each cut of a round goes by the line that's kept in its own slot, and by no other.
 spec fn each_follows(splits: [Split], kept: Kept) -> Bool {
   splits.size <= 16 and every at, split in splits { follows(split, kept.get(splits.size + at)) }
+}
+
+// A shard's place in its round, which is its sides read as a binary number.
+pub spec fn place_of(edges: [Edge]) -> Int {
+  claim result >= 0
+
+  newest = edges.last() else return 0
+  2 * place_of(edges[..edges.size - 1]) + Int(newest.side == :ahead)
 }
 
 // No dot is lost or doubled between the shards.
