@@ -128,3 +128,11 @@ test "kept cuts are drawn as fairly as any, with their gold, in later rounds and
     expect tab.is_visible(css(".gilding.under")) and not tab.is_visible(css(".gilding.over"))
   }
 }
+
+test "on an empty map, a kept cut that misses the glass breaks no layout" {
+  tab = open_settled("/?map=--1rs00rsrs&rounds=1")
+  for layout in ["Apart", "Lined up", "Whole"] {
+    tab.click(layout)
+    expect tab.count(css(".pane")) == 2 and credit(tab) == "1 of 1 cuts is yours."
+  }
+}

@@ -24,6 +24,9 @@ test "whatever someone does at random, the picture is fair once the blades come 
     finish_search(tab)
     if tab.count(css("dialog")) > 0 { tab.click("Close") }
     if tab.is_visible("Back to the cut") { tab.click("Back to the cut") }
+
+    // The knife hides the last round's cuts, so there's no judging them while it's out.
+    if tab.attribute("Knife", "aria-pressed") == "true" { tab.click("Move") }
     expect_fair(tab, crowd_in_address(tab))
   }
 }

@@ -3,6 +3,7 @@ import ../map/towns { long_street }
 import ../map/town { Town }
 import ../rules/mosaic { Rounds, cut_up, rounds_possible }
 import ../rules/plane { Kind }
+import ../rules/samples { line_at, looks_fair }
 import ../rules/shard { Shard }
 import ./hidden { hidden_tints }
 import ./judge { Picture, SeenDot, SeenDrop, SeenPane, expect_even }
@@ -29,7 +30,7 @@ fn picture_of(shards: [Shard], places: [Placement]) -> Picture {
 }
 
 fn expect_shown_truly(map: Town, rounds: Rounds) {
-  shards = cut_up(map.crowd, min(rounds, rounds_possible(map.crowd.size()))).shards
+  shards = cut_up(map.crowd, min(rounds, rounds_possible(map.crowd.size())), kept: map.kept).shards
   holders: List<Int> = tokens_of(shards).map(token => token.shard)
   whole = picture_of(shards, shards.map(_ => Placement {}))
   expect whole.owners() == holders
@@ -49,21 +50,56 @@ test "each dot of a surprise is seen in the shard that has it" (seed: Int, round
 
 type Block = Int where -4 <= it <= 4
 
-test "so is each dot of a grid, where cuts run along rows and meet on dots" (
-  dots: List<(Kind, Block, Block)>,
-  rounds: Rounds,
-) {
+fn grid_town(dots: [(Kind, Block, Block)]) -> Town {
   var map = Town()
   for (kind, x, y) in dots {
     spot = Point { x: F64(70 * x), y: F64(70 * y) }
     if map.nearest(spot, 1.0) is none { map.add(kind, spot) }
   }
 
-  expect_shown_truly(map, rounds)
+  map
+}
+
+test "so is each dot of a grid, where cuts run along rows and meet on dots" (
+  dots: List<(Kind, Block, Block)>,
+  rounds: Rounds,
+) {
+  expect_shown_truly(grid_town(dots), rounds)
 }
 
 test "so is each dot of a street, where most shards are hairlines" (kinds: u64, rounds: Rounds) {
   expect_shown_truly(long_street(kinds), rounds)
+}
+
+// Keeps a fair line through two of its dots in about half of the pieces, as the bits of `picks`
+// say.
+fn keep_some(edit map: Town, picks: u32) {
+  for rounds in 1..=rounds_possible(map.crowd.size()) {
+    splits = cut_up(map.crowd, rounds, kept: map.kept).splits
+    for at, split in splits {
+      slot = splits.size + at
+      if (picks >> slot) & 1 == 1 { continue }
+      dots = split.piece.crowd.cats + split.piece.crowd.dogs
+      lines = dots.flat_map(a => dots.filter(b => b != a).map(b => line_at(a.x, a.y, b.x, b.y)))
+      fair = lines.filter(line => looks_fair(line, split.piece.crowd))
+
+      // So the keys, which can put each end on any dot, can always find a cut.
+      expect dots.size < 2 or not fair.is_empty()
+      if not fair.is_empty() { map.keep(slot, fair[Int(picks) % fair.size]) }
+    }
+  }
+}
+
+test "so is each dot when cuts are kept, and when an edit has set some aside" (
+  dots: List<(Kind, Block, Block)>,
+  rounds: Rounds,
+  picks: u32,
+) {
+  var map = grid_town(dots)
+  keep_some(edit map, picks)
+  expect_shown_truly(map, rounds)
+  map.remove(0)
+  expect_shown_truly(map, rounds)
 }
 
 // With sixteen tints, two shards that touched the same dot here were both orchid.
