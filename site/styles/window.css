@@ -58,6 +58,7 @@
 .blade > * { opacity: 0; transition: opacity 0.7s }
 .blade.turning > *, .blade.watched > .gleam { opacity: 1; transition-duration: 0.15s }
 .gleam { stroke: white; stroke-width: 1.6 }
+.kept .gleam { stroke: var(--gold); stroke-width: 16; stroke-opacity: 0.35 }
 .glow { fill: white; fill-opacity: 0.13 }
 .steel { fill: white }
 .bevel { fill: #aab6d4 }

@@ -98,6 +98,19 @@ async function openTab(send, origin) {
     visit: (address) => command("Page.navigate", { url: origin + address }),
     click: (label) => evaluate(`(${click})(${JSON.stringify(label)})`),
 
+    // Drags a real finger between two points of the map, which the browser may take for a scroll.
+    async swipe([x1, y1], [x2, y2]) {
+      const { a, d, e, f } = await evaluate(`(({ a, d, e, f }) => ({ a, d, e, f }))(map.getScreenCTM())`);
+      await command("Emulation.setTouchEmulationEnabled", { enabled: true });
+      for (let step = 0; step <= 8; step++) {
+        const at = { x: a * (x1 + ((x2 - x1) * step) / 8) + e, y: d * (y1 + ((y2 - y1) * step) / 8) + f };
+        await command("Input.dispatchTouchEvent", { type: step ? "touchMove" : "touchStart", touchPoints: [at] });
+      }
+
+      await command("Input.dispatchTouchEvent", { type: "touchEnd", touchPoints: [] });
+      await evaluate(`new Promise(requestAnimationFrame)`);
+    },
+
     // Runs each check in the page, with a screenshot to read, and gives all their complaints.
     async look(checks, helpers) {
       const { data } = await command("Page.captureScreenshot", { optimizeForSpeed: true });

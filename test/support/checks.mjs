@@ -89,6 +89,25 @@ export function shardsShowOrAreNamed(colorAt) {
   });
 }
 
+// Each stretch of a kept cut shows gold on it or just beside it, and there is one.
+export function goldShows(colorAt) {
+  const stretches = [...document.querySelectorAll("#map .gilding.over polyline")];
+  if (stretches.length === 0) return ["no cut is gilded"];
+  return stretches.flatMap((stretch) => {
+    const [from, to] = stretch.points;
+    const pixel = 1 / Math.hypot(stretch.getScreenCTM().a, stretch.getScreenCTM().b);
+    const across = Math.atan2(to.y - from.y, to.x - from.x) + Math.PI / 2;
+    const isGold = [-2, 0, 2].some((away) => {
+      const x = 0.7 * from.x + 0.3 * to.x + away * pixel * Math.cos(across);
+      const y = 0.7 * from.y + 0.3 * to.y + away * pixel * Math.sin(across);
+
+      // The watched cut's gold halo is blended over it, which can round a part off by one.
+      return colorAt(stretch, x, y).every((part, i) => Math.abs(part - [232, 185, 35][i]) <= 1);
+    });
+    return isGold ? [] : [`there's no gold along ${stretch.getAttribute("points")}`];
+  });
+}
+
 // With nothing near it, a drop's round part shows too. This also fails if the page renames what the
 // other checks look for, which would leave them nothing to check.
 export function loneDropShows(colorAt) {

@@ -69,6 +69,7 @@ pub view Blades() {
     <g
       class="blade"
       class.watched={i == spinner.watched}
+      class.kept={split.is_kept}
       class.turning={spinner.turns[i] is not none}
       transform="translate({middle.x.to_fixed(1)} {middle.y.to_fixed(1)}) rotate({degrees.to_fixed(2)}) scale({(length / 200.0).to_fixed(3)} 1)"
     >
