@@ -182,6 +182,15 @@ test "a try goes for good when the piece changes or the knife is put away" {
   }
 }
 
+test "a try outlasts a change that leaves its piece as it was" {
+  tab = open_with_knife("{rows_link}-1dw5kdwm82jg5kjgm8&rounds=2")
+  draw(tab, 50, 0, 400, 0)
+  for control in ["Forget my cut", "Undo"] {
+    tab.click(control)
+    expect tried(tab) == [50, 0, 400, 0]
+  }
+}
+
 test "a finger has a longer reach, a second is ignored, and a canceled drag is taken back" {
   tab = open_with_knife()
   tab.resize(390, 844)
