@@ -116,6 +116,7 @@ pub proof fn a_cut_reads_back(slot: Slot, line: Line) {
 proof fn an_end_reads_back(end: End) {
   claim write_end(end).size == 4 and read_end(write_end(end).bytes) == end
 
+  // An end is just its two numbers, side by side.
   a_number_reads_back(end.x)
   a_number_reads_back(end.y)
 }

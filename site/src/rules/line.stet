@@ -17,6 +17,8 @@ pub fn Line.is_fair(self, crowd: Crowd) -> Bool {
   claim result == (leaves_no_majority(self, crowd.cats) and leaves_no_majority(self, crowd.dogs))
 
   proof halves_as_seen(self, @cut(), crowd.cats)
+
+  // The same goes for the dogs.
   proof halves_as_seen(self, @cut(), crowd.dogs)
   @cut().halves_both(crowd)
 }

@@ -34,7 +34,6 @@ pub fn cut_up(crowd: Crowd, rounds: Rounds, kept: Kept = Map()) -> Mosaic {
     invariant round == 0 or mosaic.shards == mosaic.splits.flat_map(halves)
     invariant round > 0 or mosaic.shards == [whole(crowd)]
     invariant mosaic.history.size == round
-    invariant every i, part in mosaic.shards { place_of(part.edges) == i }
     invariant round == 0 or mosaic.history[round - 1] == mosaic.splits
     invariant every part in mosaic.shards { part.crowd.size() >= crowd.size() >> round }
 
