@@ -18,7 +18,7 @@ It's written in Stet, whose pages are experimental. It has only been tried in Ch
 
 ## The rules, and what's proved
 
-These are proved for any dots with whole coordinates from -500 to 500, even if they share a line or a spot, or there are none. Whether a dot is on a line is decided exactly.
+These are proved for any dots with whole coordinates from -500 to 500, even if they share a line or a spot, or there are none, and for any kept cuts, fair or not. Whether a dot is on a line is decided exactly.
 
 1. **A cut is always found.** The search ends, without a panic, and so do all the rounds of cutting. That's the ham sandwich theorem for dots in a plane, and `theorem.stet` has the argument.
 2. **Each cut leaves at most half of either kind strictly on each side.** A cut is a straight line, and its sides are its left and its right.
@@ -28,38 +28,44 @@ These are proved for any dots with whole coordinates from -500 to 500, even if t
 6. **Odd dots never pile up.** After any round, any two shards are within one of each other in cats, in dogs and in total. On a map with two dots or more, every shard gets one, up to the last round that's allowed.
 7. **A dot on a line is assigned.** In the list that's drawn, it has a white-rimmed drop for each edge of its shard that it's exactly on, from whichever round, and it has that shard's tint. No two shards have the same tint. Which way a drop points, and what color a tint is, are only tested.
 
+8. **A line is fair exactly when it leaves at most half of either kind strictly on its left, and on its right.** The number that a side has too many is the fewest that it would have to lose.
+9. **A kept cut is used exactly while it's fair** for the dots that its piece has, in every round. It's then the very line that was drawn, with a spare cat on its left and a spare dog on its right.
+10. **A kept cut stays with its round and tint.** It's kept by its piece's place in the round, and that place has the same tint whatever the dots and the earlier cuts are.
+
 These are proved for every town, however it was edited or loaded:
 
-8. **Dots stay on the map and at least 25 units apart,** with ids of their own, and at most 128 of a kind.
-9. **Adding, moving or removing a dot leaves every other dot as it was.**
+11. **Dots stay on the map and at least 25 units apart,** with ids of their own, and at most 128 of a kind.
+12. **Adding, moving or removing a dot leaves every other dot as it was,** and every kept cut. Keeping or forgetting a cut changes no dot and no other kept cut.
+13. **A kept cut's nine characters in a link read back as that cut,** with its ends and its place. Putting a whole link together, and taking it apart, is only tested.
 
 The proofs end at the town, the list of shards and the list of dots to draw. No claim says what a view draws. The rest is only tested:
 
 - **That the page draws those lists truly.** A judge (`picture/judge.tests`) works out which pane has each dot from the shapes and the drops alone, so it also checks which way a drop points. Page tests read the picture back for it, and check the shares, the blades, the captions and the note on thin shards. They cover every scene, round and layout, a full map, a map that's being edited, and random use. Without a page, it also judges thousands of generated maps.
 - **That it can be seen.** `test/pixels.mjs` reads screenshots of every scene, and `test/throngs.mjs` of three packed maps, in each round and layout. They look for every face, the point of every white-rimmed drop, and the color of every loose shard that its dots don't cover. In Whole, each shard has to show some glass or be named in the note, there and in twelve more packed maps. They don't ask whether two tints are easy to tell apart.
+- **That the knife uses those rules truly:** what it hides, where its ends go, what the card and the note say, and which piece a cut is kept for. Random steps with the keys are checked against a model that knows a cut by its round and tint. `test/phone.mjs` uses a real finger, and looks for the gold.
 - **That an edit is carried out.** The claims would allow a town that refused every new dot, or put it far from its spot.
 - What "on the map" and "apart" mean. They're two formulas in `town.stet` that the code and the claims share, so tests measure them again.
 - That cutting again moves no earlier cut, and that the page offers just the rounds that are allowed.
-- The faint drops, which drops show while a blade turns, the blade's motion, the card's counts, the chart and the line-up.
+- The faint drops, which drops show while a blade turns, the blade's motion, the card's counts, the chart and the line-up, whose captions are measured on screens from 320 to 1,400 pixels wide.
 - Dragging, painting, Undo and the keys.
-- That a link which the page wrote opens with all its dots, and is called damaged if it's cut short anywhere after `map=`.
+- That a link which the page wrote opens with all its dots and kept cuts, and is called damaged if it's cut short anywhere after `map=`.
 - That Back brings back a replaced map. A claim in `app.stet` only stops other code from calling `replace_town`. Random steps are checked against what was seen at each.
 - That a cut is eased toward the angle with the most room. It's proved to still halve both.
 
 ## The knife and kept cuts
 
 - **Knife** shows the window in Whole, without the page's own cuts of the last round, or their drops, search and chart. It cuts the piece that the blade's card follows, and the others dim. It stays out through Keep, Undo, Cut again, Mend, a scene or a surprise. Another tool or layout puts it away, and so do Clear and Back, which choose a tool. R does nothing while it's out.
-- **A try** is a line through two ends, and either can be dragged again. Ends have whole coordinates from -500 to 500, so they can lie on the frame. One snaps to a dot of the piece from as far as Move picks a dot up. Equal ends make no line, so a click takes a try away. A try changes no dot or address. It goes when it's kept, when the knife is put away, and when the piece changes, to another or in its dots or edges.
+- **A try** is a line through two ends, and either can be dragged again. Ends have whole coordinates from -500 to 500, so they can lie on the frame. One snaps to a dot of the piece from as far as Move picks a dot up. Equal ends make no line, so a click away from the ends takes a try away. Escape cancels a drag. A try changes no dot or address. It goes when it's kept, when the knife is put away, and when the piece changes, to another or in its dots or edges.
 - **A line is fair** if it leaves at most half of either kind strictly on each side. Otherwise the card says how many are too many, and names the side by its tint and its direction. "Show me" puts the knife away, and plays the search in each piece whose cut is the page's.
 - **"Keep this cut"** makes a fair line that piece's cut, exactly as drawn. Looking from the first end to the second, the left half keeps the piece's tint and gets a spare cat, and the right gets a spare dog. It has gold lead, which is a gold rim on a loose shard, and no search or chart. "Forget my cut" returns the piece to the page.
-- **A kept cut belongs to a round and a piece's tint,** and never moves. While it isn't fair for that piece's dots, it's set aside and the page's cut stands in. A round that's mended, or no longer allowed, remembers its kept cuts. A note counts those that are used and those that are set aside, in the rounds shown.
+- **A kept cut belongs to a round and a piece's tint,** and never moves. While it isn't fair for that piece's dots, it's set aside and the page's cut stands in. A round that's mended, or no longer allowed, remembers its kept cuts. A cut that's set aside can be forgotten too. A note counts those that are used and those that are set aside, in the rounds shown.
 - **Kept cuts are part of the map.** Keeping or forgetting one is a step for Undo, and none in the browser's history. Clear, a scene and a surprise drop them. A link has them all, after its dogs and a second hyphen, and is damaged if they can't be read. A map with none has no second hyphen.
 - **With the knife out, the keys on the map change no dot.** K picks it up. The arrows move an end, from the middle of the piece if there's no line yet, and far enough to get clear of a dot that it's on. N and P put it on the next or previous dot of the piece from left to right, Space changes ends, and Enter keeps the cut.
 
 ## What the brief left open
 
 - A dot on a line sits in a drop of its shard's color, which points to that shard. The drop has a white rim if the dot is exactly on the line, and a faint one if it only grazes it. A white-rimmed drop also has an arrowhead, which is drawn over its neighbors' faces. A faint drop has none, so a neighbor can hide its point.
-- Drops and arrowheads are hidden during a search, and in the line-up. A blade that's turned by hand hides only those of its own piece, until it's back on its cut.
+- Drops and arrowheads are hidden during a search, and in the line-up. A blade that's turned by hand hides only those of its own piece, until it's back on its cut. Under the knife, a drop from an earlier round has its piece's tint, even during a try.
 - Shards are named by 32 tints, and have no numbers. Some tints are close, such as fern and moss, though not the two halves of a cut.
 - A spare cat and a spare dog go to opposite sides.
 - If several cuts would do, the blade takes the first that it meets. So a cut can jump when a dot is dragged.
@@ -69,22 +75,22 @@ The proofs end at the town, the list of shards and the list of dots to draw. No 
 - In Whole, a note under the summary counts the shards that are too thin to show, and names each by its tint, with a swatch. The map is 1,000 units wide, and a shard's width is that of the largest circle in it.
   - A shard counts if it's less than 3 units wider than the lead. That's under 9 units up to 8 shards, 7.5 at 16, and 6.5 at 32. So one with no area always counts.
   - One that's under 40 units wide, as a drop is, also counts if faces and drops cover it. That's judged by circles round them, so a few specks of it may still show.
-  - The note follows edits, and never moves the map. It's about the cuts, wherever a blade has been turned to. It's absent in the other layouts, except while a blade that's turned by hand holds the window closed.
-- In the line-up each shard is scaled to fit its card, which gives its tint's name and its real share of the map. No caption's type is under 10 pixels, so on a small screen the cards grow, and scroll up and down in the window's place.
+  - The note follows edits, and never moves the map. It's about the cuts, wherever a blade has been turned to, though not those that the knife hides. It's absent in the other layouts, except while a blade that's turned by hand holds the window closed.
+- In the line-up each shard is scaled to fit its card, which gives its tint's name and its real share of the map. No caption's type is under 10 pixels, so on a small screen the cards grow, and scroll up and down in the window's place. A finger then gathers them by a tap, and not by a swipe.
 - The chart shows the search's half turn, moved along if the cut was eased past one of its ends.
 - The map is kept in the address and nowhere else. A finished edit is written at once, or within 300 ms if it closely follows another.
 - A damaged link gets a warning and the usual town, and stays in the address until the first edit, or Share. Every link that the page writes ends with its rounds, so one that has a map and no rounds, or empty rounds, counts as damaged. **A link that's written by hand needs its rounds too,** as in `?map=dwdw-&rounds=1`. Rounds such as 99 or x give one cut.
 - Clear, a scene and Surprise me are each one step in the browser's history, unless they leave the map as it was. The earlier step keeps its last edit and its number of shards. Edits, Cut again, Mend, Undo, Redo and Share add no step. Chromium keeps only 50 steps. After some 50 changes of address in ten seconds, Stet's router also skips a map that's replaced within half a second.
 - An address that Back or Forward reaches shows what it would if opened afresh: in Whole, with the Move tool, and with a warning only if it's damaged. If they outrun an edit's 300 ms, only Undo has that edit.
 - The keys move a dot by 8 units, or 50 with Shift, and have no finer step.
-- Undo covers the last 200 changes to the dots, and Mend takes back cuts. A drag or a held key is one change. So is a Clear, a scene, a surprise, or a Back or Forward that changes the dots.
+- Undo covers the last 200 changes to the dots and the kept cuts, and Mend takes back rounds. A drag or a held key is one change. So is a Clear, a scene, a surprise, or a Back or Forward that changes the map.
 
 ## The code
 
 | In site/src | |
 |-|-|
-| rules/ | The search and the sharing out, with the claims. Start at `plane`, then `blade`, `search`, `shard` and `mosaic` |
-| map/ | Placing dots, the scenes and links |
+| rules/ | The search and the sharing out, with the claims. Start at `plane`, then `blade`, `search`, `line`, `shard` and `mosaic` |
+| map/ | Placing dots and the knife's ends, the scenes and links |
 | picture/ | Shapes, colors, which shards are too thin to show, the blade's motion and the line-up |
 | state/ | The vars, and what changes them |
 | views/ | The markup. Its styles are in site/styles |
