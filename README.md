@@ -6,6 +6,7 @@ However lopsided a town's cats and dogs are, one straight line halves both. This
 - **Cut again** halves every piece, up to 32 shards. **Apart** and **Lined up** show what each one holds.
 - **Drag along the chart** to turn the blade yourself, and see why half a turn is always enough.
 - **Knife** hides the page's answer, so you can hunt for a fair line, keep it, and build a window of your own.
+- **Snap to grid** puts the town on squared paper, so you can copy it and check a cut with a ruler.
 - **Back** in the browser returns to a map that Clear, a scene or a surprise replaced.
 - **Share** copies a link to your map, and **Help** lists the keys.
 
@@ -61,6 +62,16 @@ The proofs end at the town, the list of shards and the list of dots to draw. No 
 - **A kept cut belongs to a round and a piece's tint,** and never moves. While it isn't fair for that piece's dots, it's set aside and the page's cut stands in. A round that's mended, or no longer allowed, remembers its kept cuts. A cut that's set aside can be forgotten too. A note counts those that are used and those that are set aside, in the rounds shown.
 - **Kept cuts are part of the map.** Keeping or forgetting one is a step for Undo, and none in the browser's history. Clear, a scene and a surprise drop them. A link has them all, after its dogs and a second hyphen, and is damaged if they can't be read. A map with none has no second hyphen.
 - **With the knife out, the keys on the map change no dot.** K picks it up. The arrows move an end, from the middle of the piece if there's no line yet, and far enough to get clear of a dot that it's on. N and P put it on the next or previous dot of the piece from left to right, Space changes ends, and Enter keeps the cut.
+- **On a phone,** up to 480 pixels wide, the verdict and "Keep this cut" come straight after the tools while the knife is out. They fit on a screen of 390 by 660 with the whole map, which doesn't move when the verdict changes.
+
+## The grid
+
+- **Its lines are 40 units apart,** and two pass through the map's center.
+- **"Snap to grid" moves each dot to the nearest crossing that it can have.** Of those that are equally near, it takes the one nearest the center, then the higher, then the one to the left. A dot that's on a crossing stays there. The button is disabled when it would move nothing.
+- **Dots still keep apart and on the map.** So no two share a crossing, and none takes one that's more than 425 units from the center. The dot and the free crossing that are nearest each other are paired first, and of two dots that are equally near, the earlier in the link goes first. In a tight crowd, a dot that loses its crossing may have to go a long way.
+- **A snap is an edit like a drag:** one step for Undo, and none in the browser's history. It plays no search, and ends one that's playing or a blade's turn by hand. The tool, the layout, the number of shards, the kept cuts and the dots' order in the link stay as they were. Kept cuts are judged as after any edit.
+- **Whole shows the grid exactly while there are dots and all are on crossings,** however they got there. It's faint lines on the glass, under the lead and the dots, and the two through the center are a little stronger. Apart and Lined up have none, even while a blade holds their window closed.
+- Dragging, painting, the keys and the knife's ends don't snap to it.
 
 ## What the brief left open
 
