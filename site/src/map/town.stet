@@ -3,6 +3,7 @@
 import math
 import ../rules/line { Kept, Line, Slot }
 import ../rules/plane { Crowd, Dot, Kind }
+import ./grid
 import ./point { Point }
 
 // How far from the middle a dot can be.
@@ -84,6 +85,14 @@ pub fn Town.remove(edit self, id: Int) {
   @crowd.dogs.retain(dot => dot.id != id)
 }
 
+// This is true of an empty map too.
+pub fn Town.is_snapped(self) -> Bool { @dots().all(grid.is_on_crossing) }
+
+pub fn Town.snap(edit self) {
+  moved = grid.snapped(@dots())
+  @crowd = Crowd { cats: moved[..@crowd.cats.size], dogs: moved[@crowd.cats.size..] }
+}
+
 pub fn Town.keep(edit self, slot: Slot, line: Line) {
   claim @crowd == old @crowd and @kept.get(slot) == line
   claim every other: Slot { other == slot or @kept.get(other) == (old @kept).get(other) }
@@ -140,7 +149,7 @@ fn has_room(dot: Dot, others: [Dot]) -> Bool {
   is_on_map(dot) and others.all(other => is_clear_of(dot, other))
 }
 
-fn is_on_map(dot: Dot) -> Bool { dot.x * dot.x + dot.y * dot.y <= radius * radius }
+pub fn is_on_map(dot: Dot) -> Bool { dot.x * dot.x + dot.y * dot.y <= radius * radius }
 
 fn is_clear_of(a: Dot, b: Dot) -> Bool {
   (a.x - b.x) * (a.x - b.x) + (a.y - b.y) * (a.y - b.y) >= spacing * spacing
