@@ -59,6 +59,11 @@ pub fn forget_cut() {
   editor.forget(spinner.watched_slot)
 }
 
+pub fn snap() {
+  spinner.rest()
+  editor.snap()
+}
+
 pub fn open_map(take town: Town) {
   address.step_to(town)
   show_search()

@@ -100,6 +100,12 @@ pub fn forget(slot: Slot) {
   end_stroke()
 }
 
+pub fn snap() {
+  begin_stroke()
+  @town.snap()
+  end_stroke()
+}
+
 pub fn replace_town(take new_town: Town) {
   begin_stroke()
   @town = new_town

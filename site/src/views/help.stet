@@ -24,6 +24,10 @@ pub view Help(on.close) {
     <p>
       "Looking along the arrow, the left half keeps the piece's tint and gets a spare cat, and the right gets a spare dog. Your cuts are gold and never move. If the dots make one unfair, it's set aside until it's fair again."
     </p>
+    <h3>"Copy it onto squared paper"</h3>
+    <p>
+      "Snap to grid moves each dot to the nearest crossing of a grid whose lines are 40 units apart. If two dots want the same crossing, the nearer gets it, and the other takes the nearest that's free. Whole shows the grid while every dot is on a crossing, and Undo puts the dots back."
+    </p>
     <h3>"Keys"</h3>
     <shortcuts.Sheet commands={commands.keys}/>
     <p class="hint">

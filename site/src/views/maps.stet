@@ -32,5 +32,8 @@ pub view Maps() {
         </button>
       }
     </div>
+    <button class="small" disabled={editor.town.is_snapped()} on.click={commands.snap()}>
+      <Icon name={icons.grid_3x3}/>"Snap to grid"
+    </button>
   </section>
 }

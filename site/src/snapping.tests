@@ -1,0 +1,174 @@
+// The button that snaps the dots to the grid.
+import test_tabs { BrowserTab, css, role }
+import ./map/link
+import ./map/point { Point }
+import ./map/towns { full_town }
+import ./picture/tints { Tint }
+import ./reading {
+  census, click_at, credit, dot_position, drag_through, draw, finish_search, gold, map,
+  open_settled, rows_link, settled_address, summary, tried, upright_gold,
+}
+import ./seeing { expect_fair, read_picture }
+
+with test_tabs
+
+const rows = "{rows_link}&rounds=1"
+const snapped_rows = "/?map=64bobobog4bolobo-64g4bog4g4g4log4&rounds=1"
+
+// Where the dots are drawn, with the cats first.
+fn places(tab: BrowserTab) -> List<(Int, Int)> {
+  drawn = List.filled_by(tab.count(css(".dots > *")), i => dot_position(tab, i + 1))
+  drawn.map(at => (at.x.to_int_clamped(), at.y.to_int_clamped()))
+}
+
+fn two_rows(near: Int, far: Int) -> List<(Int, Int)> {
+  [-near, near].flat_map(y => [-far, -near, near, far].map(x => (x, y)))
+}
+
+fn expect_rows(tab: BrowserTab) {
+  expect places(tab) == two_rows(100, 300) and settled_address(tab) == rows
+  expect not tab.is_disabled("Snap to grid")
+}
+
+fn expect_snapped_rows(tab: BrowserTab) {
+  expect places(tab) == two_rows(80, 280) and settled_address(tab) == snapped_rows
+  expect tab.is_disabled("Snap to grid")
+}
+
+test "a snap is one step for Undo, and none in the browser's history" {
+  set_time_limit(2m)
+  tab = open_settled("/?before")
+  tab.visit(rows)
+  finish_search(tab)
+  expect_rows(tab)
+  tab.click("Snap to grid")
+  expect summary(tab) == "2 shards, each with 2 cats and 2 dogs"
+  expect_snapped_rows(tab)
+  tab.click("Undo")
+  expect_rows(tab)
+  expect tab.is_disabled("Undo")
+  tab.click("Redo")
+  expect_snapped_rows(tab)
+  tab.reload()
+  expect_snapped_rows(tab)
+  tab.back()
+  expect tab.address() == "/?before"
+}
+
+test "each dot goes to its nearest crossing, and keeps its place in the link" {
+  tab = open_settled("/?map=efdba0fl-jgakc7l4&rounds=2")
+  expect places(tab) == [(19, -21), (-140, 61), (200, -120), (-61, 260)]
+  tab.click("Snap to grid")
+  expect places(tab) == [(0, -40), (-120, 80), (200, -120), (-80, 240)]
+  expect settled_address(tab) == "/?map=dwcsakg4-jgakbokk&rounds=2"
+}
+
+test "shards that are apart stay apart" {
+  set_time_limit(2m)
+  tab = open_settled()
+  for control in ["Odd numbers", "Cut again"] { tab.click(control) }
+  finish_search(tab)
+  cat = places(tab).find((-59, 47)) else panic("the scene has that cat")
+  dog = places(tab).find((140, 239)) else panic("the scene has that dog")
+  for control in ["Apart", "Snap to grid"] { tab.click(control) }
+  expect tab.count(css("#map.layout-apart")) == 1
+  expect summary(tab) == "4 shards, each with 2 or 3 cats and 1 or 2 dogs"
+  tab.click("Whole")
+  expect places(tab)[cat] == (-40, 40) and places(tab)[dog] == (120, 240)
+}
+
+test "the tool and the layout stay, and a turning blade comes to rest" {
+  tab = open_settled(rows)
+  (tool, layout) = each(("Erase", "Whole"), ("Dogs", "Lined up"))
+  for control in [tool, layout] { tab.click(control) }
+  if each(true, false) { tab.click("Replay") } else { tab.type("Turn the blade", "50") }
+  expect tab.count(css(".blade.turning")) == 1
+  tab.click("Snap to grid")
+  expect summary(tab) == "2 shards, each with 2 cats and 2 dogs"
+  for control in [tool, layout] { expect tab.attribute(control, "aria-pressed") == "true" }
+}
+
+fn keep_upright_and_snap(x: Int) -> BrowserTab {
+  tab = open_settled(rows)
+  tab.click("Knife")
+  draw(tab, x, -300, x, 300)
+  tab.click("Keep this cut")
+  expect upright_gold(tab) == [x]
+  tab.click("Snap to grid")
+  expect tab.attribute("Knife", "aria-pressed") == "true"
+  tab
+}
+
+test "a kept cut that's still fair stands, and deals out the dots that land on it" {
+  tab = keep_upright_and_snap(80)
+  expect upright_gold(tab) == [80]
+  marked = read_picture(tab).dots.filter(dot => not dot.drops.is_empty())
+  expect marked.map(dot => dot.at) == [Point { x: 80.0, y: -80.0 }, Point { x: 80.0, y: 80.0 }]
+  for dot in marked {
+    expect dot.drops.map(drop => (drop.is_exact, drop.color)) == [(true, "{Tint.ruby.color}")]
+  }
+}
+
+test "one that isn't is set aside, and one Undo brings back the dots and the gold" {
+  tab = keep_upright_and_snap(90)
+  expect gold(tab).is_empty()
+  expect credit(tab) == "0 of 1 cuts are yours. 1 is set aside until it's fair again."
+  tab.click("Undo")
+  expect places(tab) == two_rows(100, 300) and upright_gold(tab) == [90]
+}
+
+test "a drag doesn't snap, and the next snap moves only that dot" {
+  tab = open_settled(rows)
+  tab.click("Snap to grid")
+  draw(tab, 80, -80, 95, -130)
+  var wanted = two_rows(80, 280)
+  wanted[2] = (95, -130)
+  expect places(tab) == wanted
+  tab.click("Snap to grid")
+  wanted[2] = (80, -120)
+  expect places(tab) == wanted
+  tab.click("Clear")
+  expect tab.is_disabled("Snap to grid")
+}
+
+test "nor do the knife's ends or new dots" {
+  tab = open_settled(snapped_rows)
+  tab.click("Knife")
+  draw(tab, 3, -203, -2, 198)
+  expect tried(tab) == [3, -203, -2, 198]
+  tab.click("Dogs")
+  click_at(tab, 3.0, 203.0)
+  expect places(tab).last() == some((3, 203))
+}
+
+test "a snap in mid-drag ends the drag, and is a step of its own" {
+  tab = open_settled(rows)
+  drag_through(tab, [Point { x: -300.0, y: -100.0 }, Point { x: -205.0, y: -205.0 }])
+  dragged = places(tab)
+  tab.press_in("Snap to grid", "enter")
+  tab.point_at(map(), -50.0, -250.0)
+  tab.pointer_up()
+  expect places(tab)[0] == (-200, -200)
+  tab.click("Undo")
+  expect places(tab) == dragged
+}
+
+test "a full map snaps, is still cut fairly, and comes back with one Undo" {
+  set_time_limit(2m)
+  var town = full_town()
+  address = "/?map={link.write(town)}&rounds=5"
+  tab = open_settled(address)
+  tab.click("Snap to grid")
+  town.snap()
+  expect census(tab) == (128, 128) and Set.of(places(tab)).size == 256
+  expect places(tab).all(((x, y)) => x % 40 == 0 and y % 40 == 0)
+  expect_fair(tab, town.crowd)
+  tab.click("Undo")
+  expect settled_address(tab) == address
+}
+
+test "Help says what the button does" {
+  tab = open_settled(rows)
+  tab.click("Help")
+  expect tab.has_text(role(:dialog, "How it works"), "Snap to grid moves each dot to the nearest")
+}
