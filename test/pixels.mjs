@@ -22,7 +22,7 @@ await withTab(async (tab) => {
   await expectSeen(tab, "A street with two hairlines", "Apart", [shardsShow]);
 
   // The note makes this window scroll. That's checked here, since a page test has no scroll bars.
-  await tab.resize(1400, 840);
+  await tab.resize(1400, 876);
   const measure = () => tab.evaluate(`[document.documentElement.clientWidth, map.getBoundingClientRect().x]`);
   const [roomBefore, before] = await measure();
   await tab.click("Whole");
