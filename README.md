@@ -70,7 +70,7 @@ The proofs end at the town, the list of shards and the list of dots to draw. No 
 - **"Snap to grid" moves each dot to the nearest crossing that it can have.** Of those that are equally near, it takes the one nearest the center, then the higher, then the one to the left. A dot that's on a crossing stays there. The button is disabled when it would move nothing.
 - **Dots still keep apart and on the map.** So no two share a crossing, and none takes one that's more than 425 units from the center. The dot and the free crossing that are nearest each other are paired first, and of two dots that are equally near, the earlier in the link goes first. In a tight crowd, a dot that loses its crossing may have to go a long way.
 - **A snap is an edit like a drag:** one step for Undo, and none in the browser's history. It plays no search, and ends one that's playing or a blade's turn by hand. The tool, the layout, the number of shards, the kept cuts and the dots' order in the link stay as they were. Kept cuts are judged as after any edit.
-- **Whole shows the grid exactly while there are dots and all are on crossings,** however they got there. It's faint lines on the glass, under the lead and the dots, and the two through the center are a little stronger. Apart and Lined up have none, even while a blade holds their window closed.
+- **Whole shows the grid exactly while there are dots and all are on crossings,** however they got there. It's faint lines on the glass, under the lead and the dots, and the two through the center are a little stronger. It takes the place of the glass's slanting streets. Apart and Lined up have none, even while a blade holds their window closed.
 - Dragging, painting, the keys and the knife's ends don't snap to it.
 
 ## What the brief left open

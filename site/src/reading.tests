@@ -60,6 +60,13 @@ pub fn census(tab: BrowserTab) -> (Int, Int) {
   (tab.count(css(".dot.cat")), tab.count(css(".dot.dog")))
 }
 
+// The grid is on every pane or on none, and comes just before that pane's lead.
+pub fn has_grid(tab: BrowserTab) -> Bool {
+  ruled = tab.count(css(".grid"))
+  expect ruled == 0 or tab.count(css(".glass + .grid + .lead")) == tab.count(css(".pane"))
+  ruled > 0
+}
+
 pub fn credit(tab: BrowserTab) -> Text { tab.texts(css(".credit")).join("") }
 
 // The two ends of each stretch of gold lead. Each shard that lies along a kept cut has one.

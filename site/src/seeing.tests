@@ -3,7 +3,7 @@ import test_tabs { BrowserTab, css }
 import ./map/point { Point }
 import ./picture/judge { Picture, SeenDot, SeenDrop, SeenPane, blur, expect_even }
 import ./picture/tints { Tint }
-import ./reading { dot_position, numbers, summary }
+import ./reading { dot_position, has_grid, numbers, summary }
 import ./rules/plane { Crowd }
 
 pub fn read_picture(tab: BrowserTab) -> Picture {
@@ -62,12 +62,15 @@ pub fn expect_fair(tab: BrowserTab, crowd: Crowd) -> ignorable List<Int> {
   is_whole = tab.count(css("#map.layout-whole")) == 1
   named = tab.texts(css(".too-thin .tint")).filter_map(name => Tint.from_name(name))
   expect tab.is_visible(css(".too-thin")) == (is_whole and not named.is_empty())
+  dots = crowd.cats + crowd.dogs
+  is_squared = not dots.is_empty() and dots.all(dot => dot.x % 40 == 0 and dot.y % 40 == 0)
+  expect has_grid(tab) == (is_whole and is_squared)
   if is_lined_up {
     expect tab.texts(css(".holds.cat")) == shares.map(it => wording([it.0], "cat"))
     expect tab.texts(css(".holds.dog")) == shares.map(it => wording([it.1], "dog"))
   } else if is_whole {
     picture.expect_named(named.map(tint => "{tint.color}"))
-    expect picture.dots.map(dot => dot.at) == (crowd.cats + crowd.dogs).map(point.of_dot)
+    expect picture.dots.map(dot => dot.at) == dots.map(point.of_dot)
     for piece in 0..shares.size / 2 { expect_halved(tab, picture, owners, piece) }
   }
 

@@ -1,11 +1,11 @@
-// The button that snaps the dots to the grid.
+// The grid, and the button that snaps the dots to it.
 import test_tabs { BrowserTab, css, role }
 import ./map/link
 import ./map/point { Point }
 import ./map/towns { full_town }
 import ./picture/tints { Tint }
 import ./reading {
-  census, click_at, credit, dot_position, drag_through, draw, finish_search, gold, map,
+  census, click_at, credit, dot_position, drag_through, draw, finish_search, gold, has_grid, map,
   open_settled, rows_link, settled_address, summary, tried, upright_gold,
 }
 import ./seeing { expect_fair, read_picture }
@@ -27,12 +27,12 @@ fn two_rows(near: Int, far: Int) -> List<(Int, Int)> {
 
 fn expect_rows(tab: BrowserTab) {
   expect places(tab) == two_rows(100, 300) and settled_address(tab) == rows
-  expect not tab.is_disabled("Snap to grid")
+  expect not tab.is_disabled("Snap to grid") and not has_grid(tab)
 }
 
 fn expect_snapped_rows(tab: BrowserTab) {
   expect places(tab) == two_rows(80, 280) and settled_address(tab) == snapped_rows
-  expect tab.is_disabled("Snap to grid")
+  expect tab.is_disabled("Snap to grid") and has_grid(tab)
 }
 
 test "a snap is one step for Undo, and none in the browser's history" {
@@ -71,10 +71,10 @@ test "shards that are apart stay apart" {
   cat = places(tab).find((-59, 47)) else panic("the scene has that cat")
   dog = places(tab).find((140, 239)) else panic("the scene has that dog")
   for control in ["Apart", "Snap to grid"] { tab.click(control) }
-  expect tab.count(css("#map.layout-apart")) == 1
+  expect tab.count(css("#map.layout-apart")) == 1 and not has_grid(tab)
   expect summary(tab) == "4 shards, each with 2 or 3 cats and 1 or 2 dogs"
   tab.click("Whole")
-  expect places(tab)[cat] == (-40, 40) and places(tab)[dog] == (120, 240)
+  expect places(tab)[cat] == (-40, 40) and places(tab)[dog] == (120, 240) and has_grid(tab)
 }
 
 test "the tool and the layout stay, and a turning blade comes to rest" {
@@ -123,12 +123,12 @@ test "a drag doesn't snap, and the next snap moves only that dot" {
   draw(tab, 80, -80, 95, -130)
   var wanted = two_rows(80, 280)
   wanted[2] = (95, -130)
-  expect places(tab) == wanted
+  expect places(tab) == wanted and not has_grid(tab)
   tab.click("Snap to grid")
   wanted[2] = (80, -120)
-  expect places(tab) == wanted
+  expect places(tab) == wanted and has_grid(tab)
   tab.click("Clear")
-  expect tab.is_disabled("Snap to grid")
+  expect tab.is_disabled("Snap to grid") and not has_grid(tab)
 }
 
 test "nor do the knife's ends or new dots" {
@@ -151,6 +151,41 @@ test "a snap in mid-drag ends the drag, and is a step of its own" {
   expect places(tab)[0] == (-200, -200)
   tab.click("Undo")
   expect places(tab) == dragged
+}
+
+test "the grid follows the dots, however they come to be on crossings" {
+  tab = open_settled("/?map=-&rounds=1")
+  tab.click("Cats")
+  for (x, is_ruled) in [(-40.0, true), (100.0, false)] {
+    click_at(tab, x, 80.0)
+    expect has_grid(tab) == is_ruled
+  }
+
+  tab.click("Move")
+  drag_through(tab, [Point { x: 100.0, y: 80.0 }])
+  for (x, y, is_ruled) in [(120.0, 81.0, false), (120.0, 80.0, true), (121.0, 80.0, false)] {
+    tab.point_at(map(), x, y)
+    expect has_grid(tab) == is_ruled
+  }
+
+  tab.pointer_up()
+  for is_ruled in [true, false] {
+    tab.press_in(map(), "delete")
+    expect has_grid(tab) == is_ruled
+  }
+}
+
+test "the grid stays under a search and the knife, but only in Whole" {
+  tab = open_settled(snapped_rows)
+  for control in ["Cut again", "Knife", "Show me"] {
+    tab.click(control)
+    expect has_grid(tab)
+  }
+
+  for control in ["Apart", "Replay", "Lined up", "Replay"] {
+    tab.click(control)
+    expect not has_grid(tab)
+  }
 }
 
 test "a full map snaps, is still cut fairly, and comes back with one Undo" {

@@ -108,6 +108,26 @@ export function goldShows(colorAt) {
   });
 }
 
+// Each line of the grid is lighter than the glass beside it, and the two through the center are the
+// lightest. The lead hides them. This is for a window with no cut, with no dot near where it looks.
+export function gridShows(colorAt) {
+  const light = (x, y) => colorAt(map, x, y).reduce((sum, part) => sum + part);
+  const complaints = [];
+  for (const [name, at] of [["x", (line) => light(line, -140)], ["y", (line) => light(140, line)]]) {
+    // The map is painted from a whole pixel, which can be half a pixel from where it's measured.
+    const strength = (line) => Math.max(at(line - 1), at(line), at(line + 1)) - (at(line - 6) + at(line + 6)) / 2;
+    for (let line = -400; line <= 400; line += 20) {
+      const isRight = line % 40 ? strength(line) < 10 : strength(line) > 30;
+      if (!isRight) complaints.push(`the grid is wrong at ${name} = ${line}`);
+      if (line && strength(line) > 0.8 * strength(0)) complaints.push(`${name} = ${line} is as strong as the center`);
+    }
+  }
+
+  // Here a line runs under the lead at the window's rim.
+  if (`${colorAt(map, 443.5, 0)}` !== "12,10,18") complaints.push("the grid is over the lead");
+  return complaints;
+}
+
 // With nothing near it, a drop's round part shows too. This also fails if the page renames what the
 // other checks look for, which would leave them nothing to check.
 export function loneDropShows(colorAt) {

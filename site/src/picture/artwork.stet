@@ -1,4 +1,5 @@
 // The drawings that never change. Their colors are in style.css.
+import ../map/grid
 import ../rules/plane { Kind }
 import ./tints { Tint }
 import ./tokens { Pointer }
@@ -26,6 +27,16 @@ pub view Textures() {
         class="lane"
         d="M 0 118 H 210 M 150 0 V 170 M 60 82 H 150 M 104 40 V 118 M 18 118 V 170 M 18 0 V 34 M 184 47 V 118 M 55 146 H 150"
       />
+    </pattern>
+
+    // One tile covers the whole map, so only two lines are strong.
+    <pattern id="grid" x="-500" y="-500" width="1000" height="1000" patternUnits="userSpaceOnUse">
+      <g transform="translate(500 500)">
+        for line in -500 / grid.gap..=500 / grid.gap {
+          at = line * grid.gap
+          <path class="ruling" class.central={at == 0} d="M {at} -500 V 500 M -500 {at} H 500"/>
+        }
+      </g>
     </pattern>
   </defs>
 }

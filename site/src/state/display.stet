@@ -43,6 +43,9 @@ pub live hidden_in_whole = hidden_tints(@parts, @tokens)
 // Closing up for a search is only for a moment, but a blade that's turned by hand keeps it closed.
 pub live stays_whole = @chosen == :whole or (@layout == :whole and not spinner.replay.running)
 
+pub live shows_grid =
+  @chosen == :whole and editor.town.crowd.size() > 0 and editor.town.is_snapped()
+
 // How wide the picture is on the screen.
 var pixels = 1000.0
 

@@ -33,7 +33,13 @@ view Pane(edges: List<Edge>, is_lit: Bool) {
 
   <g class="pane" class.unlit={not is_lit} style.color={tint_of(edges).color}>
     <polygon class="glass" fill={tint_of(edges).color} points={@points}/>
-    <polygon class="streets" fill="url(#streets)" points={@points}/>
+
+    // The streets are a slanting grid of their own, which would muddle the real one.
+    if display.shows_grid {
+      <polygon class="grid" fill="url(#grid)" points={@points}/>
+    } else {
+      <polygon class="streets" fill="url(#streets)" points={@points}/>
+    }
     <polygon class="lead" fill="url(#sheen)" points={@points}/>
   </g>
 }
