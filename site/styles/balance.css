@@ -44,3 +44,12 @@
 .chart input { position: absolute; inset: 0; width: 100%; height: 100%; margin: 0; appearance: none; opacity: 0; cursor: ew-resize; touch-action: pan-y }
 .chart input::-webkit-slider-thumb { width: 2px; height: 6rem; appearance: none }
 .chart input::-moz-range-thumb { width: 2px; height: 6rem; border: 0 }
+
+/* On a phone the verdict on a try comes straight after the tools, so it's in sight with the whole map.
+   Nothing that comes and goes is above it. */
+@media (max-width: 30rem) {
+  .trying, .trying > :is(.verdict, .buttons) { order: -1 }
+  .trying h2, .trying > header:not(:has(.picker)) { display: none }
+  .panel > .trying { padding-top: 0.5rem }
+  .panel, .trying { reading-flow: grid-order }
+}

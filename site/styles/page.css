@@ -120,4 +120,7 @@ span.dog { color: var(--dog) }
 @media (max-width: 30rem) and (min-height: 40rem) {
   .window { position: sticky; top: 0; z-index: 2; margin-inline: -0.75rem; padding: 0.4rem 0.75rem; background: var(--night) }
   html { scroll-padding-top: 100vw }
+
+  /* That padding is the map's own room. Focusing the map mustn't scroll the knife's verdict away. */
+  .map.tool-knife { scroll-margin-top: -100vw }
 }

@@ -12,7 +12,7 @@ import ./chart { TiltChart }
 pub view Balance() {
   live split = spinner.watched_split
 
-  <section class="balance" aria-label="The blade">
+  <section class="balance" class.trying={knife.is_out} aria-label="The blade">
     <header>
       <h2>"The blade"</h2>
       if editor.rounds > 1 { <PiecePicker/> }

@@ -1,0 +1,95 @@
+// The verdict is in sight of whoever drags the line, on a screen of 390 by 660.
+import test_tabs { BrowserTab, css, open_blank_tab, wait }
+import ./map/link
+import ./map/towns { full_town, long_street }
+import ./reading { draw, finish_search, map, rows_link, verdict }
+
+with test_tabs
+
+// A touch screen makes the buttons taller. The sticky window's top is a little above the map's.
+fn open_on_phone(address: Str, is_touch: Bool = true) -> BrowserTab {
+  tab = open_blank_tab()
+  if is_touch { tab.add_touch_screen() }
+  tab.resize(390, 660)
+  tab.visit(address)
+  tab.set_frame_rate(10)
+  finish_search(tab)
+  tab.click("Knife")
+  scroll(tab, tab.bounding_box(css(".window")).y)
+  tab
+}
+
+fn scroll(tab: BrowserTab, pixels: F64) {
+  tab.scroll_by(map(), 0.0, pixels)
+  wait(1s)
+}
+
+fn expect_in_sight(tab: BrowserTab) {
+  boxes = [map(), css(".verdict"), "Keep this cut"].map(target => tab.bounding_box(target))
+  for i, box in boxes {
+    expect box.x >= 0.0 and box.x + box.width <= 390.0
+    expect box.y >= 0.0 and box.y + box.height <= 660.0
+    expect not boxes[..i].any(other => other.overlaps(box))
+  }
+}
+
+test "the map, the verdict and Keep fit together, and stay put as the verdict changes" {
+  set_time_limit(2m)
+  tab = open_on_phone("{rows_link}&rounds=1", is_touch: each(true, false))
+  (place, keep) = (tab.bounding_box(map()), tab.bounding_box("Keep this cut"))
+  expect place.y < 7.0
+  expect_in_sight(tab)
+  draw(tab, -400, 0, 400, 0)
+  expect verdict(tab)
+    == "Not fair: 2 cats too many in ruby, above the line, and 2 dogs too many in sapphire, below the line."
+  expect_in_sight(tab)
+  expect tab.bounding_box(map()) == place
+  draw(tab, -400, 0, 0, -300)
+  draw(tab, 400, 0, 0, 300)
+  expect verdict(tab) == "That's fair. It halves both."
+  expect tab.bounding_box(map()) == place and tab.bounding_box("Keep this cut") == keep
+  tab.click("Keep this cut")
+  expect_in_sight(tab)
+  expect tab.bounding_box(map()) == place
+}
+
+test "they fit with a choice of pieces, a kept cut that's set aside and a full map" {
+  set_time_limit(2m)
+  tab = open_on_phone("/?map={link.write(full_town())}-1jg5kjgm8g00000101&rounds=5")
+  draw(tab, -400, 0, 400, 0)
+  expect tab.is_visible("Next piece") and tab.is_visible("Forget my cut")
+  expect_in_sight(tab)
+}
+
+test "they fit with the longest kind of verdict, which deals out both kinds both ways" {
+  set_time_limit(2m)
+  tab = open_on_phone("/?map={link.write(long_street(0x5_5555_5555))}&rounds=1")
+  draw(tab, -240, -70, 240, 70)
+  tab.click("Keep this cut")
+  expect verdict(tab)
+    == "Both are halved. On the line, 9 cats go to ruby, 8 cats go to sapphire, 9 dogs go to ruby and 9 dogs go to sapphire."
+  expect_in_sight(tab)
+}
+
+test "picking up the knife by its key, which focuses the map, leaves them in sight" {
+  set_time_limit(2m)
+  tab = open_on_phone("{rows_link}&rounds=1")
+  for key in ["2", "k"] { tab.press(key) }
+  wait(1s)
+  expect tab.is_focused(map())
+  expect_in_sight(tab)
+}
+
+test "wherever the page is scrolled to, a verdict's coming and going doesn't move the map" {
+  set_time_limit(2m)
+  tab = open_on_phone("{rows_link}&rounds=2")
+  for pixels in [-60.0, 100.0, 150.0, 150.0, 2000.0] {
+    scroll(tab, pixels)
+    place = tab.bounding_box(map())
+    for (x, has_line) in [(400, true), (-400, false)] {
+      draw(tab, x, 200, -400, if has_line { 0 } else { 200 })
+      wait(100ms)
+      expect (tab.count(css(".tried")) == 1) == has_line and tab.bounding_box(map()) == place
+    }
+  }
+}
