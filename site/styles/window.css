@@ -39,7 +39,7 @@
 .avenue, .lane { fill: none; stroke: white; stroke-opacity: 0.075; stroke-width: 2 }
 .avenue { stroke-width: 5 }
 .ruling { fill: none; stroke: white; stroke-opacity: 0.22; stroke-width: 2 }
-.ruling.central { stroke-opacity: 0.38; stroke-width: 3 }
+.ruling.central { stroke-width: 3 }
 
 /* picture/hidden.stet has these widths too. */
 .lead, .gilding { stroke: var(--lead); stroke-width: 6; stroke-linejoin: round }

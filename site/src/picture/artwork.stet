@@ -29,14 +29,17 @@ pub view Textures() {
       />
     </pattern>
 
-    // One tile covers the whole map, so only two lines are strong.
-    <pattern id="grid" x="-500" y="-500" width="1000" height="1000" patternUnits="userSpaceOnUse">
-      <g transform="translate(500 500)">
-        for line in -500 / grid.gap..=500 / grid.gap {
-          at = line * grid.gap
-          <path class="ruling" class.central={at == 0} d="M {at} -500 V 500 M -500 {at} H 500"/>
-        }
-      </g>
+    // A tile has one crossing, in its middle.
+    half = grid.gap / 2
+    <pattern
+      id="grid"
+      x={half}
+      y={half}
+      width={grid.gap}
+      height={grid.gap}
+      patternUnits="userSpaceOnUse"
+    >
+      <path class="ruling" d="M {half} 0 V {grid.gap} M 0 {half} H {grid.gap}"/>
     </pattern>
   </defs>
 }

@@ -1,7 +1,7 @@
 // The panes of glass, and the blades that are cutting them.
 import ../picture/outline { Outline, within }
 import ../picture/tints { tint_of }
-import ../rules/plane { Cut, Side }
+import ../rules/plane { Cut, Direction, Side }
 import ../rules/shard { Edge, Shard }
 import ../state/display
 import ../state/editor
@@ -36,11 +36,22 @@ view Pane(edges: List<Edge>, is_lit: Bool) {
 
     // The streets are a slanting grid of their own, which would muddle the real one.
     if display.shows_grid {
-      <polygon class="grid" fill="url(#grid)" points={@points}/>
+      <Grid shape={within(edges)}/>
     } else {
       <polygon class="streets" fill="url(#streets)" points={@points}/>
     }
     <polygon class="lead" fill="url(#sheen)" points={@points}/>
+  </g>
+}
+
+// One pane's part of the grid. The two lines through the center are drawn a second time.
+view Grid(shape: Outline) {
+  <g class="grid">
+    <polygon fill="url(#grid)" points={shape.points()}/>
+    for i, facing in [Direction { x: 1, y: 0 }, Direction { x: 0, y: 1 }] key i {
+      (from, to) = shape.chord(Cut { facing, level: 0 }) else continue
+      <polyline class="ruling central" points={Outline { corners: [from, to] }.points()}/>
+    }
   </g>
 }
 
