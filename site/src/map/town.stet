@@ -86,11 +86,29 @@ pub fn Town.remove(edit self, id: Int) {
 }
 
 // This is true of an empty map too.
-pub fn Town.is_snapped(self) -> Bool { @dots().all(grid.is_on_crossing) }
+pub fn Town.is_snapped(self) -> Bool {
+  claim result == every dot in @dots() { dot.x % 40 == 0 and dot.y % 40 == 0 }
+
+  @dots().all(grid.is_on_crossing)
+}
 
 pub fn Town.snap(edit self) {
+  claim never panics
+  claim terminates
+  claim @is_snapped() and grid.is_snap_of(old @dots(), @dots())
+  claim @crowd.cats.size == old @crowd.cats.size and identical(@kept, old @kept)
+
+  // No dot is pushed off a crossing, so a snap does nothing exactly when its button is disabled.
+  claim every i, dot in old @dots() {
+    if grid.is_on_crossing(dot) { @dots()[i] == dot }
+  }
+
+  claim (@crowd == old @crowd) == old @is_snapped()
+
   moved = grid.snapped(@dots())
+  proof a_snap_does_no_harm(@dots(), moved)
   @crowd = Crowd { cats: moved[..@crowd.cats.size], dogs: moved[@crowd.cats.size..] }
+  prove @crowd.cats + @crowd.dogs == moved
 }
 
 pub fn Town.keep(edit self, slot: Slot, line: Line) {
@@ -115,6 +133,44 @@ spec fn only_moves(id: Int, before: [Dot], after: [Dot]) -> Bool {
   after.size == before.size and every i, dot in before {
     if dot.id == id { after[i].id == id } else { after[i] == dot }
   }
+}
+
+proof fn a_snap_does_no_harm(before: [Dot], after: [Dot]) {
+  require are_apart(before) and grid.is_snap_of(before, after)
+  require every dot in before { is_on_map(dot) }
+  claim are_apart(after)
+  claim every i, dot in before {
+    if grid.is_on_crossing(dot) { after[i] == dot }
+  }
+
+  prove every i, a in after {
+    every j, b in after { i == j or is_clear_of(a, b) }
+  } by {
+    crossings_are_clear(a, b)
+  }
+
+  prove every i, dot in before {
+    if grid.is_on_crossing(dot) { after[i] == dot }
+  } by {
+    if grid.is_on_crossing(dot) { a_dot_keeps_its_crossing(before, after, i) }
+  }
+}
+
+proof fn crossings_are_clear(a: Dot, b: Dot) {
+  require grid.is_on_crossing(a) and grid.is_on_crossing(b)
+  claim (a.x == b.x and a.y == b.y) or is_clear_of(a, b)
+}
+
+// Only a dot on the very same spot could be as near to it.
+proof fn a_dot_keeps_its_crossing(before: [Dot], after: [Dot], i: Int) {
+  require are_apart(before) and grid.is_snap_of(before, after)
+  require 0 <= i < before.size and is_on_map(before[i]) and grid.is_on_crossing(before[i])
+  claim after[i] == before[i]
+
+  spec own = grid.spot_of(before[i])
+  prove grid.away(before[i], own) == 0
+  prove every j, rival in before { i == j or grid.away(rival, own) > 0 }
+  prove not grid.prefers(before[i], own, grid.spot_of(after[i]))
 }
 
 // Looks for room in wider and wider rings round the spot.
