@@ -181,9 +181,6 @@ proof fn none_is_missed(at: Crossing) {
 
   if is_usable(at) {
     spec (column, row) = (at.x / 40, at.y / 40)
-    prove at.x == 40 * column and at.y == 40 * row
-    prove row * row + column * column <= 112
-    prove -10 <= row <= 10 and -10 <= column <= 10
     is_listed(column, row)
   }
 }

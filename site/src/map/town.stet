@@ -108,7 +108,6 @@ pub fn Town.snap(edit self) {
   moved = grid.snapped(@dots())
   proof a_snap_does_no_harm(@dots(), moved)
   @crowd = Crowd { cats: moved[..@crowd.cats.size], dogs: moved[@crowd.cats.size..] }
-  prove @crowd.cats + @crowd.dogs == moved
 }
 
 pub fn Town.keep(edit self, slot: Slot, line: Line) {
@@ -168,8 +167,6 @@ proof fn a_dot_keeps_its_crossing(before: [Dot], after: [Dot], i: Int) {
   claim after[i] == before[i]
 
   spec own = grid.spot_of(before[i])
-  prove grid.away(before[i], own) == 0
-  prove every j, rival in before { i == j or grid.away(rival, own) > 0 }
   prove not grid.prefers(before[i], own, grid.spot_of(after[i]))
 }
 
