@@ -38,12 +38,16 @@ These are proved for every town, however it was edited or loaded:
 11. **Dots stay on the map and at least 25 units apart,** with ids of their own, and at most 128 of a kind.
 12. **Adding, moving or removing a dot leaves every other dot as it was,** and every kept cut. Keeping or forgetting a cut changes no dot and no other kept cut.
 13. **A kept cut's nine characters in a link read back as that cut,** with its ends and its place. Putting a whole link together, and taking it apart, is only tested.
+14. **A snap puts every dot on a crossing of its own,** even on a full map. No dot is lost or changes its kind or its place in the order, and no kept cut changes. A dot that's on a crossing stays there, so a snap moves nothing exactly when all of them are.
+15. **Each dot gets the nearest crossing on the map,** and of equals the one nearest the center, except for those that went to a dot which was at least as near. How any other tie is settled is only tested, against a slow model.
 
 The proofs end at the town, the list of shards and the list of dots to draw. No claim says what a view draws. The rest is only tested:
 
 - **That the page draws those lists truly.** A judge (`picture/judge.tests`) works out which pane has each dot from the shapes and the drops alone, so it also checks which way a drop points. Page tests read the picture back for it, and check the shares, the blades, the captions and the note on thin shards. They cover every scene, round and layout, a full map, a map that's being edited, and random use. Without a page, it also judges thousands of generated maps.
 - **That it can be seen.** `test/pixels.mjs` reads screenshots of every scene, and `test/throngs.mjs` of three packed maps, in each round and layout. They look for every face, the point of every white-rimmed drop, and the color of every loose shard that its dots don't cover. In Whole, each shard has to show some glass or be named in the note, there and in twelve more packed maps. They don't ask whether two tints are easy to tell apart.
 - **That the knife uses those rules truly:** what it hides, where its ends go, what the card and the note say, and which piece a cut is kept for. Random steps with the keys are checked against a model that knows a cut by its round and tint. `test/phone.mjs` uses a real finger, and looks for the gold.
+- **That the page uses the snap truly:** that one Undo brings back the map, when the button is disabled, and when the grid shows. The page tests that judge a whole picture check its grid too. `test/grid.mjs` looks for each line in a screenshot, and looks at a full map that's been snapped.
+- That the knife's verdict fits a phone's screen with the map, with a mouse's buttons and a touch screen's taller ones.
 - **That an edit is carried out.** The claims would allow a town that refused every new dot, or put it far from its spot.
 - What "on the map" and "apart" mean. They're two formulas in `town.stet` that the code and the claims share, so tests measure them again.
 - That cutting again moves no earlier cut, and that the page offers just the rounds that are allowed.
@@ -62,7 +66,7 @@ The proofs end at the town, the list of shards and the list of dots to draw. No 
 - **A kept cut belongs to a round and a piece's tint,** and never moves. While it isn't fair for that piece's dots, it's set aside and the page's cut stands in. A round that's mended, or no longer allowed, remembers its kept cuts. A cut that's set aside can be forgotten too. A note counts those that are used and those that are set aside, in the rounds shown.
 - **Kept cuts are part of the map.** Keeping or forgetting one is a step for Undo, and none in the browser's history. Clear, a scene and a surprise drop them. A link has them all, after its dogs and a second hyphen, and is damaged if they can't be read. A map with none has no second hyphen.
 - **With the knife out, the keys on the map change no dot.** K picks it up. The arrows move an end, from the middle of the piece if there's no line yet, and far enough to get clear of a dot that it's on. N and P put it on the next or previous dot of the piece from left to right, Space changes ends, and Enter keeps the cut.
-- **On a phone,** up to 480 pixels wide, the verdict and "Keep this cut" come straight after the tools while the knife is out. They fit on a screen of 390 by 660 with the whole map, which doesn't move when the verdict changes.
+- **On a phone,** up to 480 pixels wide, the verdict and "Keep this cut" come straight after the tools while the knife is out, with the rest of their card below them and no heading. They fit on a screen of 390 by 660 with the whole map, which doesn't move when the verdict changes.
 
 ## The grid
 
@@ -101,7 +105,7 @@ The proofs end at the town, the list of shards and the list of dots to draw. No 
 | In site/src | |
 |-|-|
 | rules/ | The search and the sharing out, with the claims. Start at `plane`, then `blade`, `search`, `line`, `shard` and `mosaic` |
-| map/ | Placing dots and the knife's ends, the scenes and links |
+| map/ | Placing dots and the knife's ends, the grid, the scenes and links |
 | picture/ | Shapes, colors, which shards are too thin to show, the blade's motion and the line-up |
 | state/ | The vars, and what changes them |
 | views/ | The markup. Its styles are in site/styles |
