@@ -19,32 +19,31 @@ It's written in Stet, whose pages are experimental. It has only been tried in Ch
 
 ## The rules, and what's proved
 
-These are proved for any dots with whole coordinates from -500 to 500, even if they share a line or a spot, or there are none, and for any kept cuts, fair or not. Whether a dot is on a line is decided exactly.
+These are proved for any dots with whole coordinates from -500 to 500, even if they share a line or a spot, or there are none, and for any kept cuts, fair or not. Whether a dot is on a line is decided exactly. A round is one cut through every piece, and a tint is the named color of a shard.
 
-1. **A cut is always found.** The search ends, without a panic, and so do all the rounds of cutting. That's the ham sandwich theorem for dots in a plane, and `theorem.stet` has the argument.
-2. **Each cut leaves at most half of either kind strictly on each side.** A cut is a straight line, and its sides are its left and its right.
+1. **A cut is always found,** in every piece of every round. That's the ham sandwich theorem for dots in a plane, and `theorem.stet` has the argument.
+2. **Each cut is a straight line that leaves at most half of either kind strictly on each side.**
 3. **The two shares of each kind differ by at most one.** Only dots on the line are dealt out, and every other dot stays on its own side.
-4. **Each round divides the shards of the round before,** so 2 and 3 hold for every cut in the window. A shard keeps its earlier edges, its dots are within them, and any two shards have a cut between them.
-5. **No dot is lost or doubled** between the shards, or in the list of dots that's drawn.
-6. **Odd dots never pile up.** After any round, any two shards are within one of each other in cats, in dogs and in total. On a map with two dots or more, every shard gets one, up to the last round that's allowed.
-7. **A dot on a line is assigned.** In the list that's drawn, it has a white-rimmed drop for each edge of its shard that it's exactly on, from whichever round, and it has that shard's tint. No two shards have the same tint. Which way a drop points, and what color a tint is, are only tested.
+4. **Each round divides the shards of the round before,** so 2 and 3 hold for every cut in the window. A shard's dots are within its edges, and any two shards have a cut between them.
+5. **No dot is lost or doubled** between the shards, or in the list of dots to draw.
+6. **Odd dots never pile up.** After any round, any two shards are within one of each other in cats, in dogs and in total. No shard is empty, as long as the map has as many dots as shards.
+7. **A dot on a line is assigned to one shard.** The list of dots to draw gives it that shard's tint, which no other shard has, and a marker (a white-rimmed drop) for each of the shard's edges that it's exactly on.
+8. **A line that you draw is fair exactly when it leaves at most half of either kind strictly on each side.** If a side has too many, the number given is the fewest that it would have to lose.
+9. **A cut that you keep is used exactly while it's fair** for the dots in its piece. It's then the very line that you drew. An odd cat goes to its left, and an odd dog to its right.
+10. **A kept cut stays with the same round and the same tint of piece,** however the dots and the earlier cuts change.
 
-8. **A line is fair exactly when it leaves at most half of either kind strictly on its left, and on its right.** The number that a side has too many is the fewest that it would have to lose.
-9. **A kept cut is used exactly while it's fair** for the dots that its piece has, in every round. It's then the very line that was drawn, with a spare cat on its left and a spare dog on its right.
-10. **A kept cut stays with its round and tint.** It's kept by its piece's place in the round, and that place has the same tint whatever the dots and the earlier cuts are.
+These are proved for every map, however it was edited or loaded:
 
-These are proved for every town, however it was edited or loaded:
+11. **Dots stay on the map and at least 25 units apart,** with at most 128 of a kind. That's where they live, as Whole shows them. Apart moves them with their shards, and can draw one over another.
+12. **Adding, moving or removing a dot changes no other dot and no kept cut.** Keeping or forgetting a cut changes no dot and no other kept cut.
+13. **A kept cut's part of a link reads back as the same cut,** for the same piece. The rest of a link, including its dots, is only tested.
+14. **A snap puts every dot on a crossing of its own,** even on a full map. The dots keep their kinds and their order, none is lost, and no kept cut moves. A dot that's already on a crossing stays there.
+15. **A snap gives each dot its nearest crossing on the map,** or of equally near ones, the one nearest the center. A dot misses a crossing only if another dot that was at least as near gets it. That sets no limit on how far a dot in a crowd goes. Other ties are only tested.
 
-11. **Dots stay on the map and at least 25 units apart,** with ids of their own, and at most 128 of a kind.
-12. **Adding, moving or removing a dot leaves every other dot as it was,** and every kept cut. Keeping or forgetting a cut changes no dot and no other kept cut.
-13. **A kept cut's nine characters in a link read back as that cut,** with its ends and its place. Putting a whole link together, and taking it apart, is only tested.
-14. **A snap puts every dot on a crossing of its own,** even on a full map. No dot is lost or changes its kind or its place in the order, and no kept cut changes. A dot that's on a crossing stays there, so a snap moves nothing exactly when all of them are.
-15. **Each dot gets the nearest crossing on the map,** and of equals the one nearest the center, except for those that went to a dot which was at least as near. How any other tie is settled is only tested, against a slow model.
-
-The proofs end at the town, the list of shards and the list of dots to draw. No claim says what a view draws. The rest is only tested:
+The proofs end at the map, the list of shards and the list of dots to draw. **Nothing about the picture is proved,** such as which way a drop points, what color a tint is, or whether a dot can be seen. While the knife is out, 5 and 7 also rely on unproved code, which joins up the shards whose cut is hidden. All of this is only tested:
 
 - **That the page draws those lists truly.** A judge (`picture/judge.tests`) works out which pane has each dot from the shapes and the drops alone, so it also checks which way a drop points. Page tests read the picture back for it, and check the shares, the blades, the captions and the note on thin shards. They cover every scene, round and layout, a full map, a map that's being edited, and random use. Without a page, it also judges thousands of generated maps.
-- **That it can be seen.** `test/pixels.mjs` reads screenshots of every scene, and `test/throngs.mjs` of three packed maps, in each round and layout. They look for every face, the point of every white-rimmed drop, and the color of every loose shard that its dots don't cover. In Whole, each shard has to show some glass or be named in the note, there and in twelve more packed maps. They don't ask whether two tints are easy to tell apart.
+- **That it can be seen.** `test/pixels.mjs` reads screenshots of every scene, and `test/throngs.mjs` of three packed maps, in each round and layout. They look for every face, the point of every white-rimmed drop, and the color of every loose shard that its dots don't cover. In Whole, each shard has to show some glass or be named in the note, there and in twelve more packed maps. They don't ask whether two tints are easy to tell apart. Other maps can fail these checks in Apart, as REVIEWS.md shows.
 - **That the knife uses those rules truly:** what it hides, where its ends go, what the card and the note say, and which piece a cut is kept for. Random steps with the keys are checked against a model that knows a cut by its round and tint. `test/phone.mjs` uses a real finger, and looks for the gold.
 - **That the page uses the snap truly:** that one Undo brings back the map, when the button is disabled, and when the grid shows. The page tests that judge a whole picture check its grid too. `test/grid.mjs` looks for each line in a screenshot, and looks at a full map that's been snapped.
 - That the knife's verdict fits a phone's screen with the map, with a mouse's buttons and a touch screen's taller ones.
