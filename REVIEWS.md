@@ -37,3 +37,43 @@ All of it was on the built site in Chromium.
 - The project's pixel checks on 161 more snapped maps, in each round and layout. Only Apart failed any.
 - Damaged and odd links, a snap followed at once by a scene and Back, and shortcuts with Help open or the chart focused.
 - A full map at 32 shards, which loads in 0.3 s, snaps in 0.1 s and takes about 60 ms for each step of a drag.
+
+## 2027-01-09, a second review, at 35bc391
+
+I looked where the review above didn't, and found two new bugs, the second of them small. I found no wrong cut or share. The code hasn't changed since that review, so its bug is still open.
+
+### Bug: one tap with Erase can remove several dots
+
+**Input.** Open the page with no link on a touch screen of 390 by 844, and choose Erase. Tap the cat at (-118, -52), letting the finger slip 3 pixels to the right, one at a time. Chromium still counts that as a tap. I used its emulated touch, and no real phone.
+
+**The right answer.** That cat goes and 79 dots stay, as they do after a tap that's perfectly still. The finger's point never left the cat's face.
+
+**What it did.** Four cats went: that one, and those at (-145, -75), (-75, -74) and (-114, -96). A slip of 1 pixel took two dots, and trembling between two pixels took five. One Undo brings them back, if the loss is noticed before a reload.
+
+The 3-pixel tap took more than one dot on 58 of the 80 dots in "Lopsided town", and on 73 of 80 in "Rival camps". A mouse does it too. At 1280 by 900, press 5 pixels right of the center of the cat at (-203, -22), and slip 1 more, which is still on its face. The cat at (-185, -40) goes as well. That click took two on 28 of the 80 dots in "Rival camps".
+
+### Bug: the cards run off a screen that's 320 pixels wide
+
+**Input.** Open the page with no link on a touch screen 320 wide, and cut it to 32 shards.
+
+**The right answer.** The cards fit the screen, as the map and the tools do. README.md names 320 among the widths that the line-up is measured at.
+
+**What it did.** The page is 344 wide and scrolls sideways, with the right ends of Mend and "Lined up" off the screen. It's 322 wide at 2 shards, 337 at 4, and 351 on "piece 16 of 16". It fits at 360, 375 and 390.
+
+### For the owner to decide
+
+- **The down arrow edits the map when it's meant to scroll the line-up.** At 1366 by 650, line up the usual town at 32 shards, and the page says "Scroll the cards to see all 32." Tab to the cards and press Down. They close up, and the cat at (-325, -29) moves to (-325, -21). Page Down does scroll them.
+- **On a phone, scrolling the page ends Apart,** if the swipe begins on the picture. That picture stays at the top of the screen, and takes up nearly half of it.
+- **A quick sweep with Erase skips dots that it crosses.** On TICKET.md's ROWS, a drag straight through all four cats, in steps of about 100 units that fell between them, erased none.
+- **A light high-contrast theme hides some things.** With forced colors on, the chosen tool's button is blank, the blade's card has no bars, and the tints' names in the line-up are almost white on white.
+
+### What I tried
+
+All of it was on the released site in Chromium.
+
+- 847 random steps against my own model of Undo, Redo and the browser's history. They had 71 cuts kept by the keys, 125 Backs and Forwards, and 55 reloads. All agreed, and each reload drew the same panes, drops and gold.
+- The chart, every 4 degrees, for 63 pieces of nine maps, including no dots, one dot and only one kind. The counts matched the panes, the verdict matched the counts, and half a turn swapped the sides.
+- 600 line-ups, from 320 to 1,373 pixels wide, including a full map and 127 cats with one dog. Every card held its captions, and the faces that they counted.
+- Each arrow key on every dot of three scenes, and shortcuts after the focused button is disabled.
+- Two fingers, a canceled touch, drags that end off the map, and a kept cut that misses the glass of an empty map.
+- The limits of 128 dots of a kind and 200 Undos, and what Share copies straight after an edit.
