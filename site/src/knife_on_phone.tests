@@ -1,19 +1,14 @@
 // The verdict is in sight of whoever drags the line, on a screen of 390 by 660.
-import test_tabs { BrowserTab, css, open_blank_tab, wait }
+import test_tabs { BrowserTab, css, wait }
 import ./map/link
 import ./map/towns { full_town, long_street }
-import ./reading { draw, finish_search, map, rows_link, verdict }
+import ./reading { draw, map, open_on_screen, rows_link, verdict }
 
 with test_tabs
 
-// A touch screen makes the buttons taller. The sticky window's top is a little above the map's.
+// The sticky window's top is a little above the map's.
 fn open_on_phone(address: Str, is_touch: Bool = true) -> BrowserTab {
-  tab = open_blank_tab()
-  if is_touch { tab.add_touch_screen() }
-  tab.resize(390, 660)
-  tab.visit(address)
-  tab.set_frame_rate(10)
-  finish_search(tab)
+  tab = open_on_screen(address, 390, 660, is_touch: is_touch)
   tab.click("Knife")
   scroll(tab, tab.bounding_box(css(".window")).y)
   tab

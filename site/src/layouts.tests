@@ -4,12 +4,10 @@ import ./map/point { Point }
 import ./map/scenes { Scene }
 import ./map/towns { full_town, long_street }
 import ./picture/tints { Tint }
-import ./reading { click_at, dot_position, finish_search, map, numbers, open_settled }
+import ./reading { click_at, finish_search, map, numbers, open_settled, positions }
 import ./seeing { expect_fair, read_pane }
 
 with test_tabs
-
-fn positions(tab: BrowserTab) -> List<Point> { List.filled_by(80, i => dot_position(tab, i + 1)) }
 
 // The corners of the nth pane of glass, where they're drawn, in a layout that doesn't turn it.
 fn corners(tab: BrowserTab, n: Int) -> List<Point> {

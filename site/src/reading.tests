@@ -1,5 +1,5 @@
 // Helpers for the page tests, which work the map and read back what it draws.
-import test_tabs { BrowserTab, becomes_true, css, open_tab, wait }
+import test_tabs { BrowserTab, becomes_true, css, open_blank_tab, open_tab, wait }
 import ./map/point { Point }
 
 // The link of "Odd numbers", without its rounds.
@@ -14,6 +14,17 @@ pub fn map() -> Text { css("#map") }
 // Opens the page, and lets the first search play out.
 pub fn open_settled(address: Str = "/") -> BrowserTab {
   tab = open_tab(address)
+  tab.set_frame_rate(10)
+  finish_search(tab)
+  tab
+}
+
+// The same, on a screen of a given size. A touch screen makes the buttons taller.
+pub fn open_on_screen(address: Str, width: Int, height: Int, is_touch: Bool = false) -> BrowserTab {
+  tab = open_blank_tab()
+  if is_touch { tab.add_touch_screen() }
+  tab.resize(width, height)
+  tab.visit(address)
   tab.set_frame_rate(10)
   finish_search(tab)
   tab
@@ -51,6 +62,10 @@ pub fn numbers(tab: BrowserTab, selector: Str, attribute: Str) -> List<F64> {
 pub fn dot_position(tab: BrowserTab, n: Int) -> Point {
   found = numbers(tab, ".dots > :nth-child({n})", "style")
   Point { x: found[0], y: found[1] }
+}
+
+pub fn positions(tab: BrowserTab) -> List<Point> {
+  List.filled_by(tab.count(css(".dot")), i => dot_position(tab, i + 1))
 }
 
 pub fn summary(tab: BrowserTab) -> Text { tab.texts(css(".summary")).join("") }
