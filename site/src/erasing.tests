@@ -1,5 +1,5 @@
 // What a tap and a drag with Erase each remove.
-import test_tabs { BrowserTab }
+import test_tabs { BrowserTab, open_blank_tab }
 import ./map/point { Point }
 import ./reading { census, drag_through, map, open_on_screen, positions }
 
@@ -44,4 +44,75 @@ test "a click that slips 9 pixels erases one cat, and a drag erases a row of the
   expect census(tab) == (0, 2)
   tab.click("Undo")
   expect positions(tab) == homes and tab.is_disabled("Undo")
+}
+
+// A place on the screen, in pixels from where the pointer was pressed.
+type Stray = Int where -12 <= it <= 12
+type Path = List<(Stray, Stray)> where 1 <= it.size <= 6
+type Pick = Int where 0 <= it < 12
+
+table Screen | width: Int | height: Int {
+  phone      | 320        | 640
+  laptop     | 1280       | 900
+}
+
+// The dots are packed as tightly as they can be, so there's always another in reach.
+fn expect_tap_then_drag(screen: Screen, is_finger: Bool, pick: Pick, path: [(Stray, Stray)]) {
+  tab = open_blank_tab()
+  tab.resize(screen.width, screen.height)
+  tab.visit("/?map={"dwdw".repeat(6)}-{"dwdw".repeat(6)}&rounds=1")
+  tab.click("Erase")
+  homes = positions(tab)
+
+  // The press is on a whole pixel, so that a slip of exactly 10 is measured as that.
+  (box, unit) = (tab.bounding_box(map()), pixel(tab))
+  middle = Point { x: box.x + box.width / 2.0, y: box.y + box.height / 2.0 }
+  aim = middle + homes[pick] / unit
+  start = (Point { x: aim.x.round(), y: aim.y.round() } - middle) * unit
+  if is_finger { tab.finger_down(map(), start.x, start.y) } else { drag_through(tab, [start]) }
+  var left = positions(tab)
+  expect left == homes.filter(at => at != homes[pick])
+
+  var is_drag = false, last = copy start
+  for (x, y) in path {
+    to = start + Point { x: F64(x), y: F64(y) } * unit
+    if replace(edit last, to) == to { continue }
+    if is_finger { tab.finger_move(map(), to.x, to.y) } else { tab.point_at(map(), to.x, to.y) }
+    is_drag = is_drag or x * x + y * y > 100
+    before = replace(edit left, positions(tab))
+    if not is_drag {
+      expect left == before
+    } else if before.any(at => (at - to).length() < 21.9) {
+      expect left.size < before.size
+    }
+  }
+
+  if is_finger { tab.finger_up() } else { tab.pointer_up() }
+  expect positions(tab) == left
+  tab.click("Undo")
+  expect positions(tab) == homes and tab.is_disabled("Undo")
+}
+
+test "any press erases just its own dot until it has strayed over 10 pixels, and then is a drag" (
+  screen: Screen,
+  is_finger: Bool,
+  pick: Pick,
+  path: Path,
+) {
+  set_time_limit(2m)
+  expect_tap_then_drag(screen, is_finger, pick, path)
+}
+
+test "exactly 10 pixels is still a tap, and a drag that comes back is still a drag" {
+  set_time_limit(2m)
+  path: List<(Stray, Stray)> = [(10, 0), (-6, 8), (0, -10), (10, 1), (-9, 0), (0, 9)]
+  expect_tap_then_drag(each(Screen.all), each(true, false), 0, path)
+}
+
+test "a tap that begins out of reach erases nothing, even if it slips into reach" {
+  tab = open_on_screen("/?map=dwdw-&rounds=1", 1280, 900)
+  tab.click("Erase")
+  drag_through(tab, [Point { x: 25.0 }, Point { x: 25.0 - 9.0 * pixel(tab) }])
+  tab.pointer_up()
+  expect census(tab) == (1, 0) and tab.is_disabled("Undo")
 }
