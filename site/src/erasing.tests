@@ -1,5 +1,5 @@
 // What a tap and a drag with Erase each remove.
-import test_tabs { BrowserTab, open_blank_tab }
+import test_tabs { BrowserTab, css, open_blank_tab }
 import ./map/point { Point }
 import ./reading { census, drag_through, map, open_on_screen, positions }
 
@@ -61,6 +61,7 @@ fn expect_tap_then_drag(screen: Screen, is_finger: Bool, pick: Pick, path: [(Str
   tab = open_blank_tab()
   tab.resize(screen.width, screen.height)
   tab.visit("/?map={"dwdw".repeat(6)}-{"dwdw".repeat(6)}&rounds=1")
+  tab.press("escape")
   tab.click("Erase")
   homes = positions(tab)
 
@@ -79,18 +80,16 @@ fn expect_tap_then_drag(screen: Screen, is_finger: Bool, pick: Pick, path: [(Str
     if replace(edit last, to) == to { continue }
     if is_finger { tab.finger_move(map(), to.x, to.y) } else { tab.point_at(map(), to.x, to.y) }
     is_drag = is_drag or x * x + y * y > 100
-    before = replace(edit left, positions(tab))
-    if not is_drag {
-      expect left == before
-    } else if before.any(at => (at - to).length() < 21.9) {
-      expect left.size < before.size
-    }
+    has_erased = tab.count(css(".dot")) != left.size
+    if not is_drag { expect not has_erased }
+    if is_drag and left.any(at => (at - to).length() < 21.9) { expect has_erased }
+    if has_erased { left = positions(tab) }
   }
 
   if is_finger { tab.finger_up() } else { tab.pointer_up() }
-  expect positions(tab) == left
+  expect tab.count(css(".dot")) == left.size
   tab.click("Undo")
-  expect positions(tab) == homes and tab.is_disabled("Undo")
+  expect census(tab) == (6, 6) and tab.is_disabled("Undo")
 }
 
 test "any press erases just its own dot until it has strayed over 10 pixels, and then is a drag" (

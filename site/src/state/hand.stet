@@ -11,6 +11,9 @@ import ./knife
 pub const least_reach = 22.0
 const fingertip_pixels = 22.0
 
+// A press with Erase is a tap until the pointer has been further than this from where it began.
+const slip_pixels = 10.0
+
 // Painting leaves this much room between a new dot and the others.
 const paint_spacing = 38.0
 
@@ -23,7 +26,8 @@ pub table Tool | label: Str {
 }
 
 // `grip` is the step from the pointer to the dot, so that the dot doesn't jump when it's picked up.
-type Job = carry(id: Int, grip: Point) | paint(Kind) | erase
+// `pressed_at` is a place on the screen.
+type Job = carry(id: Int, grip: Point) | paint(Kind) | erase_one(pressed_at: Point) | erase_along
 data Gesture { pointer: Int, job: Job }
 
 pub var tool = Tool.move
@@ -62,7 +66,7 @@ pub fn press(event: PointerEvent) {
   match job {
     :carry(id, _) => editor.choose(id)
     :paint(kind) => add_dot(kind, spot_of(event))
-    :erase => erase_at(event)
+    :erase_one(_) | :erase_along => erase_at(event)
   }
 }
 
@@ -73,7 +77,12 @@ pub fn drag(event: PointerEvent) {
   match current.job {
     :carry(id, grip) => editor.move(id, spot_of(event) + grip)
     :paint(kind) => paint_at(kind, spot_of(event))
-    :erase => erase_at(event)
+    :erase_one(pressed_at) => {
+      if (on_screen(event) - pressed_at).length() <= slip_pixels { return }
+      @gesture = Gesture { pointer: event.id, job: :erase_along }
+      erase_at(event)
+    }
+    :erase_along => erase_at(event)
   }
 }
 
@@ -105,7 +114,7 @@ fn job_at(event: PointerEvent) -> Job? {
     :knife => none
     :cats => if is_on_map { :paint(:cat) } else { none }
     :dogs => if is_on_map { :paint(:dog) } else { none }
-    :erase => :erase
+    :erase => :erase_one(on_screen(event))
   }
 }
 
@@ -122,6 +131,8 @@ fn erase_at(event: PointerEvent) {
 fn spot_of(event: PointerEvent) -> Point {
   Point { x: event.x, y: event.y } * (1000.0 / event.width) - Point { x: 500.0, y: 500.0 }
 }
+
+fn on_screen(event: PointerEvent) -> Point { Point { x: event.client_x, y: event.client_y } }
 
 fn reach(event: PointerEvent) -> F64 {
   if event.touch { max(least_reach, fingertip_pixels * 1000.0 / event.width) } else { least_reach }
