@@ -4,7 +4,7 @@ import ./map/point { Point }
 import ./map/scenes { Scene }
 import ./map/towns { full_town, long_street }
 import ./picture/tints { Tint }
-import ./reading { click_at, finish_search, map, numbers, open_settled, positions }
+import ./reading { click_at, finish_search, map, numbers, open_settled, positions, summary }
 import ./seeing { expect_fair, read_pane }
 
 with test_tabs
@@ -51,6 +51,34 @@ test "two hairlines on the same street drift apart" {
   (first, last) = (corners(tab, 1), corners(tab, 4))
   expect first.size == 2 and last.size == 2
   expect first.all(end => last.all(other => (end - other).length() > 15.0))
+}
+
+// In each of these, shards that drift straight outward bring two faces too close together.
+const crowded_links: List<Text> = [
+  "/?map=esmqcko0ad9deaidc6h2egk449eca1i2funx94ivd2ijg6hk948zgjnxksfudclxg4etchdnl7izf8is9ci5kt7ye79vktablifim4dafjfjh5jzcccnf7cvjhg3gkc1fmdfm9dz-ajekb7i19tgldccve8hlaiixd4gnb9fqdnh7d8euauh9b1f2e3dwbiei7xed8pap8yg06o7zcyhc7vf26vcb86bliiaciw999jcw7g84dadlcyb5acaw9tbp9mb0beabecf0be8pcgec997mb4dmdxfkaa8law7hbqf7ctbvb5c1dyd7afdq91bgdgc6a8g09oa2&rounds=5",
+  "/?map=9gdwdwf078f0dwdwbof0csdwakdw8cdw9gf078dw-f0f0csf0bodwf0dwg4dw8cf0&rounds=4",
+  "/?map={link.write(Scene.rivals.town())}&rounds=4",
+  "/?map={link.write(Scene.rivals.town())}&rounds=5",
+  "/?map={link.write(Scene.lopsided.town())}&rounds=5",
+]
+
+test "Apart draws no face over another, and leaves the shares as they were" {
+  set_time_limit(2m)
+  (at, faces, shares) = each(
+    (0, 83, "32 shards, each with 1 or 2 cats and 1 or 2 dogs"),
+    (1, 16, "16 shards, each with 0 or 1 cat and 0 or 1 dog"),
+    (2, 80, "16 shards, each with 4 cats and 1 dog"),
+    (3, 80, "32 shards, each with 2 cats and 0 or 1 dog"),
+    (4, 80, "32 shards, each with 1 or 2 cats and 1 dog"),
+  )
+  tab = open_settled(crowded_links[at])
+  tab.click("Apart")
+  dots = positions(tab)
+  expect dots.size == faces and summary(tab) == shares
+  scale = numbers(tab, ".dots > :first-child", "style")[3]
+  for i, dot in dots {
+    for other in dots[..i] { expect (dot - other).length() > 25.0 * scale - 0.000_001 }
+  }
 }
 
 test "in the line-up, the dots on each card are those that its captions count" {
