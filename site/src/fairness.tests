@@ -6,7 +6,7 @@ import ./map/towns { full_town, long_street }
 import ./picture/tints { Tint }
 import ./reading { click_at, drag_through, map, open_settled }
 import ./rules/plane { Crowd, Dot }
-import ./seeing { expect_fair, read_pane }
+import ./seeing { expect_fair, read_pane, read_picture, read_scale }
 
 with test_tabs
 
@@ -36,6 +36,19 @@ test "every round of every scene is drawn fairly, and divides the panes of the r
     pieces = owners
     if tab.is_disabled("Cut again") { break }
     tab.click("Cut again")
+  }
+}
+
+test "in every round of every scene, Apart only slides the shards, at three quarters of their size or more" {
+  set_time_limit(2m)
+  tab = open_settled("/?map={link.write(each(Scene.all).town())}&rounds=5")
+  loop {
+    whole = read_picture(tab)
+    tab.click("Apart")
+    expect read_scale(tab) >= 0.75
+    read_picture(tab).expect_slid_from(whole, read_scale(tab))
+    if tab.is_disabled("Mend") { break }
+    for control in ["Whole", "Mend"] { tab.click(control) }
   }
 }
 

@@ -48,6 +48,13 @@ fn fill(tab: BrowserTab, selector: Str) -> Text {
   tab.attribute(css(selector), "fill") else panic("{selector} has no fill")
 }
 
+// How large the dots are drawn, which has to be the same for all of them and for the panes.
+pub fn read_scale(tab: BrowserTab) -> F64 {
+  scale = numbers(tab, ".panes > :first-child", "style")[3]
+  expect tab.count(css(".placed:not([style*='scale({scale})'])")) == 0
+  scale
+}
+
 // Checks a page whose blades are at rest, in any layout. It gives the pane that has each dot.
 pub fn expect_fair(tab: BrowserTab, crowd: Crowd) -> ignorable List<Int> {
   picture = read_picture(tab)
@@ -72,6 +79,8 @@ pub fn expect_fair(tab: BrowserTab, crowd: Crowd) -> ignorable List<Int> {
     picture.expect_named(named.map(tint => "{tint.color}"))
     expect picture.dots.map(dot => dot.at) == dots.map(point.of_dot)
     for piece in 0..shares.size / 2 { expect_halved(tab, picture, owners, piece) }
+  } else {
+    picture.expect_roomy(read_scale(tab))
   }
 
   owners

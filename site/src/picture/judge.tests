@@ -103,6 +103,48 @@ pub fn Picture.expect_named(self, colors: [Text]) {
   for pane in @panes { expect pane.width() > least - blur or colors.has(pane.color) }
 }
 
+// For a window that has come apart, and is drawn at `scale`. No two faces are closer than Whole
+// allows at that size, no two panes meet, and no face or pane leaves the picture.
+pub fn Picture.expect_roomy(self, scale: F64) {
+  for i, dot in @dots {
+    for other in @dots[..i] { expect (dot.at - other.at).length() > 25.0 * scale - 0.000_001 }
+    expect max(dot.at.x.abs(), dot.at.y.abs()) + 16.0 * scale < 500.0
+  }
+
+  for i, pane in @panes {
+    expect not @panes[..i].any(other => pane.meets(other))
+    expect pane.corners.all(at => max(at.x.abs(), at.y.abs()) < 500.0)
+  }
+}
+
+fn SeenPane.meets(self, other: SeenPane) -> Bool {
+  their_sides = other.sides()
+  @corners.any(at => other.touches(at))
+    or other.corners.any(at => @touches(at))
+    or @sides().any(side => their_sides.any(it => straddles(side, it) and straddles(it, side)))
+}
+
+// Whether a side has an end on each side of a line.
+fn straddles(side: (Point, Point), line: (Point, Point)) -> Bool {
+  across = Point { x: line.0.y - line.1.y, y: line.1.x - line.0.x }
+  dot_product(side.0 - line.0, across) * dot_product(side.1 - line.0, across) < -0.000_001
+}
+
+// Each pane is the whole window's, scaled and shifted but not turned, and its dots have gone with it.
+pub fn Picture.expect_slid_from(self, whole: Picture, scale: F64) {
+  owners = whole.owners()
+  for i, pane in @panes {
+    var shifts = List<Point>()
+    expect pane.corners.size == whole.panes[i].corners.size
+    for j, at in pane.corners { shifts.push(at - whole.panes[i].corners[j] * scale) }
+    for j, dot in @dots {
+      if owners[j] == i { shifts.push(dot.at - whole.dots[j].at * scale) }
+    }
+
+    expect shifts.all(shift => (shift - shifts[0]).length() < blur)
+  }
+}
+
 // The shards are within one of each other, and so were the pieces of every round before.
 pub fn expect_even(shares: [(Int, Int)]) {
   for (cats, dogs) in shares {

@@ -39,9 +39,12 @@ fn expect_shown_truly(map: Town, rounds: Rounds) {
   whole.expect_named(hidden_tints(shards, tokens_of(shards)).map(tint => "{tint.name}"))
 
   // Once the shards are apart, each dot touches just one, so that it needs no drop.
-  var apart = picture_of(shards, shards.map(part => drifted(part.edges)))
+  places = shards.map(part => drifted(part.edges))
+  var apart = picture_of(shards, places)
   for edit dot in apart.dots { dot.drops.clear() }
   expect apart.owners() == holders
+  apart.expect_slid_from(whole, places[0].scale)
+  apart.expect_roomy(places[0].scale)
 }
 
 test "each dot of a surprise is seen in the shard that has it" (seed: Int, rounds: Rounds) {
@@ -65,6 +68,23 @@ test "so is each dot of a grid, where cuts run along rows and meet on dots" (
   rounds: Rounds,
 ) {
   expect_shown_truly(grid_town(dots), rounds)
+}
+
+// Dots that are put on the same spot are packed round it, as tightly as Whole allows.
+type Throng = Int where 1 <= it <= 40
+
+test "so is each dot of some throngs, whether or not they're snapped" (
+  throngs: List<(Kind, Block, Block, Throng)>,
+  is_snapped: Bool,
+  rounds: Rounds,
+) {
+  var map = Town()
+  for (kind, x, y, size) in throngs[..min(throngs.size, 4)] {
+    for _ in 0..size { map.add(kind, Point { x: F64(100 * x), y: F64(100 * y) }) }
+  }
+
+  if is_snapped { map.snap() }
+  expect_shown_truly(map, rounds)
 }
 
 test "so is each dot of a street, where most shards are hairlines" (kinds: u64, rounds: Rounds) {
