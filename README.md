@@ -34,7 +34,7 @@ These are proved for any dots with whole coordinates from -500 to 500, even if t
 
 These are proved for every map, however it was edited or loaded:
 
-11. **Dots stay on the map and at least 25 units apart,** with at most 128 of a kind. That's where they live, as Whole shows them. Apart moves them with their shards, and can draw one over another.
+11. **Dots stay on the map and at least 25 units apart,** with at most 128 of a kind.
 12. **Adding, moving or removing a dot changes no other dot and no kept cut.** Keeping or forgetting a cut changes no dot and no other kept cut.
 13. **A kept cut's part of a link reads back as the same cut,** for the same piece. The rest of a link, including its dots, is only tested.
 14. **A snap puts every dot on a crossing of its own,** even on a full map. The dots keep their kinds and their order, none is lost, and no kept cut moves. A dot that's already on a crossing stays there.
@@ -42,8 +42,8 @@ These are proved for every map, however it was edited or loaded:
 
 The proofs end at the map, the list of shards and the list of dots to draw. **Nothing about the picture is proved,** such as which way a drop points, what color a tint is, or whether a dot can be seen. While the knife is out, 5 and 7 also rely on unproved code, which joins up the shards whose cut is hidden. All of this is only tested:
 
-- **That the page draws those lists truly.** A judge (`picture/judge.tests`) works out which pane has each dot from the shapes and the drops alone, so it also checks which way a drop points. Page tests read the picture back for it, and check the shares, the blades, the captions and the note on thin shards. They cover every scene, round and layout, a full map, a map that's being edited, and random use. Without a page, it also judges thousands of generated maps.
-- **That it can be seen.** `test/pixels.mjs` reads screenshots of every scene, and `test/throngs.mjs` of three packed maps, in each round and layout. They look for every face, the point of every white-rimmed drop, and the color of every loose shard that its dots don't cover. In Whole, each shard has to show some glass or be named in the note, there and in twelve more packed maps. They don't ask whether two tints are easy to tell apart. Other maps can fail these checks in Apart, as REVIEWS.md shows.
+- **That the page draws those lists truly.** A judge (`picture/judge.tests`) works out which pane has each dot from the shapes and the drops alone, so it also checks which way a drop points. Page tests read the picture back for it, and check the shares, the room in Apart, the blades, the captions and the note on thin shards. They cover every scene, round and layout, a full map, a map that's being edited, and random use. Without a page, it also judges thousands of generated maps.
+- **That it can be seen.** `test/pixels.mjs` reads screenshots of every scene, and `test/throngs.mjs` of three packed maps, in each round and layout. They look for every face, the point of every white-rimmed drop, and the color of every loose shard that its dots don't cover. In Whole, each shard has to show some glass or be named in the note, there and in twelve more packed maps. They don't ask whether two tints are easy to tell apart. Other maps aren't promised to pass, since in a crowd one arrowhead can cross another.
 - **That the knife uses those rules truly:** what it hides, where its ends go, what the card and the note say, and which piece a cut is kept for. Random steps with the keys are checked against a model that knows a cut by its round and tint. `test/phone.mjs` uses a real finger, and looks for the gold.
 - **That the page uses the snap truly:** that one Undo brings back the map, when the button is disabled, and when the grid shows. The page tests that judge a whole picture check its grid too. `test/grid.mjs` looks for each line in a screenshot, and looks at a full map that's been snapped.
 - That the knife's verdict fits a phone's screen with the map, with a mouse's buttons and a touch screen's taller ones.
@@ -91,6 +91,7 @@ The proofs end at the map, the list of shards and the list of dots to draw. **No
   - A shard counts if it's less than 3 units wider than the lead. That's under 9 units up to 8 shards, 7.5 at 16, and 6.5 at 32. So one with no area always counts.
   - One that's under 40 units wide, as a drop is, also counts if faces and drops cover it. That's judged by circles round them, so a few specks of it may still show.
   - The note follows edits, and never moves the map. It's about the cuts, wherever a blade has been turned to, though not those that the knife hides. It's absent in the other layouts, except while a blade that's turned by hand holds the window closed.
+- In Apart, no two dots are closer than 25 units times the scale that they're drawn at. Each shard slides without turning, and takes its dots along. Shards don't overlap, and stay inside the picture. Shards and faces are drawn at 84% of their size in Whole, or smaller together if they need the room, though in the six scenes at no less than three quarters.
 - In the line-up each shard is scaled to fit its card, which gives its tint's name and its real share of the map. No caption's type is under 10 pixels, so on a small screen the cards grow, and scroll up and down in the window's place. A finger then gathers them by a tap, and not by a swipe.
 - The chart shows the search's half turn, moved along if the cut was eased past one of its ends.
 - The map is kept in the address and nowhere else. A finished edit is written at once, or within 300 ms if it closely follows another.

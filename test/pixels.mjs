@@ -11,6 +11,9 @@ await withTab(async (tab) => {
     await expectEachRoundSeen(tab, scene);
   }
 
+  await tab.visit("/?map=9gdwdwf078f0dwdwbof0csdwakdw8cdw9gf078dw-f0f0csf0bodwf0dwg4dw8cf0&rounds=4");
+  await expectSeen(tab, "Two snapped rows in 16 shards", "Apart", [facesShow]);
+
   await tab.visit("/?map=dwdw-&rounds=1");
   await expectSeen(tab, "A lone cat", "Whole", [loneDropShows]);
 

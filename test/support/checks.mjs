@@ -25,7 +25,9 @@ export function dropsPoint(colorAt) {
     let hasColor = false;
     for (let x = 13; x <= 34; x += 0.5) {
       hasColor ||= [-2, -1, 0, 1, 2].some((y) => hex(colorAt(drop, x, y)) === drop.getAttribute("fill"));
-      if (hasColor && x >= 21 && hex(colorAt(drop, x, 0)) === "#ffffff") return [];
+
+      // The rim is two pixels wide, so the one that's on the very axis may be blended.
+      if (hasColor && x >= 21 && [-0.5, 0, 0.5].some((y) => hex(colorAt(drop, x, y)) === "#ffffff")) return [];
     }
 
     return [`the point of the drop at ${drop.parentNode.style.transform} is hidden`];

@@ -13,6 +13,9 @@ pub fn polar(length: F64, degrees: F64) -> Point { Point { x: length }.turned(de
 
 pub fn Point.length(self) -> F64 { (@x * @x + @y * @y).sqrt() }
 
+// How far it goes in the direction of a step that's one unit long.
+pub fn Point.along(self, unit: Point) -> F64 { @x * unit.x + @y * unit.y }
+
 pub fn Point.limited_to(self, length: F64) -> Point {
   if @length() <= length { self } else { self * (length / @length()) }
 }

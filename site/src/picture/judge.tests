@@ -2,7 +2,7 @@
 // with the rules or the drawing.
 import ../map/point { Point }
 
-// Places are drawn to a tenth of a unit, and a few of those errors can add up.
+// Corners are drawn to a tenth of a unit, and a few of those errors can add up.
 pub const blur = 0.25
 
 pub data SeenDrop { degrees: F64, color: Text, is_exact: Bool }

@@ -1,31 +1,11 @@
 // Where a shard is put when the window comes apart.
 import ../map/point { Point }
-import ../rules/shard { Edge }
-import ./outline { Outline, within }
+import ./outline { Outline }
 
 // It's scaled and turned about the origin, and then shifted.
 pub data Placement { shift: Point = Point {}, degrees: F64 = 0.0, scale: F64 = 1.0 }
 
 pub fn Placement.apply(self, at: Point) -> Point { at.turned(@degrees) * @scale + @shift }
-
-const spread = 1.1
-const shrink = 0.84
-const first_gap = 20.0
-
-// The window grows a little, and each shard shrinks toward its own center. A convex shape that does
-// so stays inside where it was, so the shards can't run into each other.
-//
-// That alone wouldn't part two hairlines, so each also steps back from its cuts. Each step is half
-// the one before, so the later ones can't undo it.
-pub fn drifted(edges: [Edge]) -> Placement {
-  var shift = within(edges).center() * (spread - shrink), gap = first_gap
-  for edge in edges {
-    shift += point.polar(gap, edge.inward_degrees())
-    gap /= 2.0
-  }
-
-  Placement { shift, scale: shrink }
-}
 
 // Turns a shard whichever way lets it be largest in a box, but never enlarges it.
 pub fn fitted(shape: Outline, center: Point, size: Point) -> Placement {

@@ -1,12 +1,14 @@
-import ../map/scenes
+import ../map/scenes { Scene }
 import ../map/towns { long_street }
 import ../map/town { Town }
 import ../rules/mosaic { Rounds, cut_up, rounds_possible }
 import ../rules/plane { Kind }
 import ../rules/samples { line_at, looks_fair }
 import ../rules/shard { Shard }
+import ./drift { drifted }
 import ./hidden { hidden_tints }
 import ./judge { Picture, SeenDot, SeenDrop, SeenPane, expect_even }
+import ./outline { within }
 import ./tints { tint_of }
 import ./tokens { tokens_of }
 
@@ -39,7 +41,7 @@ fn expect_shown_truly(map: Town, rounds: Rounds) {
   whole.expect_named(hidden_tints(shards, tokens_of(shards)).map(tint => "{tint.name}"))
 
   // Once the shards are apart, each dot touches just one, so that it needs no drop.
-  places = shards.map(part => drifted(part.edges))
+  places = drifted(shards)
   var apart = picture_of(shards, places)
   for edit dot in apart.dots { dot.drops.clear() }
   expect apart.owners() == holders
@@ -125,4 +127,25 @@ test "so is each dot when cuts are kept, and when an edit has set some aside" (
 // With sixteen tints, two shards that touched the same dot here were both orchid.
 test "a drop tells apart two of 32 shards that lie along the first cut" {
   expect_shown_truly(long_street(each(1, 3)), 5)
+}
+
+test "whichever cuts are kept, a scene drifts apart at three quarters of its size or more" (
+  scene: Scene,
+  picks: u32,
+) {
+  var map = scene.town()
+  keep_some(edit map, picks)
+  for rounds in 1..=rounds_possible(map.crowd.size()) {
+    shards = cut_up(map.crowd, rounds, kept: map.kept).shards
+    places = drifted(shards)
+    expect places.all(place => place.scale == places[0].scale) and places[0].scale >= 0.75
+    picture_of(shards, places).expect_roomy(places[0].scale)
+  }
+}
+
+test "an empty map comes apart, even if its kept cut misses the glass" {
+  var map = Town()
+  map.keep(1, line_at(each(0, 500), -500, 500, 500))
+  shards = cut_up(map.crowd, 1, kept: map.kept).shards
+  picture_of(shards, drifted(shards)).expect_roomy(drifted(shards)[0].scale)
 }

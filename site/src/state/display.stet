@@ -1,10 +1,11 @@
 // How the shards are laid out.
 import page
 import ../map/point { Point }
+import ../picture/drift { drifted }
 import ../picture/hidden { hidden_tints }
 import ../picture/lineup { Lineup }
 import ../picture/outline { within }
-import ../picture/placement { Placement, drifted }
+import ../picture/placement { Placement }
 import ../picture/tokens { Token, tokens_of }
 import ../rules/shard { Shard }
 import ./editor
@@ -61,7 +62,7 @@ pub live cards = Lineup(editor.window.shards, @pixels)
 pub live height = if @layout == :lined_up { @cards.height } else { 1000.0 }
 pub live scrolls = @layout == :lined_up and @cards.scrolls()
 
-pub live placements = List.filled_by(editor.window.shards.size, index => place_shard(index))
+pub live placements = place_shards(editor.window.shards)
 
 pub fn choose(wanted: Layout) {
   editor.end_stroke()
@@ -69,12 +70,11 @@ pub fn choose(wanted: Layout) {
   @chosen = wanted
 }
 
-fn place_shard(index: Int) -> Placement {
-  edges = editor.window.shards[index].edges
+fn place_shards(shards: [Shard]) -> List<Placement> {
   match @layout {
-    :whole => Placement {}
-    :apart => drifted(edges)
-    :lined_up => @cards.place_glass(index, within(edges))
+    :whole => shards.map(_ => Placement {})
+    :apart => drifted(shards)
+    :lined_up => List.filled_by(shards.size, i => @cards.place_glass(i, within(shards[i].edges)))
   }
 }
 

@@ -4,7 +4,7 @@ import ../picture/placement { Placement }
 pub view Placed(at: Placement, children: view(), ...g) {
   <g
     class="placed"
-    style.transform="translate({at.shift.x.round_to(1)}px, {at.shift.y.round_to(1)}px) rotate({at.degrees}deg) scale({at.scale.round_to(4)})"
+    style.transform="translate({at.shift.x.round_to(2)}px, {at.shift.y.round_to(2)}px) rotate({at.degrees}deg) scale({at.scale.round_to(4)})"
     ...
   >
     children()

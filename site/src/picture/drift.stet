@@ -1,0 +1,113 @@
+// Where each shard goes when the window comes apart. A shard slides by whole units and takes its
+// dots along, so whether two dots have room is decided exactly. Then the window is scaled to fit.
+import ../map/point { Point }
+import ../map/town
+import ../rules/shard { Edge, Shard }
+import ./outline { within }
+import ./placement { Placement }
+
+// A place or a step, in the map's units.
+data Spot { x: Int, y: Int }
+
+const usual_scale = 0.84
+
+// Shards drift as if the window grew this much, and each then shrank toward its own center.
+const spread = 1.1 / usual_scale
+
+// How far a shard steps back from the first cut. Each later step is half the one before.
+const first_step = 20.0 / usual_scale
+
+// How far the picture goes from its middle, and a rim or a drop from what it's drawn round.
+const half_picture = 500.0
+const rim_reach = 6.0
+const drop_reach = 33.0
+
+// The shards are a whole window's, in its order. They all get the same scale.
+pub fn drifted(shards: [Shard]) -> List<Placement> {
+  slides = slides_of(shards, 0)
+  glass = corners_of(shards, slides).map(at => reach_of(at) + rim_reach)
+  drops = spots_of(shards, slides).map(at => reach_of(at.point()) + drop_reach)
+  furthest = (glass + drops).max_by(reach => reach) else half_picture
+
+  // In whole hundredths, every dot's place can be drawn with no rounding.
+  scale = min(usual_scale, (100.0 * half_picture / furthest).floor() / 100.0)
+  slides.map(slide => Placement { shift: slide.point() * scale, scale })
+}
+
+// These are the shards of one piece, which was cut in the given round, counting from 0. Each half
+// is laid out by itself, and then the two are pushed apart until they have room.
+fn slides_of(shards: [Shard], round: Int) -> List<Spot> {
+  if shards.size < 2 { return shards.map(part => drift_of(part.edges)) }
+  (behind, ahead) = (shards[..shards.size / 2], shards[shards.size / 2..])
+  (back, front) = (slides_of(behind, round + 1), slides_of(ahead, round + 1))
+
+  // However the halves have spread, their glass stays as far apart as the last cut's two steps.
+  edges = shards[0].edges
+  across = point.polar(1.0, edges[round].cut.facing.degrees())
+  least_gap = 2.0 * first_step / F64(1 << (edges.size - 1))
+  lacking = least_gap - gap_between(corners_of(behind, back), corners_of(ahead, front), across)
+  push = push_apart(spots_of(behind, back), spots_of(ahead, front), across, lacking / 2.0)
+  back.map(slide => slide.minus(push)) + front.map(slide => slide.plus(push))
+}
+
+// Spreading alone wouldn't part two hairlines, so a shard also steps back from each of its cuts.
+fn drift_of(edges: [Edge]) -> Spot {
+  var drift = within(edges).center() * (spread - 1.0), step = first_step
+  for edge in edges {
+    drift += point.polar(step, edge.inward_degrees())
+    step /= 2.0
+  }
+
+  nearest_spot(drift)
+}
+
+// The shortest step across a cut, of at least `least`, that leaves no two dots crowded once each
+// half has taken it its own way.
+fn push_apart(behind: [Spot], ahead: [Spot], across: Point, least: F64) -> Spot {
+  var length = 0.0
+  loop {
+    push = nearest_spot(across * length)
+    is_roomy = behind.all(a => ahead.all(b => has_room(a.minus(push), b.plus(push))))
+    if is_roomy and push.point().along(across) >= least { return push }
+    length += 1.0
+  }
+}
+
+fn has_room(a: Spot, b: Spot) -> Bool {
+  (a.x - b.x) * (a.x - b.x) + (a.y - b.y) * (a.y - b.y) >= town.spacing * town.spacing
+}
+
+// A kept cut can miss the glass of an empty map, which leaves one half nothing to run into.
+fn gap_between(behind: [Point], ahead: [Point], across: Point) -> F64 {
+  last = behind.map(at => at.along(across)).max_by(height => height) else return half_picture
+  first = ahead.map(at => at.along(across)).min_by(height => height) else return half_picture
+  first - last
+}
+
+fn corners_of(shards: [Shard], slides: [Spot]) -> List<Point> {
+  var corners = List<Point>()
+  for i, part in shards {
+    corners.append(within(part.edges).corners.map(corner => corner + slides[i].point()))
+  }
+
+  corners
+}
+
+fn spots_of(shards: [Shard], slides: [Spot]) -> List<Spot> {
+  var spots = List<Spot>()
+  for i, part in shards {
+    for dot in part.crowd.cats + part.crowd.dogs { spots.push(Spot { x: dot.x, y: dot.y }.plus(slides[i])) }
+  }
+
+  spots
+}
+
+fn reach_of(at: Point) -> F64 { max(at.x.abs(), at.y.abs()) }
+
+fn nearest_spot(at: Point) -> Spot {
+  Spot { x: at.x.round().to_int_clamped(), y: at.y.round().to_int_clamped() }
+}
+
+fn Spot.plus(self, step: Spot) -> Spot { Spot { x: @x + step.x, y: @y + step.y } }
+fn Spot.minus(self, step: Spot) -> Spot { Spot { x: @x - step.x, y: @y - step.y } }
+fn Spot.point(self) -> Point { Point { x: F64(@x), y: F64(@y) } }
