@@ -40,9 +40,14 @@ These are proved for every map, however it was edited or loaded:
 14. **A snap puts every dot on a crossing of its own,** even on a full map. The dots keep their kinds and their order, none is lost, and no kept cut moves. A dot that's already on a crossing stays there.
 15. **A snap gives each dot its nearest crossing on the map,** or of equally near ones, the one nearest the center. A dot misses a crossing only if another dot that was at least as near gets it. That sets no limit on how far a dot in a crowd goes. Other ties are only tested.
 
-The proofs end at the map, the list of shards and the list of dots to draw. **Nothing about the picture is proved,** such as which way a drop points, what color a tint is, or whether a dot can be seen. While the knife is out, 5 and 7 also rely on unproved code, which joins up the shards whose cut is hidden. All of this is only tested:
+This is proved for any shards:
 
-- **That the page draws those lists truly.** A judge (`picture/judge.tests`) works out which pane has each dot from the shapes and the drops alone, so it also checks which way a drop points. Page tests read the picture back for it, and check the shares, the room in Apart, the blades, the captions and the note on thin shards. They cover every scene, round and layout, a full map, a map that's being edited, and random use. Without a page, it also judges thousands of generated maps.
+16. **The slides that are worked out for Apart leave any two dots of different shards at least 25 units apart,** before the picture is scaled. Dots of one shard share a slide, so they keep the spacing of 11. Each cut's halves are pushed apart until a check of every pair passes, and the proof is that no later push spoils that. That the pushing ends, and that the page scales and draws the slides truly, are only tested.
+
+The proofs end at the map, the list of shards, the list of dots to draw and those slides. **Nothing else about the picture is proved,** such as which way a drop points, what color a tint is, or whether a dot can be seen. While the knife is out, 5 and 7 also rely on unproved code, which joins up the shards whose cut is hidden. All of this is only tested:
+
+- **That the page draws those lists truly.** A judge (`picture/judge.tests`) works out which pane has each dot from the shapes and the drops alone, so it also checks which way a drop points. Page tests read the picture back for it, and check the shares, the blades, the captions and the note on thin shards. They cover every scene, round and layout, a full map, a map that's being edited, and random use. Without a page, it also judges thousands of generated maps.
+- **That Apart has room.** The judge measures that no two faces are too close for their scale, and that shards only slide, with their dots, and don't meet or leave the picture. The scenes' least scale is checked in every round, and with generated kept cuts.
 - **That it can be seen.** `test/pixels.mjs` reads screenshots of every scene, and `test/throngs.mjs` of three packed maps, in each round and layout. They look for every face, the point of every white-rimmed drop, and the color of every loose shard that its dots don't cover. In Whole, each shard has to show some glass or be named in the note, there and in twelve more packed maps. They don't ask whether two tints are easy to tell apart. Other maps aren't promised to pass, since in a crowd one arrowhead can cross another.
 - **That the knife uses those rules truly:** what it hides, where its ends go, what the card and the note say, and which piece a cut is kept for. Random steps with the keys are checked against a model that knows a cut by its round and tint. `test/phone.mjs` uses a real finger, and looks for the gold.
 - **That the page uses the snap truly:** that one Undo brings back the map, when the button is disabled, and when the grid shows. The page tests that judge a whole picture check its grid too. `test/grid.mjs` looks for each line in a screenshot, and looks at a full map that's been snapped.
@@ -108,7 +113,7 @@ The proofs end at the map, the list of shards and the list of dots to draw. **No
 |-|-|
 | rules/ | The search and the sharing out, with the claims. Start at `plane`, then `blade`, `search`, `line`, `shard` and `mosaic` |
 | map/ | Placing dots and the knife's ends, the grid, the scenes and links |
-| picture/ | Shapes, colors, which shards are too thin to show, the blade's motion and the line-up |
+| picture/ | Shapes, colors, which shards are too thin to show, the blade's motion, the drift apart and the line-up |
 | state/ | The vars, and what changes them |
 | views/ | The markup. Its styles are in site/styles |
 

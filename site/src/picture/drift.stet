@@ -37,6 +37,9 @@ pub fn drifted(shards: [Shard]) -> List<Placement> {
 // These are the shards of one piece, which was cut in the given round, counting from 0. Each half
 // is laid out by itself, and then the two are pushed apart until they have room.
 fn slides_of(shards: [Shard], round: Int) -> List<Spot> {
+  claim result.size == shards.size
+  claim are_uncrowded(shards, result)
+
   if shards.size < 2 { return shards.map(part => drift_of(part.edges)) }
   (behind, ahead) = (shards[..shards.size / 2], shards[shards.size / 2..])
   (back, front) = (slides_of(behind, round + 1), slides_of(ahead, round + 1))
@@ -47,7 +50,35 @@ fn slides_of(shards: [Shard], round: Int) -> List<Spot> {
   least_gap = 2.0 * first_step / F64(1 << (edges.size - 1))
   lacking = least_gap - gap_between(corners_of(behind, back), corners_of(ahead, front), across)
   push = push_apart(spots_of(behind, back), spots_of(ahead, front), across, lacking / 2.0)
-  back.map(slide => slide.minus(push)) + front.map(slide => slide.plus(push))
+  slides = back.map(slide => slide.minus(push)) + front.map(slide => slide.plus(push))
+
+  // The push parts dots of different halves, and takes those of the same half along together.
+  prove every j, second in ahead {
+    every i, first in behind {
+      are_clear(
+        first,
+        second,
+        front[j].x - back[i].x + 2 * push.x,
+        front[j].y - back[i].y + 2 * push.y,
+      )
+    }
+  } by {
+    a_push_clears(first, second, back[i], front[j], push)
+  }
+
+  prove every j in 0..behind.size {
+    every i in 0..j {
+      are_clear(shards[i], shards[j], slides[j].x - slides[i].x, slides[j].y - slides[i].y)
+    }
+  }
+
+  prove every j in behind.size..shards.size {
+    every i in behind.size..j {
+      are_clear(shards[i], shards[j], slides[j].x - slides[i].x, slides[j].y - slides[i].y)
+    }
+  }
+
+  slides
 }
 
 // Spreading alone wouldn't part two hairlines, so a shard also steps back from each of its cuts.
@@ -64,6 +95,10 @@ fn drift_of(edges: [Edge]) -> Spot {
 // The shortest step across a cut, of at least `least`, that leaves no two dots crowded once each
 // half has taken it its own way.
 fn push_apart(behind: [Spot], ahead: [Spot], across: Point, least: F64) -> Spot {
+  claim every a in behind {
+    every b in ahead { has_room(a.minus(result), b.plus(result)) }
+  }
+
   var length = 0.0
   loop {
     push = nearest_spot(across * length)
@@ -94,9 +129,18 @@ fn corners_of(shards: [Shard], slides: [Spot]) -> List<Point> {
 }
 
 fn spots_of(shards: [Shard], slides: [Spot]) -> List<Spot> {
+  require slides.size == shards.size
+  claim every i, part in shards {
+    every dot in part.crowd.cats + part.crowd.dogs {
+      result.has(Spot { x: dot.x + slides[i].x, y: dot.y + slides[i].y })
+    }
+  }
+
   var spots = List<Spot>()
   for i, part in shards {
-    for dot in part.crowd.cats + part.crowd.dogs { spots.push(Spot { x: dot.x, y: dot.y }.plus(slides[i])) }
+    for dot in part.crowd.cats + part.crowd.dogs {
+      spots.push(Spot { x: dot.x, y: dot.y }.plus(slides[i]))
+    }
   }
 
   spots
@@ -111,3 +155,34 @@ fn nearest_spot(at: Point) -> Spot {
 fn Spot.plus(self, step: Spot) -> Spot { Spot { x: @x + step.x, y: @y + step.y } }
 fn Spot.minus(self, step: Spot) -> Spot { Spot { x: @x - step.x, y: @y - step.y } }
 fn Spot.point(self) -> Point { Point { x: F64(@x), y: F64(@y) } }
+
+// Once they've slid, any two dots of different shards are at least 25 units apart. This is in the
+// ticket's own number, and shares nothing with the code.
+spec fn are_uncrowded(shards: [Shard], slides: [Spot]) -> Bool {
+  every j in 0..shards.size {
+    every i in 0..j {
+      are_clear(shards[i], shards[j], slides[j].x - slides[i].x, slides[j].y - slides[i].y)
+    }
+  }
+}
+
+// The second has slid this much further than the first.
+spec fn are_clear(first: Shard, second: Shard, x: Int, y: Int) -> Bool {
+  every a in first.crowd.cats + first.crowd.dogs {
+    every b in second.crowd.cats + second.crowd.dogs {
+      (b.x + x - a.x) * (b.x + x - a.x) + (b.y + y - a.y) * (b.y + y - a.y) >= 25 * 25
+    }
+  }
+}
+
+proof fn a_push_clears(first: Shard, second: Shard, back: Spot, front: Spot, push: Spot) {
+  require every a in first.crowd.cats + first.crowd.dogs {
+    every b in second.crowd.cats + second.crowd.dogs {
+      x = (a.x + back.x - push.x) - (b.x + front.x + push.x)
+      y = (a.y + back.y - push.y) - (b.y + front.y + push.y)
+      x * x + y * y >= 25 * 25
+    }
+  }
+
+  claim are_clear(first, second, front.x - back.x + 2 * push.x, front.y - back.y + 2 * push.y)
+}

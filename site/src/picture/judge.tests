@@ -107,7 +107,10 @@ pub fn Picture.expect_named(self, colors: [Text]) {
 // allows at that size, no two panes meet, and no face or pane leaves the picture.
 pub fn Picture.expect_roomy(self, scale: F64) {
   for i, dot in @dots {
-    for other in @dots[..i] { expect (dot.at - other.at).length() > 25.0 * scale - 0.000_001 }
+    for other in @dots[..i] {
+      expect (dot.at - other.at).length() > 25.0 * scale - 0.000_001
+    }
+
     expect max(dot.at.x.abs(), dot.at.y.abs()) + 16.0 * scale < 500.0
   }
 
@@ -130,7 +133,8 @@ fn straddles(side: (Point, Point), line: (Point, Point)) -> Bool {
   dot_product(side.0 - line.0, across) * dot_product(side.1 - line.0, across) < -0.000_001
 }
 
-// Each pane is the whole window's, scaled and shifted but not turned, and its dots have gone with it.
+// Each pane is the whole window's, scaled and shifted but not turned, and its dots have gone with
+// it.
 pub fn Picture.expect_slid_from(self, whole: Picture, scale: F64) {
   owners = whole.owners()
   for i, pane in @panes {
