@@ -51,3 +51,52 @@ test "Delete only gathers loose shards, and the next one removes a cat" {
   tab.press("delete")
   expect homes[0] == Point { x: -300.0, y: -100.0 } and positions(tab) == homes[1..]
 }
+
+table Loose | button: Str | width: Int | height: Int {
+  apart     | "Apart"     | 1280       | 900
+  lined_up  | "Lined up"  | 1280       | 900
+  scrolling | "Lined up"  | 320        | 640
+}
+
+const editing_keys: List<Text> = ["left", "right", "up", "down", "c", "d", "delete", "backspace"]
+
+test "no key that's pressed on loose shards changes a dot, with or without Shift, however long it's held" {
+  set_time_limit(2m)
+  (loose, has_shift) = (each(Loose.all), each(false, true))
+  address = "{rows_link}&rounds={if loose == :scrolling { 3 } else { 1 }}"
+  tab = open_on_screen(address, loose.width, loose.height)
+  if has_shift { tab.key_down("shift") }
+  for key in editing_keys + ["n", "p"] {
+    tab.click(loose.button)
+    wait(200ms)
+    expect tab.is_visible(css(".more")) == (loose == :scrolling)
+    tab.focus(map())
+    tab.key_down(key)
+    for _ in 0..2 { tab.key_repeat(key) }
+    tab.key_up(key)
+    only_scrolls = loose == :scrolling and (key == "up" or key == "down")
+    expect is_chosen(tab, if only_scrolls { loose.button } else { "Whole" })
+    if only_scrolls and key == "down" { expect scrolled(tab) > 0.0 }
+    expect settled_address(tab) == address and tab.is_disabled("Undo")
+  }
+}
+
+test "once that key is let go, it edits again, and repeats" {
+  tab = open_on_screen("/?map=dwdw-&rounds=1", 1280, 900)
+  tab.click("Apart")
+  tab.focus(map())
+  for _ in 0..2 {
+    tab.key_down("right")
+    tab.key_repeat("right")
+    tab.key_up("right")
+  }
+
+  expect positions(tab) == [Point { x: 16.0 }]
+}
+
+test "N still chooses the next dot as it gathers the shards" {
+  tab = open_on_screen("{rows_link}&rounds=1", 1280, 900)
+  tab.click(each("Apart", "Lined up"))
+  tab.press_in(map(), "n")
+  expect tab.texts(css("#chosen-dot")) == ["The chosen dot is a cat at -100, 100."]
+}
