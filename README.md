@@ -57,6 +57,7 @@ The proofs end at the map, the list of shards, the list of dots to draw and thos
 - That cutting again moves no earlier cut, and that the page offers just the rounds that are allowed.
 - The faint drops, which drops show while a blade turns, the blade's motion, the card's counts, the chart and the line-up, whose captions are measured on screens from 320 to 1,400 pixels wide.
 - That a tap with Erase removes one dot at most. Generated slips of a mouse and a finger are tried on a packed map.
+- That no key changes a dot on loose shards. Each is tried in each layout, held down, and with Shift.
 - Dragging, painting, Undo and the keys.
 - That a link which the page wrote opens with all its dots and kept cuts, and is called damaged if it's cut short anywhere after `map=`.
 - That Back brings back a replaced map. A claim in `app.stet` only stops other code from calling `replace_town`. Random steps are checked against what was seen at each.
@@ -104,6 +105,7 @@ The proofs end at the map, the list of shards, the list of dots to draw and thos
 - Clear, a scene and Surprise me are each one step in the browser's history, unless they leave the map as it was. The earlier step keeps its last edit and its number of shards. Edits, Cut again, Mend, Undo, Redo and Share add no step. Chromium keeps only 50 steps. After some 50 changes of address in ten seconds, Stet's router also skips a map that's replaced within half a second.
 - An address that Back or Forward reaches shows what it would if opened afresh: in Whole, with the Move tool, and with a warning only if it's damaged. If they outrun an edit's 300 ms, only Undo has that edit.
 - A press with Erase removes the nearest dot in reach, if there is one, and nothing more until the pointer has been over 10 screen pixels from where it was pressed. From then on it's a drag, which removes the nearest dot in reach each time that it moves. Either is one step for Undo.
+- While the shards are drawn apart or lined up, the arrows, C, D, Delete and Backspace change no dot. In a line-up that scrolls, Up and Down scroll the cards by 40 pixels and leave them lined up, even at either end. Otherwise those keys only gather the shards, as a click does, and one that's held down changes nothing until it's pressed again.
 - The keys move a dot by 8 units, or 50 with Shift, and have no finer step.
 - Undo covers the last 200 changes to the dots and the kept cuts, and Mend takes back rounds. A drag or a held key is one change. So is a Clear, a scene, a surprise, or a Back or Forward that changes the map.
 

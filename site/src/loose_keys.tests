@@ -1,7 +1,9 @@
 // What the keys do while the shards are apart or lined up.
 import test_tabs { BrowserTab, css, wait }
 import ./map/point { Point }
-import ./reading { finish_search, map, open_on_screen, positions, rows_link, settled_address }
+import ./reading {
+  finish_search, map, odd_link, open_on_screen, positions, rows_link, settled_address,
+}
 
 with test_tabs
 
@@ -63,7 +65,7 @@ const editing_keys: List<Text> = ["left", "right", "up", "down", "c", "d", "dele
 test "no key that's pressed on loose shards changes a dot, with or without Shift, however long it's held" {
   set_time_limit(2m)
   (loose, has_shift) = (each(Loose.all), each(false, true))
-  address = "{rows_link}&rounds={if loose == :scrolling { 3 } else { 1 }}"
+  address = if loose == :scrolling { "{odd_link}&rounds=4" } else { "{rows_link}&rounds=1" }
   tab = open_on_screen(address, loose.width, loose.height)
   if has_shift { tab.key_down("shift") }
   for key in editing_keys + ["n", "p"] {

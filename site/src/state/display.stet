@@ -1,4 +1,5 @@
 // How the shards are laid out.
+import browser
 import page
 import ../map/point { Point }
 import ../picture/drift { drifted }
@@ -68,6 +69,10 @@ pub fn choose(wanted: Layout) {
   editor.end_stroke()
   spinner.rest()
   @chosen = wanted
+}
+
+pub fn scroll_cards(by_pixels: F64) {
+  if browser.document.get_element_by_id("view") is some(box) { box.scroll_by(0, by_pixels) }
 }
 
 fn place_shards(shards: [Shard]) -> List<Placement> {

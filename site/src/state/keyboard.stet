@@ -8,6 +8,13 @@ import ./knife
 
 const short_step = 8.0
 const long_step = 50.0
+const scroll_pixels = 40.0
+
+type Change = add(Kind) | remove | nudge(Point)
+
+// Dots can only be changed where they live. So a key that goes down on loose shards changes none,
+// even if it's held until they're gathered.
+var began_on_loose_shards = false
 
 pub fn press(event: KeyEvent) {
   if event.ctrl or event.meta or event.alt { return }
@@ -19,14 +26,36 @@ pub fn press(event: KeyEvent) {
   match event.key.lower_ascii() {
     "n" => choose_next(1)
     "p" => choose_next(-1)
-    "c" => add(:cat)
-    "d" => add(:dog)
-    "delete" | "backspace" => remove()
-    else => nudge(step_of(event) else return)
+    else => {
+      change = change_of(event) else return
+      @began_on_loose_shards = display.layout != :whole or (event.repeat and @began_on_loose_shards)
+      if not @began_on_loose_shards { make(change) }
+    }
   }
 
   event.prevent_default()
-  display.choose(:whole)
+  match event.key {
+    "ArrowUp" if display.scrolls => display.scroll_cards(-scroll_pixels)
+    "ArrowDown" if display.scrolls => display.scroll_cards(scroll_pixels)
+    else => display.choose(:whole)
+  }
+}
+
+fn change_of(event: KeyEvent) -> Change? {
+  match event.key.lower_ascii() {
+    "c" => :add(:cat)
+    "d" => :add(:dog)
+    "delete" | "backspace" => :remove
+    else => :nudge(try step_of(event))
+  }
+}
+
+fn make(change: Change) {
+  match change {
+    :add(kind) => add(kind)
+    :remove => remove()
+    :nudge(step) => nudge(step)
+  }
 }
 
 fn press_with_knife(event: KeyEvent) {

@@ -31,7 +31,7 @@ pub view Help(on.close) {
     <h3>"Keys"</h3>
     <shortcuts.Sheet commands={commands.keys}/>
     <p class="hint">
-      "With the focus on the map, N and P choose the next or previous dot, the arrows move it, Shift moves it further, and Delete removes it. C adds a cat, and D adds a dog."
+      "With the focus on the map, N and P choose the next or previous dot, the arrows move it, Shift moves it further, and Delete removes it. C adds a cat, and D adds a dog. While the shards are apart or lined up, those keys just gather them, though Up and Down scroll a tall line-up."
     </p>
     <p class="hint">
       "With the knife out, those keys change no dot. The arrows lay a line and move one end, and N and P put that end on the next or previous dot of the piece. Space changes ends, and Enter keeps the cut."

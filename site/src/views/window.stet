@@ -14,7 +14,7 @@ import ./trial { Ends, TriedLine }
 pub view Stage() {
   <div class="stage">
     <div class="window">
-      <div class="view" class.scrolls={display.scrolls}><RoseWindow/></div>
+      <div id="view" class="view" class.scrolls={display.scrolls}><RoseWindow/></div>
       if editor.town.crowd.size() == 0 and display.layout == :whole {
         <p class="invitation">
           "Nobody lives here yet. Pick Cats or Dogs, then click or drag on the glass."
