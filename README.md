@@ -60,6 +60,7 @@ The proofs end at the map, the list of shards, the list of dots to draw and thos
 - That no key changes a dot on loose shards. Each is tried in each layout, held down, and with Shift.
 - Dragging, painting, Undo and the keys.
 - That a link which the page wrote opens with all its dots and kept cuts, and is called damaged if it's cut short anywhere after `map=`.
+- That a link's warning counts just the dots that were moved.
 - That Back brings back a replaced map. A claim in `app.stet` only stops other code from calling `replace_town`. Random steps are checked against what was seen at each.
 - That a cut is eased toward the angle with the most room. It's proved to still halve both.
 
@@ -102,8 +103,9 @@ The proofs end at the map, the list of shards, the list of dots to draw and thos
 - The chart shows the search's half turn, moved along if the cut was eased past one of its ends.
 - The map is kept in the address and nowhere else. A finished edit is written at once, or within 300 ms if it closely follows another.
 - A damaged link gets a warning and the usual town, and stays in the address until the first edit, or Share. Every link that the page writes ends with its rounds, so one that has a map and no rounds, or empty rounds, counts as damaged. **A link that's written by hand needs its rounds too,** as in `?map=dwdw-&rounds=1`. Rounds such as 99 or x give one cut.
+- A link's dots that are too close or off the map are put as near as there's room, in the link's order. A warning counts those that aren't where the link puts them. It comes and goes like the one about a damaged link, and the address is left alone in the same way. A damaged link gets only its own warning, and a link that the page wrote gets none.
 - Clear, a scene and Surprise me are each one step in the browser's history, unless they leave the map as it was. The earlier step keeps its last edit and its number of shards. Edits, Cut again, Mend, Undo, Redo and Share add no step. Chromium keeps only 50 steps. After some 50 changes of address in ten seconds, Stet's router also skips a map that's replaced within half a second.
-- An address that Back or Forward reaches shows what it would if opened afresh: in Whole, with the Move tool, and with a warning only if it's damaged. If they outrun an edit's 300 ms, only Undo has that edit.
+- An address that Back or Forward reaches shows what it would if opened afresh: in Whole, with the Move tool, and with a warning only if it's damaged or its dots were moved. If they outrun an edit's 300 ms, only Undo has that edit.
 - A press with Erase removes the nearest dot in reach, if there is one, and nothing more until the pointer has been over 10 screen pixels from where it was pressed. From then on it's a drag, which removes the nearest dot in reach each time that it moves. Either is one step for Undo.
 - While the shards are drawn apart or lined up, the arrows, C, D, Delete and Backspace change no dot. In a line-up that scrolls, Up and Down scroll the cards by 40 pixels and leave them lined up, even at either end. Otherwise those keys only gather the shards, as a click does, and one that's held down changes nothing until it's pressed again.
 - The keys move a dot by 8 units, or 50 with Shift, and have no finer step.

@@ -83,7 +83,7 @@ span.dog { color: var(--dog) }
 .stage:has(.layout-lined_up) .legend { visibility: hidden }
 .legend .more { position: absolute; visibility: visible }
 
-/* The warning about a damaged link has a blank button, which comes with a hint of its key. */
+/* A warning about a link has a blank button, which comes with a hint of its key. */
 .toast button:empty, .toast button:empty + kbd { display: none }
 
 .help { width: 38rem; background: #1d192c }

@@ -12,6 +12,9 @@ const digits = "0123456789abcdefghijklmnopqrstuvwxyz"
 // This is added to each coordinate, so that none is negative.
 const offset = 500
 
+// `moved` counts the dots that aren't where the link puts them, since there was no room there.
+pub data Linked { map: Town, rounds: Rounds, moved: Int }
+
 pub fn write(map: Town) -> Text {
   dots = "{write_dots(map.crowd.cats)}-{write_dots(map.crowd.dogs)}"
   if map.kept.is_empty() { dots } else { "{dots}-{write_cuts(map.kept)}" }
@@ -19,9 +22,21 @@ pub fn write(map: Town) -> Text {
 
 // This is none if the link is damaged. Every link ends with its rounds, so one that has none has
 // been cut off, perhaps between two dots.
-pub fn read(map: Str, rounds: Str) -> (Town, Rounds)? {
+pub fn read(text: Str, rounds: Str) -> Linked? {
   if rounds.is_empty() { return none }
-  (try read_town(map), Rounds.of(rounds.to_int() else 1) else 1)
+  map = try read_town(text)
+  Linked { map, rounds: Rounds.of(rounds.to_int() else 1) else 1, moved: count_moved(text, map) }
+}
+
+// The map has every dot of the text that it was read from, in the same order.
+fn count_moved(text: Str, map: Town) -> Int {
+  given = text.replace("-", "")
+  var moved = 0
+  for i, dot in map.dots() {
+    if not given[4 * i..].starts_with(write_dots([dot])) { moved += 1 }
+  }
+
+  moved
 }
 
 // This is none if the text is damaged, or has more dots than a map can hold.

@@ -24,7 +24,7 @@ pub fn open_linked_map() {
 
 // For an address that Back or Forward has reached.
 pub fn return_to_linked_map() {
-  warn_of_damage.stop()
+  warn.stop()
   (town, rounds) = read_address()
   editor.return_to(town, rounds)
   @kept = @wanted
@@ -32,17 +32,24 @@ pub fn return_to_linked_map() {
 
 fn read_address() -> (Town, Rounds) {
   text = router.query("map") else return (editor.first_town, 1)
-  link.read(text, router.query("rounds") else "") else {
-    warn_of_damage()
-    (editor.first_town, 1)
+  linked = link.read(text, router.query("rounds") else "") else {
+    warn("That link is damaged, so here's the usual town.")
+    return (editor.first_town, 1)
   }
+
+  match linked.moved {
+    0 => {}
+    1 => warn("1 dot in that link was too close or off the map, so it was moved.")
+    else => warn("{linked.moved} dots in that link were too close or off the map, so they were moved.")
+  }
+
+  (linked.map, linked.rounds)
 }
 
 // Only a toast that has a button can be taken down early, so this has a blank one, which is hidden.
-action warn_of_damage() {
+action warn(text: Text) {
   restart if running
 
-  text = "That link is damaged, so here's the usual town."
   _ = await toasts.show_with_button(text, "", kind: :warning, duration: 10s)
 }
 
