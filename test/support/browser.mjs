@@ -89,19 +89,22 @@ async function openTab(send, origin) {
   const resize = (width, height) =>
     command("Emulation.setDeviceMetricsOverride", { width, height, deviceScaleFactor: 2, mobile: false });
 
+  const setTouch = (enabled) => command("Emulation.setTouchEmulationEnabled", { enabled });
+
   // The map nearly fills this screen, which keeps the screenshots quick.
   await resize(700, 800);
   await command("Emulation.setEmulatedMedia", { features: [{ name: "prefers-reduced-motion", value: "reduce" }] });
   return {
     evaluate,
     resize,
+    setTouch,
     visit: (address) => command("Page.navigate", { url: origin + address }),
     click: (label) => evaluate(`(${click})(${JSON.stringify(label)})`),
 
     // Drags a real finger between two points of the map, which the browser may take for a scroll.
     async swipe([x1, y1], [x2, y2]) {
       const { a, d, e, f } = await evaluate(`(({ a, d, e, f }) => ({ a, d, e, f }))(map.getScreenCTM())`);
-      await command("Emulation.setTouchEmulationEnabled", { enabled: true });
+      await setTouch(true);
       for (let step = 0; step <= 8; step++) {
         const at = { x: a * (x1 + ((x2 - x1) * step) / 8) + e, y: d * (y1 + ((y2 - y1) * step) / 8) + f };
         await command("Input.dispatchTouchEvent", { type: step ? "touchMove" : "touchStart", touchPoints: [at] });

@@ -140,6 +140,29 @@ export function loneDropShows(colorAt) {
   return `${fill}` === "184,33,79" && `${rim}` === "255,255,255" ? [] : [`the drop is ${fill} with a rim of ${rim}`];
 }
 
+// This needs no screenshot. The page doesn't scroll sideways, each control and count is within the
+// screen and its card, and its words are within it.
+export function nothingIsCutOff() {
+  const { scrollWidth, clientWidth } = document.documentElement;
+  const complaints = scrollWidth > clientWidth ? [`the page is ${scrollWidth} wide`] : [];
+  const isWithin = (inner, outer) => inner.left > outer.left - 0.5 && inner.right < outer.right + 0.5;
+  const parts = "button, input, #map, .count, .on-line, .picker, .sides span, .summary, .more, .toast, dialog, kbd";
+  for (const part of document.querySelectorAll(parts)) {
+    if (!part.checkVisibility()) continue;
+    const box = part.getBoundingClientRect();
+    const card = part.parentNode.closest("section, .tools, .toast")?.getBoundingClientRect() ?? box;
+    const contents = new Range();
+    contents.selectNodeContents(part);
+    const words = part.matches("#map, input, .on-line, dialog") ? box : contents.getBoundingClientRect();
+    const fits = isWithin(box, { left: 0, right: clientWidth }) && isWithin(box, card) && isWithin(words, box);
+    if (!fits || (part.id !== "map" && part.scrollWidth > part.clientWidth)) {
+      complaints.push(`"${part.ariaLabel ?? part.textContent}" is cut off`);
+    }
+  }
+
+  return complaints;
+}
+
 // This runs in the page. It moves a tall line-up on by most of a window, and is false at its foot.
 function scrollOn() {
   const view = document.querySelector(".view");
