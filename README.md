@@ -52,6 +52,7 @@ The proofs end at the map, the list of shards, the list of dots to draw and thos
 - **That the knife uses those rules truly:** what it hides, where its ends go, what the card and the note say, and which piece a cut is kept for. Random steps with the keys are checked against a model that knows a cut by its round and tint. `test/phone.mjs` uses a real finger, and looks for the gold.
 - **That the page uses the snap truly:** that one Undo brings back the map, when the button is disabled, and when the grid shows. The page tests that judge a whole picture check its grid too. `test/grid.mjs` looks for each line in a screenshot, and looks at a full map that's been snapped.
 - That the knife's verdict fits a phone's screen with the map, with a mouse's buttons and a touch screen's taller ones.
+- That nothing runs off the side of the screen. `test/widths.mjs` measures every control and count at 16 widths from 320 to 1,366 pixels, with a mouse and a finger.
 - **That an edit is carried out.** The claims would allow a town that refused every new dot, or put it far from its spot.
 - What "on the map" and "apart" mean. They're two formulas in `town.stet` that the code and the claims share, so tests measure them again.
 - That cutting again moves no earlier cut, and that the page offers just the rounds that are allowed.
@@ -100,6 +101,7 @@ The proofs end at the map, the list of shards, the list of dots to draw and thos
   - The note follows edits, and never moves the map. It's about the cuts, wherever a blade has been turned to, though not those that the knife hides. It's absent in the other layouts, except while a blade that's turned by hand holds the window closed.
 - In Apart, no two dots are closer than 25 units times the scale that they're drawn at. Each shard slides without turning, and takes its dots along. Shards don't overlap, and stay inside the picture. Shards and faces are drawn at 84% of their size in Whole, or smaller together if they need the room, though in the six scenes at no less than three quarters.
 - In the line-up each shard is scaled to fit its card, which gives its tint's name and its real share of the map. No caption's type is under 10 pixels, so on a small screen the cards grow, and scroll up and down in the window's place. A finger then gathers them by a tap, and not by a swipe.
+- From 320 pixels wide up, the page never scrolls sideways, or cuts off a control or a count. Under 360, the scenes are in two columns.
 - The chart shows the search's half turn, moved along if the cut was eased past one of its ends.
 - The map is kept in the address and nowhere else. A finished edit is written at once, or within 300 ms if it closely follows another.
 - A damaged link gets a warning and the usual town, and stays in the address until the first edit, or Share. Every link that the page writes ends with its rounds, so one that has a map and no rounds, or empty rounds, counts as damaged. **A link that's written by hand needs its rounds too,** as in `?map=dwdw-&rounds=1`. Rounds such as 99 or x give one cut.

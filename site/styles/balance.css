@@ -7,7 +7,8 @@
 .sides span:first-child { border-left-width: 0.8rem }
 .sides span:last-child { border-right-width: 0.8rem }
 
-.scale { display: grid; grid-template-columns: 4rem 1fr 4rem; align-items: center }
+/* A count has room for "128 dogs", in a touch screen's larger type too. */
+.scale { display: grid; grid-template-columns: minmax(4.6em, auto) 1fr minmax(4.6em, auto); align-items: center }
 .count { font-weight: 600; font-variant-numeric: tabular-nums; white-space: nowrap }
 .count:last-child { text-align: right }
 .bar { position: relative; display: flex; height: 1rem; border-radius: 4px; background: #ffffff12; overflow: hidden }

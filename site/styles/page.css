@@ -63,7 +63,9 @@ h2 { margin: 0; font-size: 1.2rem }
   background: #ffffff08;
 }
 
-.panel header { display: flex; align-items: center; gap: 0.5rem }
+/* Where a header is short of room, its heading takes two lines, and then its last button drops down. */
+.panel header { display: flex; flex-wrap: wrap; align-items: center; gap: 0.5rem }
+.panel h2 { flex: 1 1 min-content; max-width: max-content }
 .panel p { margin: 0 }
 .hint { color: var(--faint); font-size: 0.875rem }
 span.cat { color: var(--cat) }
@@ -114,6 +116,10 @@ span.dog { color: var(--dog) }
   .tools { position: static; align-self: stretch; grid-template-columns: repeat(9, minmax(0, 1fr)); gap: 0 }
   .tools button { min-width: 0; padding-inline: 0; font-size: min(0.75rem, 3.3vw) }
   .tools hr { display: none }
+}
+
+@media (width < 22.5rem) {
+  .scenes { grid-template-columns: repeat(2, 1fr) }
 }
 
 /* On an upright phone the window stays in sight while the controls scroll under it. */
