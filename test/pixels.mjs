@@ -14,6 +14,9 @@ await withTab(async (tab) => {
   await tab.visit("/?map=9gdwdwf078f0dwdwbof0csdwakdw8cdw9gf078dw-f0f0csf0bodwf0dwg4dw8cf0&rounds=4");
   await expectSeen(tab, "Two snapped rows in 16 shards", "Apart", [facesShow]);
 
+  await tab.visit("/?map=esmqcko0ad9deaidc6h2egk449eca1i2funx94ivd2ijg6hk948zgjnxksfudclxg4etchdnl7izf8is9ci5kt7ye79vktablifim4dafjfjh5jzcccnf7cvjhg3gkc1fmdfm9dz-ajekb7i19tgldccve8hlaiixd4gnb9fqdnh7d8euauh9b1f2e3dwbiei7xed8pap8yg06o7zcyhc7vf26vcb86bliiaciw999jcw7g84dadlcyb5acaw9tbp9mb0beabecf0be8pcgec997mb4dmdxfkaa8law7hbqf7ctbvb5c1dyd7afdq91bgdgc6a8g09oa2&rounds=5");
+  await expectSeen(tab, "A surprise in 32 shards", "Apart", [facesShow]);
+
   await tab.visit("/?map=dwdw-&rounds=1");
   await expectSeen(tab, "A lone cat", "Whole", [loneDropShows]);
 
