@@ -40,7 +40,8 @@ fn read_address() -> (Town, Rounds) {
   match linked.moved {
     0 => {}
     1 => warn("1 dot in that link was too close or off the map, so it was moved.")
-    else => warn("{linked.moved} dots in that link were too close or off the map, so they were moved.")
+    else =>
+      warn("{linked.moved} dots in that link were too close or off the map, so they were moved.")
   }
 
   (linked.map, linked.rounds)
