@@ -1,6 +1,9 @@
 import test_tabs { css }
 import ./map/point { Point }
-import ./reading { click_at, dot_position, drag_through, map, open_settled, summary }
+import ./reading {
+  census, click_at, dot_position, drag_through, map, open_on_screen, open_settled, positions,
+  summary,
+}
 
 with test_tabs
 
@@ -94,4 +97,17 @@ test "a full map says that it has no room for another cat, and still takes a dog
   tab.click("Dogs")
   click_at(tab, clearing.x, clearing.y)
   expect summary(tab) == "2 shards, each with 64 cats and 0 or 1 dog"
+}
+
+test "a click just past the rim adds a cat on it, but a stroke paints none past it" {
+  tab = open_on_screen("/?map=-&rounds=1", 1280, 900)
+  tab.click("Cats")
+  click_at(tab, 0.0, 455.0)
+  expect positions(tab).is_empty()
+  click_at(tab, 0.0, 445.0)
+  expect positions(tab) == [Point { y: 425.0 }]
+  drag_through(tab, List.filled_by(20, i => Point { x: F64(300 + 10 * i) }))
+  tab.pointer_up()
+  expect positions(tab)[1..] == [300.0, 340.0, 380.0, 420.0].map(x => Point { x })
+  expect census(tab) == (5, 0)
 }

@@ -1,7 +1,7 @@
 // What a tap and a drag with Erase each remove.
 import test_tabs { BrowserTab, css, open_blank_tab }
 import ./map/point { Point }
-import ./reading { census, drag_through, map, open_on_screen, positions }
+import ./reading { census, click_at, drag_through, map, open_on_screen, positions, rows_link }
 
 with test_tabs
 
@@ -114,4 +114,28 @@ test "a tap that begins out of reach erases nothing, even if it slips into reach
   drag_through(tab, [Point { x: 25.0 }, Point { x: 25.0 - 9.0 * pixel(tab) }])
   tab.pointer_up()
   expect census(tab) == (1, 0) and tab.is_disabled("Undo")
+}
+
+test "Escape takes back a drag with Erase, which erases no more while the button is still down" {
+  tab = open_on_screen("{rows_link}&rounds=1", 1280, 900)
+  tab.click("Erase")
+  homes = positions(tab)
+  drag_through(tab, [Point { x: -300.0, y: -100.0 }, Point { x: -100.0, y: -100.0 }])
+  expect positions(tab) == homes[2..]
+  tab.press("escape")
+  tab.point_at(map(), 100.0, -100.0)
+  tab.pointer_up()
+  expect homes.size == 8 and positions(tab) == homes and tab.is_disabled("Undo")
+}
+
+test "on a phone, a finger reaches a dot from further away than a mouse does" {
+  tab = open_on_screen("/?map=dwdw-&rounds=1", 390, 844, is_touch: true)
+  tab.click("Erase")
+  tab.finger_down(map(), 70.0, 0.0)
+  tab.finger_up()
+  click_at(tab, 50.0, 0.0)
+  expect census(tab) == (1, 0)
+  tab.finger_down(map(), 50.0, 0.0)
+  tab.finger_up()
+  expect census(tab) == (0, 0)
 }

@@ -136,3 +136,9 @@ test "on an empty map, a kept cut that misses the glass breaks no layout" {
     expect tab.count(css(".pane")) == 2 and credit(tab) == "1 of 1 cuts is yours."
   }
 }
+
+test "the note counts several cuts that are set aside" {
+  tab = open_settled("{one_kept}2005k00m83005k00m8&rounds=2")
+  expect credit(tab) == "1 of 3 cuts is yours. 2 are set aside until they're fair again."
+  expect summary(tab) == "4 shards, each with 1 cat and 1 dog"
+}

@@ -4,7 +4,8 @@ import ./map/point { Point }
 import ./map/scenes { Scene }
 import ./map/towns { full_town }
 import ./reading {
-  click_at, dot_position, drag_through, finish_search, map, open_settled, settled_address, summary,
+  census, click_at, dot_position, drag_through, finish_search, map, open_on_screen, open_settled,
+  positions, settled_address, summary,
 }
 
 with test_tabs
@@ -147,4 +148,32 @@ test "any held key is one step of its own to undo and redo, however it began" {
   expect settled_address(tab) == before
   tab.click("Redo")
   expect settled_address(tab) == after
+}
+
+test "Undo goes back 200 changes, and no further" {
+  set_time_limit(2m)
+  tab = open_settled("/?map=dwdw-&rounds=1")
+  tab.press("tab")
+  for press in 0..201 {
+    tab.press(if press % 2 == 0 { "right" } else { "left" })
+  }
+
+  for _ in 0..200 {
+    expect tab.is_enabled("Undo")
+    tab.click("Undo")
+  }
+
+  expect tab.is_disabled("Undo")
+  expect tab.texts(css("#chosen-dot")) == ["The chosen dot is a cat at 8, 0."]
+}
+
+test "a key that's pressed with Ctrl, Meta or Alt changes no dot" {
+  tab = open_on_screen("/?map=dwdw-&rounds=1", 1280, 900)
+  tab.press("tab")
+  for key in ["ctrl+c", "meta+c", "alt+d", "ctrl+delete", "ctrl+right"] {
+    tab.press(key)
+    expect tab.is_focused(map()) and positions(tab) == [Point {}] and tab.is_disabled("Undo")
+  }
+
+  expect census(tab) == (1, 0)
 }

@@ -186,3 +186,15 @@ test "a tall line-up scrolls to its last card, and a tap gathers it but a swipe 
   expect tab.attribute("Whole", "aria-pressed") == "true"
   expect tab.bounding_box(map()) == tab.bounding_box(css(".view"))
 }
+
+test "of two fingers on a tall line-up, only the later can tap it, and only if it's lifted first" {
+  tab = line_up_on_a_phone()
+  for (lifted, layout) in [([1, 2], "Lined up"), ([2, 1], "Whole")] {
+    for finger in [1, 2] {
+      tab.finger_down(map(), 100.0 * F64(finger), 0.0, finger: finger)
+    }
+
+    for finger in lifted { tab.finger_up(finger: finger) }
+    expect tab.attribute(layout, "aria-pressed") == "true"
+  }
+}

@@ -65,3 +65,13 @@ test "a cleared map invites the first cat" {
   expect summary(tab) == "2 shards, each with 0 or 1 cat and 0 dogs"
   expect not tab.is_visible(css(".invitation"))
 }
+
+test "the number of shards outlives Clear, though the address doesn't have it" {
+  tab = open_settled()
+  for _ in 0..4 { tab.click("Cut again") }
+  tab.click("Clear")
+  expect tab.address() == "/?map=-&rounds=1"
+  tab.click("Spiral")
+  finish_search(tab)
+  expect summary(tab) == "32 shards, each with 2 cats and 1 dog"
+}

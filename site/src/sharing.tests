@@ -2,6 +2,7 @@ import sim
 import test_tabs { BrowserTab, css, open_tab, wait }
 import ./map/link
 import ./map/point { Point }
+import ./map/scenes { Scene }
 import ./map/town { Town }
 import ./reading {
   census, click_at, drag_through, finish_search, map, odd_link, open_settled, rows_link, summary,
@@ -156,4 +157,12 @@ test "a key that's held down doesn't change the address more often than browsers
   expect addresses.size <= 6
   wait(301ms)
   expect cats_in_address(tab) == 51
+}
+
+test "Cut again writes over a damaged link" {
+  tab = open_settled("/?map=dwd&rounds=3")
+  tab.click("Cut again")
+  finish_search(tab)
+  expect summary(tab) == "4 shards, each with 12 cats and 8 dogs"
+  expect tab.address() == "/?map={link.write(Scene.lopsided.town())}&rounds=2"
 }
