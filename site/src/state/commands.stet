@@ -5,9 +5,9 @@ import ../map/town { Town }
 import ./address
 import ./display { Layout }
 import ./editor
-import ./hand
 import ./knife
 import ./spinner
+import ./toolbox { Tool }
 
 pub type Shortcut = knife | cut | mend | replay | show(Layout) | undo | redo | let_go | help
 
@@ -28,6 +28,13 @@ pub const keys: List<Command<Shortcut>> = [
 pub var is_help_open = false
 var listener = Listener()
 
+// Tools work on the whole window, so this gathers the shards too.
+pub fn pick_up(tool: Tool) {
+  if tool != :knife { knife.drop_try() }
+  toolbox.choose(tool)
+  display.choose(:whole)
+}
+
 pub fn cut_again() {
   if not editor.can_cut { return }
   editor.cut_again()
@@ -40,12 +47,12 @@ fn show_search() {
 }
 
 pub fn show_me() {
-  hand.choose(:move)
+  pick_up(:move)
   spinner.replay()
 }
 
 pub fn lay_out(layout: Layout) {
-  if knife.is_out and layout != :whole { hand.choose(:move) }
+  if knife.is_out and layout != :whole { pick_up(:move) }
   display.choose(layout)
 }
 
@@ -74,13 +81,13 @@ pub fn surprise() { open_map(scenes.surprise(Random.below(1_000_000_000))) }
 // An empty map is only good for adding to, so this picks up the cats' tool too.
 pub fn clear() {
   address.step_to(Town())
-  hand.choose(:cats)
+  pick_up(:cats)
 }
 
 // After Back or Forward, the page is as it would be if opened there, except that Undo remembers.
 pub fn follow_history() {
   address.return_to_linked_map()
-  hand.choose(:move)  // This gathers the shards too.
+  pick_up(:move)
   set_help(false)
   spinner.watch_first()
   spinner.show_search()
@@ -105,7 +112,7 @@ pub fn press_key(event: KeyEvent) {
 
 // Its own keys work on the map, so that takes the focus.
 fn pick_up_knife() {
-  hand.choose(:knife)
+  pick_up(:knife)
   Window.focus("map")
 }
 

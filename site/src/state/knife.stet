@@ -6,19 +6,20 @@ import ../picture/outline { within }
 import ../rules/line { End, Line }
 import ../rules/plane { Dot }
 import ./editor
-import ./hand
 import ./spinner
+import ./toolbox
 
 // `moving` is the end that a drag or the keys move. The two can be equal for a while.
 pub data Try { ends: [End; 2], moving: Int where 0 <= it <= 1 }
 
 // `before` is what a canceled drag goes back to.
-data Grip { pointer: Int, before: Try? }
+data Drag { before: Try? }
 
 pub var attempt: Try? = none
-var grip: Grip? = none
+var drag: Drag? = none
 
-pub live is_out = hand.tool == :knife
+pub live is_out = toolbox.tool == :knife
+pub live is_in_drag = @drag is not none
 
 // The piece that it cuts.
 live piece = spinner.watched_split.piece
@@ -40,9 +41,9 @@ pub fn line_on(index: Int) -> Line? {
   if index == spinner.watched { @line } else { none }
 }
 
-pub fn press(pointer: Int, spot: Point, reach: F64) {
-  if @grip is some(other) and other.pointer != pointer { return }
-  @grip = Grip { pointer, before: @attempt }
+// Takes hold of an end that's in reach, or else begins a new try.
+pub fn begin_drag(spot: Point, reach: F64) {
+  @drag = Drag { before: @attempt }
   if edit @attempt is some(laid) {
     nearer = Int(distance(laid.ends[1], spot) <= distance(laid.ends[0], spot))
     if distance(laid.ends[nearer], spot) <= reach {
@@ -54,31 +55,27 @@ pub fn press(pointer: Int, spot: Point, reach: F64) {
   @attempt = begin_at(spot, reach)
 }
 
-pub fn drag(pointer: Int, spot: Point, reach: F64) {
-  if @grip?.pointer != pointer { return }
+pub fn drag_to(spot: Point, reach: F64) {
   end = end_at(spot, @dots, reach)
   if edit @attempt is some(laid) { laid.ends[laid.moving] = end }
 }
 
-pub fn release(pointer: Int) {
-  if @grip?.pointer != pointer { return }
-  @grip = none
+pub fn end_drag() {
+  @drag = none
   if @line is none { @attempt = none }
 }
 
-pub fn interrupt(pointer: Int) {
-  if @grip?.pointer == pointer { cancel_drag() }
+pub fn cancel_drag() { @attempt = (@drag.take() else return).before }
+
+pub fn nudge(step: Point) {
+  move_end(end => nudged(end, step, @dots, toolbox.least_reach))
 }
-
-pub fn cancel_drag() { @attempt = (@grip.take() else return).before }
-
-pub fn nudge(step: Point) { move_end(end => nudged(end, step, @dots, hand.least_reach)) }
 
 pub fn hop(is_forward: Bool) { move_end(end => next_dot(end, @dots, is_forward) else end) }
 
 // With no try yet, the keys begin with both ends in the middle of the piece.
 fn move_end(to: fn(End) -> End) {
-  var laid = @attempt else begin_at(within(@piece.edges).center(), hand.least_reach)
+  var laid = @attempt else begin_at(within(@piece.edges).center(), toolbox.least_reach)
   laid.ends[laid.moving] = to(laid.ends[laid.moving])
   @attempt = laid
 }
@@ -101,7 +98,7 @@ pub fn keep() {
 
 pub fn drop_try() {
   @attempt = none
-  @grip = none
+  @drag = none
 }
 
 task follow_piece {

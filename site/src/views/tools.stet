@@ -3,15 +3,15 @@ import icons { Icon }
 import ../state/address
 import ../state/commands
 import ../state/editor
-import ../state/hand { Tool }
+import ../state/toolbox { Tool }
 
 pub view Tools() {
   <div class="tools" role="group" aria-label="Tools">
     for tool in Tool.all {
       <button
         class="ghost tool-{tool.name}"
-        aria-pressed={hand.tool == tool}
-        on.click={hand.choose(tool)}
+        aria-pressed={toolbox.tool == tool}
+        on.click={commands.pick_up(tool)}
       >
         <Icon name={icon_of(tool)}/>{tool.label}
       </button>

@@ -6,6 +6,7 @@ import ../state/editor
 import ../state/hand
 import ../state/keyboard
 import ../state/knife
+import ../state/toolbox
 import ./cards { Cards }
 import ./dots { Dots }
 import ./glass { Blades, Gilding, Panes }
@@ -29,7 +30,7 @@ pub view Stage() {
 view RoseWindow() {
   <svg
     id="map"
-    class="map tool-{hand.tool.name} layout-{display.layout.name} rounds-{editor.rounds}"
+    class="map tool-{toolbox.tool.name} layout-{display.layout.name} rounds-{editor.rounds}"
     class.in-stroke={editor.is_in_stroke}
     viewBox="-500 -500 1000 {display.height}"
     role="application"
