@@ -72,7 +72,17 @@ pub fn end_stroke() {
   end_run()
 }
 
-pub fn end_stroke_in_run() {
+// Makes a whole stroke at once, which is a step of its own.
+fn stroke(change: fn()) {
+  begin_stroke()
+  change()
+  end_stroke()
+}
+
+// The same, for a stroke that shares its step with the rest of a run.
+pub fn stroke_in_run(change: fn()) {
+  begin_stroke()
+  change()
   before = @before_stroke.take() else return
   if before == @town or @run_has_step { return }
   @history.record(before)
@@ -88,28 +98,12 @@ pub fn add(kind: Kind, spot: Point) -> ignorable Int? { @town.add(kind, spot) }
 pub fn move(id: Int, spot: Point) { @town.move(id, spot) }
 pub fn remove(id: Int) { @town.remove(id) }
 
-pub fn keep(slot: Slot, line: Line) {
-  begin_stroke()
-  @town.keep(slot, line)
-  end_stroke()
-}
+pub fn keep(slot: Slot, line: Line) { stroke(() => @town.keep(slot, line)) }
+pub fn forget(slot: Slot) { stroke(() => @town.forget(slot)) }
+pub fn snap() { stroke(() => @town.snap()) }
 
-pub fn forget(slot: Slot) {
-  begin_stroke()
-  @town.forget(slot)
-  end_stroke()
-}
-
-pub fn snap() {
-  begin_stroke()
-  @town.snap()
-  end_stroke()
-}
-
-pub fn replace_town(take new_town: Town) {
-  begin_stroke()
-  @town = new_town
-  end_stroke()
+pub fn replace_town(new_town: Town) {
+  stroke(() => { @town = new_town })
 }
 
 pub fn undo() {

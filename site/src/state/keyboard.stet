@@ -12,98 +12,86 @@ const scroll_pixels = 40.0
 
 type Change = add(Kind) | remove | nudge(Point)
 
+// What a key asks for. The knife and the dots each answer only some of these.
+type Request = change(Change) | hop(is_forward: Bool) | change_ends | keep | other
+
 // Dots can only be changed where they live. So a key that goes down on loose shards changes none,
 // even if it's held until they're gathered.
 var began_on_loose_shards = false
 
 pub fn press(event: KeyEvent) {
   if event.ctrl or event.meta or event.alt { return }
+  request = request_of(event)
+  is_answered = if knife.is_out { work_knife(request) } else { work_dots(request, event.repeat) }
+  if is_answered { event.prevent_default() }
+}
 
-  if knife.is_out { return press_with_knife(event) }
-
-  // A key that's held down is one step to undo.
-  if not event.repeat { editor.end_run() }
+fn request_of(event: KeyEvent) -> Request {
+  length = if event.shift { long_step } else { short_step }
   match event.key.lower_ascii() {
-    "n" => choose_next(1)
-    "p" => choose_next(-1)
-    else => {
-      change = change_of(event) else return
-      @began_on_loose_shards = display.layout != :whole or (event.repeat and @began_on_loose_shards)
-      if not @began_on_loose_shards { make(change) }
-    }
-  }
-
-  event.prevent_default()
-  match event.key {
-    "ArrowUp" if display.scrolls => display.scroll_cards(-scroll_pixels)
-    "ArrowDown" if display.scrolls => display.scroll_cards(scroll_pixels)
-    else => display.choose(:whole)
+    "arrowleft" => :change(:nudge(Point { x: -length }))
+    "arrowright" => :change(:nudge(Point { x: length }))
+    "arrowup" => :change(:nudge(Point { y: -length }))
+    "arrowdown" => :change(:nudge(Point { y: length }))
+    "c" => :change(:add(:cat))
+    "d" => :change(:add(:dog))
+    "delete" | "backspace" => :change(:remove)
+    "n" => :hop(true)
+    "p" => :hop(false)
+    " " => :change_ends
+    "enter" => :keep
+    else => :other
   }
 }
 
-fn change_of(event: KeyEvent) -> Change? {
-  match event.key.lower_ascii() {
-    "c" => :add(:cat)
-    "d" => :add(:dog)
-    "delete" | "backspace" => :remove
-    else => :nudge(try step_of(event))
+fn work_knife(request: Request) -> Bool {
+  match request {
+    :change(:nudge(step)) => knife.nudge(step)
+    :hop(is_forward) => knife.hop(is_forward)
+    :change_ends => knife.change_ends()
+    :keep => knife.keep()
+    else => return false
   }
+
+  true
+}
+
+fn work_dots(request: Request, is_repeat: Bool) -> Bool {
+  // A key that's held down is one step to undo.
+  if not is_repeat { editor.end_run() }
+  match request {
+    :change(change) => change_dots(change, is_repeat)
+    :hop(is_forward) => choose_next(is_forward)
+    else => return false
+  }
+
+  scroll_or_gather(request)
+  true
+}
+
+fn change_dots(change: Change, is_repeat: Bool) {
+  @began_on_loose_shards = display.layout != :whole or (is_repeat and @began_on_loose_shards)
+  if not @began_on_loose_shards { editor.stroke_in_run(() => make(change)) }
 }
 
 fn make(change: Change) {
   match change {
-    :add(kind) => add(kind)
-    :remove => remove()
-    :nudge(step) => nudge(step)
+    :add(kind) => hand.add_dot(kind, editor.chosen.map(point.of_dot) else Point {})
+    :remove => if editor.chosen is some(dot) { editor.remove(dot.id) }
+    :nudge(step) => if editor.chosen is some(dot) { editor.move(dot.id, point.of_dot(dot) + step) }
   }
 }
 
-fn press_with_knife(event: KeyEvent) {
-  match event.key.lower_ascii() {
-    "n" => knife.hop(true)
-    "p" => knife.hop(false)
-    " " => knife.change_ends()
-    "enter" => knife.keep()
-    else => knife.nudge(step_of(event) else return)
-  }
-
-  event.prevent_default()
-}
-
-// This is none unless the key is an arrow.
-fn step_of(event: KeyEvent) -> Point? {
-  length = if event.shift { long_step } else { short_step }
-  match event.key {
-    "ArrowLeft" => Point { x: -length }
-    "ArrowRight" => Point { x: length }
-    "ArrowUp" => Point { y: -length }
-    "ArrowDown" => Point { y: length }
-    else => none
-  }
-}
-
-fn nudge(step: Point) {
-  dot = editor.chosen else return
-  editor.begin_stroke()
-  editor.move(dot.id, point.of_dot(dot) + step)
-  editor.end_stroke_in_run()
-}
-
-fn choose_next(step: Int) {
+fn choose_next(is_forward: Bool) {
   ids = editor.town.dots().map(dot => dot.id).sorted()
   at = ids.find((editor.chosen else return).id) else return
-  editor.choose(ids[(at + step).floor_mod(ids.size)])
+  editor.choose(ids[(if is_forward { at + 1 } else { at - 1 }).floor_mod(ids.size)])
 }
 
-fn add(kind: Kind) {
-  editor.begin_stroke()
-  hand.add_dot(kind, editor.chosen.map(point.of_dot) else Point {})
-  editor.end_stroke_in_run()
-}
-
-fn remove() {
-  dot = editor.chosen else return
-  editor.begin_stroke()
-  editor.remove(dot.id)
-  editor.end_stroke_in_run()
+fn scroll_or_gather(request: Request) {
+  if display.scrolls and request is :change(:nudge(step)) and step.y != 0.0 {
+    display.scroll_cards(if step.y < 0.0 { -scroll_pixels } else { scroll_pixels })
+  } else {
+    display.choose(:whole)
+  }
 }
