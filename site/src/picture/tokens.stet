@@ -9,7 +9,8 @@ const graze = 3.5
 // Shows which side of a cut has a dot, by pointing there.
 pub data Pointer { degrees: F64, is_exactly_on: Bool }
 
-// `shard` is the index of the shard that has it, and `rank` its place among its kind there.
+// `shard` is the index of the shard that has it, in the list that `tokens_of` was given. `rank` is
+// its place among its kind there.
 pub data Token {
   key id: Int,
   kind: Kind,

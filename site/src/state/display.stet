@@ -1,16 +1,14 @@
-// How the shards are laid out.
+// How the shards are laid out, and where that puts each shard and dot.
 import browser
 import page
 import ../map/point { Point }
 import ../picture/drift { drifted }
-import ../picture/hidden { hidden_tints }
 import ../picture/lineup { Lineup }
 import ../picture/outline { within }
 import ../picture/placement { Placement }
-import ../picture/tokens { Token, tokens_of }
+import ../picture/tokens { Token }
 import ../rules/shard { Shard }
 import ./editor
-import ./knife
 import ./spinner
 
 pub table Layout | label: Str {
@@ -24,29 +22,8 @@ pub var chosen = Layout.whole
 // The window closes up while a blade turns, and opens again afterward.
 pub live layout = if spinner.turning_count > 0 { Layout.whole } else { @chosen }
 
-// The knife leaves a piece in one unless its cut is kept, so not even a drop's tint gives it away.
-// A try colors the glass in place of a kept cut, whose drops would then point the wrong way.
-live parts: List<Shard> = if knife.is_out { parts_under_knife() } else { editor.window.shards }
-
-fn parts_under_knife() -> List<Shard> {
-  var found = List<Shard>()
-  for i, split in editor.window.splits {
-    is_parted = split.is_kept and knife.line_on(i) is none
-    if is_parted { found.extend([split.behind, split.ahead]) } else { found.push(split.piece) }
-  }
-
-  found
-}
-
-pub live tokens = tokens_of(@parts)
-
-pub live hidden_in_whole = hidden_tints(@parts, @tokens)
-
 // Closing up for a search is only for a moment, but a blade that's turned by hand keeps it closed.
 pub live stays_whole = @chosen == :whole or (@layout == :whole and not spinner.replay.running)
-
-pub live shows_grid =
-  @chosen == :whole and editor.town.crowd.size() > 0 and editor.town.is_snapped()
 
 // How wide the picture is on the screen.
 var pixels = 1000.0
@@ -83,6 +60,7 @@ fn place_shards(shards: [Shard]) -> List<Placement> {
   }
 }
 
+// The knife is only out in Whole, so in the other layouts a token's `shard` is one of the window's.
 pub fn place_token(token: Token) -> Placement {
   if @layout == :lined_up {
     return Placement {

@@ -36,11 +36,6 @@ fn line_of(attempt: Try?) -> Line? {
 
 pub fn dims(id: Int) -> Bool { @is_out and not @ids.has(id) }
 
-// The line that's being tried on a piece of the last round.
-pub fn line_on(index: Int) -> Line? {
-  if index == spinner.watched { @line } else { none }
-}
-
 // Takes hold of an end that's in reach, or else begins a new try.
 pub fn begin_drag(spot: Point, reach: F64) {
   @drag = Drag { before: @attempt }

@@ -7,6 +7,7 @@ import ../rules/plane { Kind }
 import ../state/commands
 import ../state/display { Layout }
 import ../state/editor
+import ../state/shown
 import ../state/spinner
 
 pub view Cutting() {
@@ -34,9 +35,7 @@ pub view Cutting() {
     if credit(editor.window.shards, editor.town.kept) is some(note) {
       <p class="hint credit" role="note">{note}</p>
     }
-    if display.stays_whole and not display.hidden_in_whole.is_empty() {
-      <TooThin tints={display.hidden_in_whole}/>
-    }
+    if not shown.too_thin.is_empty() { <TooThin tints={shown.too_thin}/> }
     <div class="buttons">
       <button class="primary" disabled={not editor.can_cut} on.click={commands.cut_again()}>
         <Icon name={icons.slice}/>"Cut again"

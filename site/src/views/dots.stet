@@ -5,23 +5,18 @@ import ../state/display
 import ../state/editor
 import ../state/hand
 import ../state/knife
-import ../state/spinner
+import ../state/shown
 import ./placed { Placed }
 
 pub view Dots() {
-  live marked = display.tokens.filter(
-    token => not token.pointers.is_empty()
-      and (knife.is_out or spinner.shows_drops[token.shard / 2])
-  )
-
   // The pointers have a layer of their own, so that none covers a neighbor's face.
-  if not @marked.is_empty() {
+  if not shown.tokens_with_drops.is_empty() {
     <g class="pointers">
-      for token in @marked { <Pointers token={token}/> }
+      for token in shown.tokens_with_drops { <Pointers token={token}/> }
     </g>
   }
   <g class="dots">
-    for token in display.tokens {
+    for token in shown.tokens {
       <Placed
         at={display.place_token(token)}
         class="dot {token.kind.name}"
@@ -36,9 +31,9 @@ pub view Dots() {
   </g>
 
   // The arrowheads are drawn twice, so that where two cross, neither covers the other's rim.
-  if not @marked.is_empty() {
-    <g class="arrowheads"><Arrowheads tokens={@marked}/></g>
-    <g class="arrowheads rims"><Arrowheads tokens={@marked}/></g>
+  if not shown.tokens_with_drops.is_empty() {
+    <g class="arrowheads"><Arrowheads tokens={shown.tokens_with_drops}/></g>
+    <g class="arrowheads rims"><Arrowheads tokens={shown.tokens_with_drops}/></g>
   }
 }
 

@@ -6,6 +6,7 @@ import ../rules/shard { Edge, Shard }
 import ../state/display
 import ../state/editor
 import ../state/knife
+import ../state/shown
 import ../state/spinner
 import ./placed { Placed }
 
@@ -24,7 +25,7 @@ pub view Panes() {
 
 // The edges of a piece's two panes, or of just one if its cut is hidden.
 fn panes_of(index: Int, piece: Shard) -> List<List<Edge>> {
-  cut = cut_shown(index) else return [piece.edges]
+  cut = shown.cut_of(index) else return [piece.edges]
   Side.all.map(side => piece.edges + [Edge { cut, side }])
 }
 
@@ -35,7 +36,7 @@ view Pane(edges: List<Edge>, is_lit: Bool) {
     <polygon class="glass" fill={tint_of(edges).color} points={@points}/>
 
     // The streets are a slanting grid of their own, which would muddle the real one.
-    if display.shows_grid {
+    if shown.has_grid {
       <Grid shape={within(edges)}/>
     } else {
       <polygon class="streets" fill="url(#streets)" points={@points}/>
@@ -74,7 +75,7 @@ pub view Gilding(...g) {
 
 pub view Blades() {
   for i, split in editor.window.splits key i {
-    cut = cut_shown(i) else continue
+    cut = shown.cut_of(i) else continue
     (from, to) = within(split.piece.edges).chord(cut) else continue
 
     // The angle comes from the cut, since both ends are the same point if it crosses a hairline.
@@ -96,12 +97,4 @@ pub view Blades() {
       <path class="bevel" d="M -100 0 H 100 Q 0 14 -100 0 Z"/>
     </g>
   }
-}
-
-// While a blade is turning, the glass is divided wherever it has got to. So it is by a try.
-fn cut_shown(index: Int) -> Cut? {
-  if knife.line_on(index) is some(line) { return line.cut() }
-  split = editor.window.splits[index]
-  if knife.is_out and not split.is_kept { return none }
-  spinner.blades[index]?.cut else split.cut
 }
