@@ -3,6 +3,7 @@ import test_tabs { BrowserTab, css, wait }
 import ./map/link
 import ./map/point { Point }
 import ./map/scenes { Scene }
+import ./map/towns { read_town }
 import ./picture/tints { Tint }
 import ./reading {
   census, credit, drag_through, finish_search, gold, map, open_settled, rows_link, settled_address,
@@ -115,7 +116,7 @@ test "Clear drops the kept cuts of a map that has no dots" {
 }
 
 test "kept cuts are drawn as fairly as any, with their gold, in later rounds and every layout" {
-  crowd = (link.read_town(rows_link.cut('=').1 else "") else panic("it's well formed")).crowd
+  crowd = (read_town(rows_link.cut('=').1 else "") else panic("it's well formed")).crowd
   tab = open_settled("{two_kept}&rounds={each(2, 3)}")
   owners = expect_fair(tab, crowd)
   expect tab.is_visible(css(".gilding.over")) and not tab.is_visible(css(".gilding.under"))

@@ -1,7 +1,7 @@
 // Random work with the knife, checked against a model that knows a kept cut by its round and tint.
 import test_tabs { BrowserTab, css, open_tab }
-import ./map/link
 import ./map/town { Town }
+import ./map/towns { read_town }
 import ./picture/outline { within }
 import ./picture/tints { Tint, tint_of }
 import ./reading { credit, map, rows_link, settled_address, tried }
@@ -141,7 +141,7 @@ fn expect_steps_modeled(steps: [Step]) {
   tab = open_tab("{rows_link}&rounds=2")
   tab.set_frame_rate(4)
   tab.press("escape")
-  town = link.read_town(rows_link.cut('=').1 else "") else panic("the link is well formed")
+  town = read_town(rows_link.cut('=').1 else "") else panic("the link is well formed")
   var model = Model { now: Work { town } }
   for step in steps + [Step.reload] {
     take_step(tab, edit model, step)

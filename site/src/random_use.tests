@@ -3,6 +3,7 @@ import ./map/link
 import ./map/point { Point }
 import ./map/scenes { Scene }
 import ./map/town { Town }
+import ./map/towns { read_town }
 import ./reading { click_at, drag_through, finish_search, open_settled }
 import ./rules/plane { Crowd, Dot, Kind }
 import ./seeing { expect_fair }
@@ -13,7 +14,7 @@ with test_tabs
 fn crowd_in_address(tab: BrowserTab) -> Crowd {
   wait(400ms)
   (_, some(query)) = tab.address().cut_text("map=") else panic("the address has no map")
-  (link.read_town(query.cut('&').0) else panic("the address is damaged")).crowd
+  (read_town(query.cut('&').0) else panic("the address is damaged")).crowd
 }
 
 test "whatever someone does at random, the picture is fair once the blades come to rest" {

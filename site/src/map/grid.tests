@@ -2,7 +2,7 @@ import ./link
 import ./point { Point }
 import ./scenes { Scene }
 import ./town { Town }
-import ./towns { full_town, long_street }
+import ./towns { full_town, long_street, read_town }
 
 fn snap(spots: [(Int, Int)]) -> List<(Int, Int)> {
   dots = List.filled_by(spots.size, id => Dot { id, x: spots[id].0, y: spots[id].1 })
@@ -58,7 +58,7 @@ fn expect_snaps(before: Town) {
   expect after.dots() == snapped_slowly(before.dots()) and after.is_snapped()
   expect after.crowd.cats.size == before.crowd.cats.size
   expect before.is_snapped() == (after == before)
-  expect link.read_town(link.write(after)).map(link.write) == link.write(after)
+  expect read_town(link.write(after)).map(link.write) == link.write(after)
 }
 
 // A full map's dots, packed round one spot.

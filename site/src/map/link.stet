@@ -1,9 +1,9 @@
-// A map as text for an address: the cats, a hyphen, and the dogs. Each dot takes four characters,
-// which are two base-36 digits for each of its coordinates. If there are kept cuts, another hyphen
-// and those come last. Each takes nine characters: one for its slot, and four for each end.
+// A map as text for an address: the cats, a hyphen, and the dogs. Each dot is written as its place,
+// which is two base-36 digits for each coordinate. If there are kept cuts, another hyphen and those
+// come last. Each takes nine characters: one for its slot, and a place for each end.
 import ../rules/line { End, Kept, Line, Slot }
 import ../rules/mosaic { Rounds }
-import ../rules/plane { Coordinate, Dot }
+import ../rules/plane { Coordinate, Dot, Kind }
 import ./point { Point }
 import ./town { Town }
 
@@ -20,42 +20,33 @@ pub fn write(map: Town) -> Text {
   if map.kept.is_empty() { dots } else { "{dots}-{write_cuts(map.kept)}" }
 }
 
-// This is none if the link is damaged. Every link ends with its rounds, so one that has none has
-// been cut off, perhaps between two dots.
+// This is none if the link is damaged, or has more dots than a map can hold. Every link ends with
+// its rounds, so one that has none has been cut off, perhaps between two dots.
 pub fn read(text: Str, rounds: Str) -> Linked? {
   if rounds.is_empty() { return none }
-  map = try read_town(text)
-  Linked { map, rounds: Rounds.of(rounds.to_int() else 1) else 1, moved: count_moved(text, map) }
+  (cats, some(rest)) = text.cut('-') else return none
+  (dogs, cuts) = rest.cut('-')
+  var map = Town()
+  moved = (try add_dots(edit map, :cat, cats)) + (try add_dots(edit map, :dog, dogs))
+  if cuts is some(written) {
+    for slot, line in try read_cuts(written) { map.keep(slot, line) }
+  }
+
+  Linked { map, rounds: Rounds.of(rounds.to_int() else 1) else 1, moved }
 }
 
-// The map has every dot of the text that it was read from, in the same order.
-fn count_moved(text: Str, map: Town) -> Int {
-  given = text.replace("-", "")
+// Gives how many of them had to go somewhere else.
+fn add_dots(edit map: Town, kind: Kind, text: Str) -> Int? {
   var moved = 0
-  for i, dot in map.dots() {
-    if not given[4 * i..].starts_with(write_dots([dot])) { moved += 1 }
+  for spot in try read_spots(text) {
+    _ = try map.add(kind, spot)
+    if map.crowd.of_kind(kind).last().map(point.of_dot) != spot { moved += 1 }
   }
 
   moved
 }
 
-// This is none if the text is damaged, or has more dots than a map can hold.
-pub fn read_town(text: Str) -> Town? {
-  (cats, some(rest)) = text.cut('-') else return none
-  (dogs, cuts) = rest.cut('-')
-  var map = Town()
-  for spot in try read_spots(cats) { _ = try map.add(:cat, spot) }
-  for spot in try read_spots(dogs) { _ = try map.add(:dog, spot) }
-  if cuts is some(written) {
-    for slot, line in try read_cuts(written) { map.keep(slot, line) }
-  }
-
-  map
-}
-
-fn write_dots(dots: [Dot]) -> Text {
-  dots.map(dot => write_number(dot.x) + write_number(dot.y)).join("")
-}
+fn write_dots(dots: [Dot]) -> Text { dots.map(dot => write_place(dot.x, dot.y)).join("") }
 
 // They're in the order of their slots, so that a map has one link however it came about.
 fn write_cuts(kept: Kept) -> Text {
@@ -65,10 +56,11 @@ fn write_cuts(kept: Kept) -> Text {
 }
 
 fn write_cut(slot: Slot, line: Line) -> Text {
-  "{Char(digits[slot])}{write_end(line.from)}{write_end(line.to)}"
+  (from, to) = (line.from, line.to)
+  "{Char(digits[slot])}{write_place(from.x, from.y)}{write_place(to.x, to.y)}"
 }
 
-fn write_end(end: End) -> Text { write_number(end.x) + write_number(end.y) }
+fn write_place(x: Int, y: Int) -> Text { write_number(x) + write_number(y) }
 
 fn write_number(coordinate: Int) -> Text {
   "{Char(digits[(coordinate + offset) / 36])}{Char(digits[(coordinate + offset) % 36])}"
@@ -78,7 +70,8 @@ fn read_spots(text: Str) -> List<Point>? {
   if text.size % 4 != 0 { return none }
   var spots = List<Point>()
   for dot in text.bytes.chunks(4) {
-    spots.push(Point { x: F64(try read_number(dot[..2])), y: F64(try read_number(dot[2..])) })
+    (x, y) = try read_place(dot)
+    spots.push(Point { x: F64(x), y: F64(y) })
   }
 
   spots
@@ -107,9 +100,12 @@ fn read_cut(cut: [u8]) -> (Slot, Line)? {
 
 // A dot that's off the map is given room on it, but moving an end would make another line.
 fn read_end(end: [u8]) -> End? {
-  x = try Coordinate.of(try read_number(end[..2]))
-  y = try Coordinate.of(try read_number(end[2..]))
-  End { x, y }
+  (x, y) = try read_place(end)
+  End { x: try Coordinate.of(x), y: try Coordinate.of(y) }
+}
+
+fn read_place(place: [u8]) -> (Int, Int)? {
+  (try read_number(place[..2]), try read_number(place[2..]))
 }
 
 fn read_number(pair: [u8]) -> Int? {
@@ -125,11 +121,12 @@ pub proof fn a_cut_reads_back(slot: Slot, line: Line) {
   an_end_reads_back(line.to)
   spec written = write_cut(slot, line).bytes
   prove digits.bytes.find(written[0]) == some(Int(slot))
-  prove written[1..5] == write_end(line.from).bytes and written[5..] == write_end(line.to).bytes
+  prove written[1..5] == write_place(line.from.x, line.from.y).bytes
+  prove written[5..] == write_place(line.to.x, line.to.y).bytes
 }
 
 proof fn an_end_reads_back(end: End) {
-  claim write_end(end).size == 4 and read_end(write_end(end).bytes) == end
+  claim write_place(end.x, end.y).size == 4 and read_end(write_place(end.x, end.y).bytes) == end
 
   // An end is just its two numbers, side by side.
   a_number_reads_back(end.x)

@@ -1,5 +1,6 @@
 import ../rules/samples { line_at }
 import ./scenes
+import ./towns { read_town }
 
 test "a link has four characters for each dot" {
   var map = Town()

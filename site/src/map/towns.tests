@@ -1,7 +1,11 @@
-// Extreme maps for the tests.
+// Maps for the tests.
 import ../rules/plane { Kind }
+import ./link
 import ./point { Point }
 import ./town { Town }
+
+// The map that's written as this text, or none if it's damaged.
+pub fn read_town(text: Str) -> Town? { link.read(text, "1")?.map }
 
 // The longest row that fits. Each bit of `kinds` says who lives in one house.
 pub fn long_street(kinds: u64) -> Town {
