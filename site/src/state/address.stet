@@ -13,24 +13,44 @@ const least_gap = 300ms
 
 live wanted = (link.write(editor.town), editor.rounds)
 
-// What the address stands for. It's left alone until that changes, so a damaged link isn't lost.
-var kept = @wanted
+// What the address stands for, which only `load` and `save` change. The address is left alone until
+// something else is wanted, so a damaged link isn't lost.
+var saved = @wanted
 
-pub fn open_linked_map() {
-  (town, rounds) = read_address()
-  editor.start_with(town, rounds)
-  @kept = @wanted
-}
+live is_behind = @saved != @wanted
+
+// How a new address goes into the browser's history.
+type Entry = overwrite | new_step
+
+pub fn open_linked_map() { load((town, rounds) => editor.start_with(town, rounds)) }
 
 // For an address that Back or Forward has reached.
 pub fn return_to_linked_map() {
   warn.stop()
-  (town, rounds) = read_address()
-  editor.return_to(town, rounds)
-  @kept = @wanted
+  load((town, rounds) => editor.return_to(town, rounds))
 }
 
-fn read_address() -> (Town, Rounds) {
+pub fn step_to(take town: Town) {
+  // The old map's last edit may still be waiting its turn, and this is its last chance.
+  if @is_behind { save(:overwrite) }
+  editor.replace_town(town)
+  if @is_behind { save(:new_step) }
+}
+
+fn load(show: fn(Town, Rounds)) {
+  (town, rounds) = linked_map()
+  show(town, rounds)
+  @saved = @wanted
+}
+
+fn save(entry: Entry) {
+  (map, rounds) = @wanted
+  address: Href = "?map={map}&rounds={rounds}"
+  if entry == :new_step { router.step(address) } else { router.replace(address) }
+  @saved = @wanted
+}
+
+fn linked_map() -> (Town, Rounds) {
   text = router.query("map") else return (editor.first_town, 1)
   linked = link.read(text, router.query("rounds") else "") else {
     warn("That link is damaged, so here's the usual town.")
@@ -54,29 +74,10 @@ action warn(text: Text) {
   _ = await toasts.show_with_button(text, "", kind: :warning, duration: 10s)
 }
 
-pub fn step_to(take town: Town) {
-  // The old map's last edit may still be waiting its turn, and this is its last chance.
-  if @kept != @wanted { keep_in_address() }
-  editor.replace_town(town)
-  if @kept == @wanted { return }
-  router.step(wanted_address())
-  @kept = @wanted
-}
-
-fn keep_in_address() {
-  router.replace(wanted_address())
-  @kept = @wanted
-}
-
-fn wanted_address() -> Href {
-  (map, rounds) = @wanted
-  "?map={map}&rounds={rounds}"
-}
-
 pub action copy_link() {
   skip if running
 
-  keep_in_address()
+  save(:overwrite)
   if await Clipboard.write(browser.window.location.href) {
     toasts.show("A link to this map is copied.", kind: :success)
   } else {
@@ -95,8 +96,8 @@ task follow_map {
 action catch_up() {
   skip if running
 
-  while @kept != @wanted {
-    keep_in_address()
+  while @is_behind {
+    save(:overwrite)
     await sleep(least_gap)
   }
 }
