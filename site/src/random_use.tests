@@ -56,26 +56,30 @@ fn Model.change(edit self, kind: Kind, make_change: fn(edit List<Dot>)) {
   if kind == :cat { make_change(edit @now.cats) } else { make_change(edit @now.dogs) }
 }
 
-fn Model.free_spot(self, x: Block, y: Block) -> Dot? {
-  spot = Dot { id: 0, x: 140 * x, y: 140 * y }
-  if (@now.cats + @now.dogs).any(dot => dot.x == spot.x and dot.y == spot.y) { none } else { spot }
+fn Model.dot_if_free(self, x: Block, y: Block) -> Dot? {
+  placed = Dot { id: 0, x: 140 * x, y: 140 * y }
+  if (@now.cats + @now.dogs).any(dot => dot.x == placed.x and dot.y == placed.y) {
+    none
+  } else {
+    placed
+  }
 }
 
 fn take_step(tab: BrowserTab, edit model: Model, step: Step) {
   match step {
     :add(kind, x, y) => {
-      spot = model.free_spot(x, y) else return
+      placed = model.dot_if_free(x, y) else return
       tab.click(if kind == :cat { "Cats" } else { "Dogs" })
-      click_at(tab, F64(spot.x), F64(spot.y))
-      model.change(kind, dots => dots.push(spot))
+      click_at(tab, F64(placed.x), F64(placed.y))
+      model.change(kind, dots => dots.push(placed))
     }
     :drag(kind, pick, x, y) => {
-      spot = model.free_spot(x, y) else return
+      placed = model.dot_if_free(x, y) else return
       dot = model.now.of_kind(kind).get(pick) else return
       tab.click("Move")
-      drag_through(tab, [point.of_dot(dot), point.of_dot(spot)])
+      drag_through(tab, [point.of_dot(dot), point.of_dot(placed)])
       tab.pointer_up()
-      model.change(kind, dots => { dots[pick] = spot })
+      model.change(kind, dots => { dots[pick] = placed })
     }
     :erase(kind, pick) => {
       dot = model.now.of_kind(kind).get(pick) else return

@@ -3,13 +3,11 @@ import ../rules/line { End }
 import ../rules/plane { Dot }
 import ./point { Point }
 
-// The center of the nearest dot within reach, or else the nearest whole spot on the map.
+// The center of the nearest dot within reach, or else the nearest whole coordinates.
 pub fn end_at(spot: Point, dots: [Dot], reach: F64) -> End {
   near = dots.map(of_dot).filter(end => distance(end, spot) <= reach)
-  near.min_by(end => distance(end, spot)) else End {
-    x: spot.x.round().to_int_clamped(-500, 500),
-    y: spot.y.round().to_int_clamped(-500, 500),
-  }
+  (x, y) = spot.coordinates()
+  near.min_by(end => distance(end, spot)) else End { x, y }
 }
 
 // A short step would snap straight back to the dot that it leaves, so it's repeated until it's

@@ -26,9 +26,9 @@ fn moved_to(dots: [Dot], all: [Crossing]) -> List<Dot> {
   proved require every at: Crossing { all.has(at) == is_usable(at) }
   claim is_snap_of(dots, result)
 
-  spots = allot(dots, all)
-  moved = List.filled_by(dots.size, i => Dot { id: dots[i].id, x: spots[i].x, y: spots[i].y })
-  prove every i, at in spots { spot_of(moved[i]) == at }
+  allotted = allot(dots, all)
+  moved = List.filled_by(dots.size, i => Dot { id: dots[i].id, x: allotted[i].x, y: allotted[i].y })
+  prove every i, at in allotted { crossing_of(moved[i]) == at }
   moved
 }
 
@@ -36,14 +36,16 @@ fn moved_to(dots: [Dot], all: [Crossing]) -> List<Dot> {
 // least as near has that one.
 pub spec fn is_snap_of(before: [Dot], after: [Dot]) -> Bool {
   after.size == before.size
-    and (every i, dot in after { dot.id == before[i].id and is_usable(spot_of(dot)) })
+    and (every i, dot in after { dot.id == before[i].id and is_usable(crossing_of(dot)) })
     and (every i, a in after {
-      every j, b in after { i == j or spot_of(a) != spot_of(b) }
+      every j, b in after { i == j or crossing_of(a) != crossing_of(b) }
     })
     and every i, dot in before {
       every at: Crossing {
-        if is_usable(at) and prefers(dot, at, spot_of(after[i])) {
-          any j, rival in before { spot_of(after[j]) == at and away(rival, at) <= away(dot, at) }
+        if is_usable(at) and prefers(dot, at, crossing_of(after[i])) {
+          any j, rival in before {
+            crossing_of(after[j]) == at and away(rival, at) <= away(dot, at)
+          }
         }
       }
     }
@@ -54,7 +56,7 @@ spec fn is_usable(at: Crossing) -> Bool {
   at.x % 40 == 0 and at.y % 40 == 0 and at.x * at.x + at.y * at.y <= 425 * 425
 }
 
-pub spec fn spot_of(dot: Dot) -> Crossing { Crossing { x: dot.x, y: dot.y } }
+pub spec fn crossing_of(dot: Dot) -> Crossing { Crossing { x: dot.x, y: dot.y } }
 
 pub spec fn away(dot: Dot, at: Crossing) -> Int {
   (dot.x - at.x) * (dot.x - at.x) + (dot.y - at.y) * (dot.y - at.y)

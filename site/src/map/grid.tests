@@ -4,8 +4,8 @@ import ./scenes { Scene }
 import ./town { Town }
 import ./towns { full_town, long_street, read_town }
 
-fn snap(spots: [(Int, Int)]) -> List<(Int, Int)> {
-  dots = List.filled_by(spots.size, id => Dot { id, x: spots[id].0, y: spots[id].1 })
+fn snap(places: [(Int, Int)]) -> List<(Int, Int)> {
+  dots = List.filled_by(places.size, id => Dot { id, x: places[id].0, y: places[id].1 })
   snapped(dots).map(dot => (dot.x, dot.y))
 }
 

@@ -1,7 +1,8 @@
 import ../rules/line { End }
-import ../rules/plane { Dot }
+import ../rules/plane { Coordinate, Dot }
 
-// A place in the picture, or a step from one place to another. The rules never use these.
+// A place in the picture, or a step from one place to another. The rules never use these. One that
+// stands for a place is often named `spot`.
 pub data Point { x: F64 = 0.0, y: F64 = 0.0 }
 pub Point is vector
 
@@ -10,6 +11,11 @@ pub fn of_dot(dot: Dot) -> Point { Point { x: F64(dot.x), y: F64(dot.y) } }
 pub fn of_end(end: End) -> Point { Point { x: F64(end.x), y: F64(end.y) } }
 
 pub fn polar(length: F64, degrees: F64) -> Point { Point { x: length }.turned(degrees) }
+
+// The nearest coordinates that a dot or an end can have.
+pub fn Point.coordinates(self) -> (Coordinate, Coordinate) {
+  (@x.round().to_int_clamped(-500, 500), @y.round().to_int_clamped(-500, 500))
+}
 
 pub fn Point.length(self) -> F64 { (@x * @x + @y * @y).sqrt() }
 

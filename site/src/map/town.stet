@@ -160,14 +160,14 @@ proof fn crossings_are_clear(a: Dot, b: Dot) {
   claim (a.x == b.x and a.y == b.y) or is_clear_of(a, b)
 }
 
-// Only a dot on the very same spot could be as near to it.
+// Only a dot in the very same place could be as near to it.
 proof fn a_dot_keeps_its_crossing(before: [Dot], after: [Dot], i: Int) {
   require are_apart(before) and grid.is_snap_of(before, after)
   require 0 <= i < before.size and is_on_map(before[i]) and grid.is_on_crossing(before[i])
   claim after[i] == before[i]
 
-  spec own = grid.spot_of(before[i])
-  prove not grid.prefers(before[i], own, grid.spot_of(after[i]))
+  spec own = grid.crossing_of(before[i])
+  prove not grid.prefers(before[i], own, grid.crossing_of(after[i]))
 }
 
 // Looks for room in wider and wider rings round the spot.
@@ -191,11 +191,8 @@ fn place(id: Int, wanted: Point, others: [Dot]) -> Dot? {
 }
 
 fn dot_at(id: Int, spot: Point) -> Dot {
-  Dot {
-    id,
-    x: spot.x.round().to_int_clamped(-500, 500),
-    y: spot.y.round().to_int_clamped(-500, 500),
-  }
+  (x, y) = spot.coordinates()
+  Dot { id, x, y }
 }
 
 fn has_room(dot: Dot, others: [Dot]) -> Bool {

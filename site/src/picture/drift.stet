@@ -3,11 +3,12 @@
 import ../map/point { Point }
 import ../map/town
 import ../rules/shard { Edge, Shard }
+import ./extent
 import ./outline { within }
 import ./placement { Placement }
 
-// A place or a step, in the map's units.
-data Spot { x: Int, y: Int }
+// A place or a step, in whole units.
+data WholePoint { x: Int, y: Int }
 
 const usual_scale = 0.84
 
@@ -17,8 +18,7 @@ const spread = 1.1 / usual_scale
 // How far a shard steps back from the first cut. Each later step is half the one before.
 const first_step = 20.0 / usual_scale
 
-// How far the picture goes from its middle, and a rim or a drop from what it's drawn round.
-const half_picture = 500.0
+// How far a rim or a drop goes from what it's drawn round.
 const rim_reach = 6.0
 const drop_reach = 33.0
 
@@ -26,17 +26,17 @@ const drop_reach = 33.0
 pub fn drifted(shards: [Shard]) -> List<Placement> {
   slides = slides_of(shards, 0)
   glass = corners_of(shards, slides).map(at => reach_of(at) + rim_reach)
-  drops = spots_of(shards, slides).map(at => reach_of(at.point()) + drop_reach)
-  furthest = (glass + drops).max_by(reach => reach) else half_picture
+  drops = dots_of(shards, slides).map(at => reach_of(at.point()) + drop_reach)
+  furthest = (glass + drops).max_by(reach => reach) else extent.half
 
   // In whole hundredths, every dot's place can be drawn with no rounding.
-  scale = min(usual_scale, (100.0 * half_picture / furthest).floor() / 100.0)
+  scale = min(usual_scale, (100.0 * extent.half / furthest).floor() / 100.0)
   slides.map(slide => Placement { shift: slide.point() * scale, scale })
 }
 
 // These are the shards of one piece, which was cut in the given round, counting from 0. Each half
 // is laid out by itself, and then the two are pushed apart until they have room.
-fn slides_of(shards: [Shard], round: Int) -> List<Spot> {
+fn slides_of(shards: [Shard], round: Int) -> List<WholePoint> {
   claim result.size == shards.size
   claim are_uncrowded(shards, result)
 
@@ -49,7 +49,7 @@ fn slides_of(shards: [Shard], round: Int) -> List<Spot> {
   across = point.polar(1.0, edges[round].cut.facing.degrees())
   least_gap = 2.0 * first_step / F64(1 << (edges.size - 1))
   lacking = least_gap - gap_between(corners_of(behind, back), corners_of(ahead, front), across)
-  push = push_apart(spots_of(behind, back), spots_of(ahead, front), across, lacking / 2.0)
+  push = push_apart(dots_of(behind, back), dots_of(ahead, front), across, lacking / 2.0)
   slides = back.map(slide => slide.minus(push)) + front.map(slide => slide.plus(push))
 
   // The push parts dots of different halves, and takes those of the same half along together.
@@ -82,44 +82,44 @@ fn slides_of(shards: [Shard], round: Int) -> List<Spot> {
 }
 
 // Spreading alone wouldn't part two hairlines, so a shard also steps back from each of its cuts.
-fn drift_of(edges: [Edge]) -> Spot {
+fn drift_of(edges: [Edge]) -> WholePoint {
   var drift = within(edges).center() * (spread - 1.0), step = first_step
   for edge in edges {
     drift += point.polar(step, edge.inward_degrees())
     step /= 2.0
   }
 
-  nearest_spot(drift)
+  rounded(drift)
 }
 
 // The shortest step across a cut, of at least `least`, that leaves no two dots crowded once each
 // half has taken it its own way.
-fn push_apart(behind: [Spot], ahead: [Spot], across: Point, least: F64) -> Spot {
+fn push_apart(behind: [WholePoint], ahead: [WholePoint], across: Point, least: F64) -> WholePoint {
   claim every a in behind {
     every b in ahead { has_room(a.minus(result), b.plus(result)) }
   }
 
   var length = 0.0
   loop {
-    push = nearest_spot(across * length)
+    push = rounded(across * length)
     is_roomy = behind.all(a => ahead.all(b => has_room(a.minus(push), b.plus(push))))
     if is_roomy and push.point().along(across) >= least { return push }
     length += 1.0
   }
 }
 
-fn has_room(a: Spot, b: Spot) -> Bool {
+fn has_room(a: WholePoint, b: WholePoint) -> Bool {
   (a.x - b.x) * (a.x - b.x) + (a.y - b.y) * (a.y - b.y) >= town.spacing * town.spacing
 }
 
 // A kept cut can miss the glass of an empty map, which leaves one half nothing to run into.
 fn gap_between(behind: [Point], ahead: [Point], across: Point) -> F64 {
-  last = behind.map(at => at.along(across)).max_by(height => height) else return half_picture
-  first = ahead.map(at => at.along(across)).min_by(height => height) else return half_picture
+  last = behind.map(at => at.along(across)).max_by(height => height) else return extent.half
+  first = ahead.map(at => at.along(across)).min_by(height => height) else return extent.half
   first - last
 }
 
-fn corners_of(shards: [Shard], slides: [Spot]) -> List<Point> {
+fn corners_of(shards: [Shard], slides: [WholePoint]) -> List<Point> {
   var corners = List<Point>()
   for i, part in shards {
     corners.append(within(part.edges).corners.map(corner => corner + slides[i].point()))
@@ -128,37 +128,43 @@ fn corners_of(shards: [Shard], slides: [Spot]) -> List<Point> {
   corners
 }
 
-fn spots_of(shards: [Shard], slides: [Spot]) -> List<Spot> {
+fn dots_of(shards: [Shard], slides: [WholePoint]) -> List<WholePoint> {
   require slides.size == shards.size
   claim every i, part in shards {
     every dot in part.crowd.cats + part.crowd.dogs {
-      result.has(Spot { x: dot.x + slides[i].x, y: dot.y + slides[i].y })
+      result.has(WholePoint { x: dot.x + slides[i].x, y: dot.y + slides[i].y })
     }
   }
 
-  var spots = List<Spot>()
+  var dots = List<WholePoint>()
   for i, part in shards {
     for dot in part.crowd.cats + part.crowd.dogs {
-      spots.push(Spot { x: dot.x, y: dot.y }.plus(slides[i]))
+      dots.push(WholePoint { x: dot.x, y: dot.y }.plus(slides[i]))
     }
   }
 
-  spots
+  dots
 }
 
 fn reach_of(at: Point) -> F64 { max(at.x.abs(), at.y.abs()) }
 
-fn nearest_spot(at: Point) -> Spot {
-  Spot { x: at.x.round().to_int_clamped(), y: at.y.round().to_int_clamped() }
+fn rounded(at: Point) -> WholePoint {
+  WholePoint { x: at.x.round().to_int_clamped(), y: at.y.round().to_int_clamped() }
 }
 
-fn Spot.plus(self, step: Spot) -> Spot { Spot { x: @x + step.x, y: @y + step.y } }
-fn Spot.minus(self, step: Spot) -> Spot { Spot { x: @x - step.x, y: @y - step.y } }
-fn Spot.point(self) -> Point { Point { x: F64(@x), y: F64(@y) } }
+fn WholePoint.plus(self, step: WholePoint) -> WholePoint {
+  WholePoint { x: @x + step.x, y: @y + step.y }
+}
+
+fn WholePoint.minus(self, step: WholePoint) -> WholePoint {
+  WholePoint { x: @x - step.x, y: @y - step.y }
+}
+
+fn WholePoint.point(self) -> Point { Point { x: F64(@x), y: F64(@y) } }
 
 // Once they've slid, any two dots of different shards are at least 25 units apart. This is in the
 // ticket's own number, and shares nothing with the code.
-spec fn are_uncrowded(shards: [Shard], slides: [Spot]) -> Bool {
+spec fn are_uncrowded(shards: [Shard], slides: [WholePoint]) -> Bool {
   every j in 0..shards.size {
     every i in 0..j {
       are_clear(shards[i], shards[j], slides[j].x - slides[i].x, slides[j].y - slides[i].y)
@@ -175,7 +181,13 @@ spec fn are_clear(first: Shard, second: Shard, x: Int, y: Int) -> Bool {
   }
 }
 
-proof fn a_push_clears(first: Shard, second: Shard, back: Spot, front: Spot, push: Spot) {
+proof fn a_push_clears(
+  first: Shard,
+  second: Shard,
+  back: WholePoint,
+  front: WholePoint,
+  push: WholePoint,
+) {
   require every a in first.crowd.cats + first.crowd.dogs {
     every b in second.crowd.cats + second.crowd.dogs {
       x = (a.x + back.x - push.x) - (b.x + front.x + push.x)

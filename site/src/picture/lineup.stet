@@ -3,10 +3,10 @@
 import ../map/point { Point }
 import ../rules/plane { Kind }
 import ../rules/shard { Shard }
+import ./extent
 import ./outline { Outline }
 import ./placement { Placement, fitted }
 
-const picture_size = 1000.0
 const margin = 12.0
 
 // The sizes of the captions' type, before the zoom.
@@ -35,14 +35,14 @@ pub type Lineup {
 // The picture is drawn `pixels` wide. If that's small, the cards take more rows and more height.
 pub fn Lineup.new(shards: [Shard], pixels: F64) -> Lineup {
   var columns = if shards.size > 8 { 8 } else { min(shards.size, 4) }
-  legible = least_type_pixels * picture_size / (pixels * small_type_size)
+  legible = least_type_pixels * extent.size / (pixels * small_type_size)
   zoom = max(legible, if columns == 8 { 1.0 } else { 1.4 })
-  while columns > 1 and picture_size / F64(columns) < least_card_width * zoom { columns /= 2 }
+  while columns > 1 and extent.size / F64(columns) < least_card_width * zoom { columns /= 2 }
   rows = F64(shards.size / columns)
   var lineup = Lineup {
     columns,
-    height: picture_size,
-    card: Point { x: picture_size / F64(columns), y: picture_size / rows },
+    height: extent.size,
+    card: Point { x: extent.size / F64(columns), y: extent.size / rows },
     zoom,
     most_cats: shards.map(part => part.crowd.cats.size).max() else 0,
     most_dogs: shards.map(part => part.crowd.dogs.size).max() else 0,
@@ -55,7 +55,7 @@ pub fn Lineup.new(shards: [Shard], pixels: F64) -> Lineup {
   lineup
 }
 
-pub fn Lineup.scrolls(self) -> Bool { @height > picture_size }
+pub fn Lineup.scrolls(self) -> Bool { @height > extent.size }
 
 pub fn Lineup.large_type(self) -> F64 { large_type_size * @zoom }
 pub fn Lineup.small_type(self) -> F64 { small_type_size * @zoom }
@@ -63,8 +63,8 @@ pub fn Lineup.small_type(self) -> F64 { small_type_size * @zoom }
 // The middle of a card's top edge. The other places on a card are measured down from there.
 pub fn Lineup.top_of(self, index: Int) -> Point {
   Point {
-    x: (F64(index % @columns) + 0.5) * @card.x - picture_size / 2.0,
-    y: F64(index / @columns) * @card.y - picture_size / 2.0,
+    x: (F64(index % @columns) + 0.5) * @card.x - extent.half,
+    y: F64(index / @columns) * @card.y - extent.half,
   }
 }
 

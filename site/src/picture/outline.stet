@@ -12,6 +12,9 @@ const tolerance = 0.000_001
 // A convex polygon, with its corners in clockwise order.
 pub data Outline { corners: List<Point> }
 
+// The two ends of a cut, where it crosses a shape.
+pub data Chord { from: Point, to: Point }
+
 // With an inset, it's just the part that's so far from every side, which may have no corners.
 pub fn within(edges: [Edge], inset: F64 = 0.0) -> Outline {
   radius = window_radius - inset
@@ -34,12 +37,11 @@ pub fn Outline.clipped(self, edge: Edge, inset: F64 = 0.0) -> Outline {
   Outline { corners: kept }
 }
 
-// The two ends of a cut, where it crosses this shape.
-pub fn Outline.chord(self, cut: Cut) -> (Point, Point)? {
+pub fn Outline.chord(self, cut: Cut) -> Chord? {
   on_cut = @clipped(Edge { cut, side: :ahead }).clipped(Edge { cut, side: :behind }).corners
-  first = try on_cut.min_by(corner => along(cut, corner))
-  last = try on_cut.max_by(corner => along(cut, corner))
-  (first, last)
+  from = try on_cut.min_by(corner => along(cut, corner))
+  to = try on_cut.max_by(corner => along(cut, corner))
+  Chord { from, to }
 }
 
 pub fn Outline.area(self) -> F64 { @sides().sum(((from, to)) => cross(from, to)) / 2.0 }
@@ -70,10 +72,11 @@ pub fn Outline.spots(self) -> List<Point> {
   spots
 }
 
-// As an SVG polygon's `points`.
-pub fn Outline.points(self) -> Text {
-  @corners.map(corner => "{corner.x.to_fixed(1)},{corner.y.to_fixed(1)}").join(" ")
-}
+// These two give an SVG shape's `points`.
+pub fn Outline.points(self) -> Text { @corners.map(written).join(" ") }
+pub fn Chord.points(self) -> Text { "{written(@from)} {written(@to)}" }
+
+fn written(at: Point) -> Text { "{at.x.to_fixed(1)},{at.y.to_fixed(1)}" }
 
 fn Outline.sides(self) -> List<(Point, Point)> {
   List.filled_by(@corners.size, i => (@corners[i], @corners[(i + 1) % @corners.size]))

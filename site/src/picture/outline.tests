@@ -12,7 +12,8 @@ test "a cut leaves the part that's on the edge's side" {
   right = square.clipped(Edge { cut: upright_at(4), side: :ahead })
   expect right.points() == "4.0,0.0 10.0,0.0 10.0,10.0 4.0,10.0"
   expect right.area() == 60.0 and right.center() == Point { x: 7.0, y: 5.0 }
-  expect square.chord(upright_at(4)) == some((Point { x: 4.0 }, Point { x: 4.0, y: 10.0 }))
+  expect square.chord(upright_at(4))
+    == Chord { from: Point { x: 4.0 }, to: Point { x: 4.0, y: 10.0 } }
 }
 
 test "a cut along a side leaves a hairline" {

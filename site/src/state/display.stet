@@ -3,6 +3,7 @@ import browser
 import page
 import ../map/point { Point }
 import ../picture/drift { drifted }
+import ../picture/extent
 import ../picture/lineup { Lineup }
 import ../picture/outline { within }
 import ../picture/placement { Placement }
@@ -26,7 +27,7 @@ pub live layout = if spinner.turning_count > 0 { Layout.whole } else { @chosen }
 pub live stays_whole = @chosen == :whole or (@layout == :whole and not spinner.replay.running)
 
 // How wide the picture is on the screen.
-var pixels = 1000.0
+var pixels = extent.size
 
 task measure {
   run while @chosen == :lined_up
@@ -37,7 +38,7 @@ task measure {
 }
 
 pub live cards = Lineup(editor.window.shards, @pixels)
-pub live height = if @layout == :lined_up { @cards.height } else { 1000.0 }
+pub live height = if @layout == :lined_up { @cards.height } else { extent.size }
 pub live scrolls = @layout == :lined_up and @cards.scrolls()
 
 pub live placements = place_shards(editor.window.shards)

@@ -2,6 +2,7 @@
 import widgets/toasts
 import ../map/point { Point }
 import ../map/town
+import ../picture/extent
 import ../rules/plane { Kind }
 import ./display
 import ./editor
@@ -154,16 +155,16 @@ fn erase_at(event: PointerEvent) {
   if editor.town.nearest(spot_of(event), reach(event)) is some(dot) { editor.remove(dot.id) }
 }
 
-// The picture is 1,000 units square, and is drawn at any size.
 fn spot_of(event: PointerEvent) -> Point {
-  Point { x: event.x, y: event.y } * (1000.0 / event.width) - Point { x: 500.0, y: 500.0 }
+  from_corner = Point { x: event.x, y: event.y } * (extent.size / event.width)
+  from_corner - Point { x: extent.half, y: extent.half }
 }
 
 fn on_screen(event: PointerEvent) -> Point { Point { x: event.client_x, y: event.client_y } }
 
 fn reach(event: PointerEvent) -> F64 {
   if event.touch {
-    max(toolbox.least_reach, fingertip_pixels * 1000.0 / event.width)
+    max(toolbox.least_reach, fingertip_pixels * extent.size / event.width)
   } else {
     toolbox.least_reach
   }

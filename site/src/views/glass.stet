@@ -50,8 +50,8 @@ view Grid(shape: Outline) {
   <g class="grid">
     <polygon fill="url(#grid)" points={shape.points()}/>
     for i, facing in [Direction { x: 1, y: 0 }, Direction { x: 0, y: 1 }] key i {
-      (from, to) = shape.chord(Cut { facing, level: 0 }) else continue
-      <polyline class="ruling central" points={Outline { corners: [from, to] }.points()}/>
+      chord = shape.chord(Cut { facing, level: 0 }) else continue
+      <polyline class="ruling central" points={chord.points()}/>
     }
   </g>
 }
@@ -64,8 +64,8 @@ pub view Gilding(...g) {
       shape = within(part.edges)
       <Placed at={display.placements[index]}>
         for round, edge in part.edges key round {
-          if edge.is_kept and shape.chord(edge.cut) is some((from, to)) {
-            <polyline points={Outline { corners: [from, to] }.points()}/>
+          if edge.is_kept and shape.chord(edge.cut) is some(chord) {
+            <polyline points={chord.points()}/>
           }
         }
       </Placed>
@@ -76,14 +76,14 @@ pub view Gilding(...g) {
 pub view Blades() {
   for i, split in editor.window.splits key i {
     cut = shown.cut_of(i) else continue
-    (from, to) = within(split.piece.edges).chord(cut) else continue
+    chord = within(split.piece.edges).chord(cut) else continue
 
     // The angle comes from the cut, since both ends are the same point if it crosses a hairline.
     degrees = cut.facing.degrees() + 90.0
 
     // The first blade is long enough to reach across the frame.
-    length = (to - from).length() + if editor.rounds == 1 { 90.0 } else { 12.0 }
-    middle = (from + to) / 2.0
+    length = (chord.to - chord.from).length() + if editor.rounds == 1 { 90.0 } else { 12.0 }
+    middle = (chord.from + chord.to) / 2.0
     <g
       class="blade"
       class.watched={i == spinner.watched}

@@ -1,5 +1,5 @@
 // The line that's being tried with the knife.
-import ../picture/outline { Outline, within }
+import ../picture/outline { within }
 import ../rules/line { Line }
 import ../state/knife { Try }
 import ../state/spinner
@@ -7,8 +7,8 @@ import ../state/spinner
 // It's solid between its ends, and dashed across the rest of the piece.
 pub view TriedLine(line: Line) {
   <g class="tried" class.fair={knife.is_fair}>
-    if within(spinner.watched_split.piece.edges).chord(line.cut()) is some((from, to)) {
-      <polyline class="beyond" points={Outline { corners: [from, to] }.points()}/>
+    if within(spinner.watched_split.piece.edges).chord(line.cut()) is some(chord) {
+      <polyline class="beyond" points={chord.points()}/>
     }
     <line x1={line.from.x} y1={line.from.y} x2={line.to.x} y2={line.to.y}/>
   </g>

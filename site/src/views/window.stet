@@ -1,5 +1,6 @@
 // The picture: the glass, and the dots on it.
 import ../picture/artwork { Drop, Face, Frame, Textures }
+import ../picture/extent
 import ../picture/tokens { Pointer }
 import ../state/display
 import ../state/editor
@@ -32,7 +33,7 @@ view RoseWindow() {
     id="map"
     class="map tool-{toolbox.tool.name} layout-{display.layout.name} rounds-{editor.rounds}"
     class.in-stroke={editor.is_in_stroke}
-    viewBox="-500 -500 1000 {display.height}"
+    viewBox="{-extent.half} {-extent.half} {extent.size} {display.height}"
     role="application"
     tabindex="0"
     aria-label="The map"
