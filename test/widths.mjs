@@ -3,10 +3,32 @@
 // bars, which take some of the width.
 import assert from "node:assert/strict";
 import { withTab } from "./support/browser.mjs";
-import { nothingIsCutOff } from "./support/checks.mjs";
 
 // These are on both sides of each width where the layout changes.
 const widths = [320, 330, 340, 350, 360, 375, 390, 430, 480, 481, 640, 768, 960, 961, 1024, 1366];
+
+// This runs in the page. The page doesn't scroll sideways, each control and count is within the
+// screen and its card, and its words are within it.
+function nothingIsCutOff() {
+  const { scrollWidth, clientWidth } = document.documentElement;
+  const complaints = scrollWidth > clientWidth ? [`the page is ${scrollWidth} wide`] : [];
+  const isWithin = (inner, outer) => inner.left > outer.left - 0.5 && inner.right < outer.right + 0.5;
+  const parts = "button, input, #map, .count, .on-line, .picker, .sides span, .summary, .more, .toast, dialog, kbd";
+  for (const part of document.querySelectorAll(parts)) {
+    if (!part.checkVisibility()) continue;
+    const box = part.getBoundingClientRect();
+    const card = part.parentNode.closest("section, .tools, .toast")?.getBoundingClientRect() ?? box;
+    const contents = new Range();
+    contents.selectNodeContents(part);
+    const words = part.matches("#map, input, .on-line, dialog") ? box : contents.getBoundingClientRect();
+    const fits = isWithin(box, { left: 0, right: clientWidth }) && isWithin(box, card) && isWithin(words, box);
+    if (!fits || (part.id !== "map" && part.scrollWidth > part.clientWidth)) {
+      complaints.push(`"${part.ariaLabel ?? part.textContent}" is cut off`);
+    }
+  }
+
+  return complaints;
+}
 
 await withTab(async (tab) => {
   async function expectFit(what) {

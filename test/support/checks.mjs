@@ -1,6 +1,7 @@
 // What the scripts look for in a screenshot.
 
-// Each check runs in the page, so it can use nothing else from this file but isShadeOf.
+// Each check runs in the page, so it can use nothing else from this file but these helpers.
+const helpers = [isShadeOf, dropsPoint];
 
 // More than a third of each face shows its fur. Its eyes, ears and outline take up most of the rest.
 export function facesShow(colorAt) {
@@ -17,21 +18,24 @@ export function facesShow(colorAt) {
 }
 
 // Going out from a dot the way that its drop points, the shard's color ends in a white point, which
-// is beyond the drop's round part.
-export function dropsPoint(colorAt) {
+// is beyond the drop's round part. `offsets` says where to look for that, across the drop's axis.
+export function dropsPoint(colorAt, offsets = [0]) {
   const hex = (color) => "#" + color.map((part) => part.toString(16).padStart(2, "0")).join("");
   return [...document.querySelectorAll("#map .pointer.exact")].flatMap((drop) => {
     // Another drop's rim may cross this one, so the color needn't reach right up to the point.
     let hasColor = false;
     for (let x = 13; x <= 34; x += 0.5) {
       hasColor ||= [-2, -1, 0, 1, 2].some((y) => hex(colorAt(drop, x, y)) === drop.getAttribute("fill"));
-
-      // The rim is two pixels wide, so the one that's on the very axis may be blended.
-      if (hasColor && x >= 21 && [-0.5, 0, 0.5].some((y) => hex(colorAt(drop, x, y)) === "#ffffff")) return [];
+      if (hasColor && x >= 21 && offsets.some((y) => hex(colorAt(drop, x, y)) === "#ffffff")) return [];
     }
 
     return [`the point of the drop at ${drop.parentNode.style.transform} is hidden`];
   });
+}
+
+// The same, for a picture where a point is in plain sight but the pixel on its very axis is blended.
+export function dropsPointNearAxis(colorAt) {
+  return dropsPoint(colorAt, [-0.5, 0, 0.5]);
 }
 
 // Whether a color is a tint, though perhaps lighter or darker.
@@ -140,29 +144,6 @@ export function loneDropShows(colorAt) {
   return `${fill}` === "184,33,79" && `${rim}` === "255,255,255" ? [] : [`the drop is ${fill} with a rim of ${rim}`];
 }
 
-// This needs no screenshot. The page doesn't scroll sideways, each control and count is within the
-// screen and its card, and its words are within it.
-export function nothingIsCutOff() {
-  const { scrollWidth, clientWidth } = document.documentElement;
-  const complaints = scrollWidth > clientWidth ? [`the page is ${scrollWidth} wide`] : [];
-  const isWithin = (inner, outer) => inner.left > outer.left - 0.5 && inner.right < outer.right + 0.5;
-  const parts = "button, input, #map, .count, .on-line, .picker, .sides span, .summary, .more, .toast, dialog, kbd";
-  for (const part of document.querySelectorAll(parts)) {
-    if (!part.checkVisibility()) continue;
-    const box = part.getBoundingClientRect();
-    const card = part.parentNode.closest("section, .tools, .toast")?.getBoundingClientRect() ?? box;
-    const contents = new Range();
-    contents.selectNodeContents(part);
-    const words = part.matches("#map, input, .on-line, dialog") ? box : contents.getBoundingClientRect();
-    const fits = isWithin(box, { left: 0, right: clientWidth }) && isWithin(box, card) && isWithin(words, box);
-    if (!fits || (part.id !== "map" && part.scrollWidth > part.clientWidth)) {
-      complaints.push(`"${part.ariaLabel ?? part.textContent}" is cut off`);
-    }
-  }
-
-  return complaints;
-}
-
 // This runs in the page. It moves a tall line-up on by most of a window, and is false at its foot.
 function scrollOn() {
   const view = document.querySelector(".view");
@@ -174,9 +155,9 @@ function scrollOn() {
 // What has to be scrolled to only needs to show at one of the stops.
 export async function expectSeen(tab, what, layout, checks) {
   await tab.click(layout);
-  let complaints = await tab.look(checks, [isShadeOf]);
+  let complaints = await tab.look(checks, helpers);
   while (complaints.length > 0 && (await tab.evaluate(`(${scrollOn})()`))) {
-    const still = await tab.look(checks, [isShadeOf]);
+    const still = await tab.look(checks, helpers);
     complaints = complaints.filter((complaint) => still.includes(complaint));
   }
 
@@ -187,12 +168,13 @@ export async function expectSeen(tab, what, layout, checks) {
   }
 }
 
-export async function expectEachRoundSeen(tab, map) {
+// `dropsApart` can give a round another check for its drops in Apart.
+export async function expectEachRoundSeen(tab, map, { dropsApart = {} } = {}) {
   let round = 0;
   do {
     const what = `${map}, round ${++round}`;
     await expectSeen(tab, what, "Whole", [facesShow, dropsPoint, shardsShowOrAreNamed]);
-    await expectSeen(tab, what, "Apart", [facesShow, dropsPoint, shardsShow]);
+    await expectSeen(tab, what, "Apart", [facesShow, dropsApart[round] ?? dropsPoint, shardsShow]);
     await expectSeen(tab, what, "Lined up", [facesShow, shardsShow]);
   } while (await tab.click("Cut again"));
 }

@@ -51,7 +51,7 @@ pub spec fn is_snap_of(before: [Dot], after: [Dot]) -> Bool {
     }
 }
 
-// These say it again in the ticket's own numbers, and share nothing with the code.
+// These spell out the README's numbers, so that a slip in the code's constants can't change them.
 spec fn is_usable(at: Crossing) -> Bool {
   at.x % 40 == 0 and at.y % 40 == 0 and at.x * at.x + at.y * at.y <= 425 * 425
 }

@@ -1,4 +1,5 @@
-// The drawings that never change. Their colors are in style.css.
+// The drawings that never change. Apart from the tints and the sheen, styles/window.css colors
+// them.
 import ../map/grid
 import ../rules/plane { Kind }
 import ./tints { Tint }

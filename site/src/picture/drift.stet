@@ -162,8 +162,8 @@ fn WholePoint.minus(self, step: WholePoint) -> WholePoint {
 
 fn WholePoint.point(self) -> Point { Point { x: F64(@x), y: F64(@y) } }
 
-// Once they've slid, any two dots of different shards are at least 25 units apart. This is in the
-// ticket's own number, and shares nothing with the code.
+// Once they've slid, any two dots of different shards are at least 25 units apart. The number is
+// spelled out, so that a slip in the code's constant can't change it.
 spec fn are_uncrowded(shards: [Shard], slides: [WholePoint]) -> Bool {
   every j in 0..shards.size {
     every i in 0..j {

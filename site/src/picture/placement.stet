@@ -1,4 +1,4 @@
-// Where a shard is put when the window comes apart.
+// Where a shard or a dot is drawn, in any layout, and how a shape is fitted into a box.
 import ../map/point { Point }
 import ./outline { Outline }
 

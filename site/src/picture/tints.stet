@@ -1,7 +1,7 @@
 // The colors of the glass. They have names so that the page can say which side it means.
 import ../rules/line { Kept }
 import ../rules/mosaic { Rounds, cut_up, most_rounds, place_of }
-import ../rules/plane { Crowd }
+import ../rules/plane { Crowd, Side }
 import ../rules/shard { Edge, Split }
 
 pub table Tint | color: Literal {
@@ -50,6 +50,8 @@ pub fn tint_of(edges: [Edge]) -> Tint {
 
   Tint.all[number]
 }
+
+pub fn tint_on(split: Split, side: Side) -> Tint { tint_of(split.half(side).edges) }
 
 // The card and the drops name a side by its tint, so the two halves of a cut never share one.
 pub proof fn halves_differ(split: Split) {

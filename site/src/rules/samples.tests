@@ -1,12 +1,18 @@
 // Crowds for the tests of the rules, and a count of a cut's sides that shares no code with them.
 import ./line { End, Line }
 import ./plane { Crowd, Cut, Dot }
+import ./shard { Split, whole }
 
 pub fn crowd_at(cats: [(Int, Int)], dogs: [(Int, Int)]) -> Crowd {
   var crowd = Crowd {}
   for (x, y) in cats { crowd.cats.push(Dot { id: crowd.size(), x, y }) }
   for (x, y) in dogs { crowd.dogs.push(Dot { id: crowd.size(), x, y }) }
   crowd
+}
+
+// The page's first cut through those dots.
+pub fn split_of(cats: [(Int, Int)], dogs: [(Int, Int)]) -> Split {
+  Split(whole(crowd_at(cats, dogs)))
 }
 
 // On a grid this small, dots often share a line or a spot.

@@ -1,6 +1,8 @@
 // The card that follows one blade: what's on each side of it, and how that changes as it turns.
 import icons { Icon }
-import ../picture/tally { dealing, faults, tally, tint_on }
+import ../picture/tally { tally }
+import ../picture/tints { tint_on }
+import ../picture/wording { dealing, faults }
 import ../rules/plane { Crowd, Cut, Kind, Side }
 import ../rules/shard { Split }
 import ../state/commands

@@ -1,7 +1,8 @@
 // A chart of which side has more dogs through half a turn. It's also the slider that turns the
 // blade.
 import ../picture/swing { chart_start }
-import ../picture/tally { tilt, tint_on }
+import ../picture/tally { tilt }
+import ../picture/tints { tint_on }
 import ../rules/plane { Side }
 import ../rules/shard { Split }
 import ../state/spinner

@@ -1,7 +1,7 @@
 // The buttons that cut and mend, and the sentence that says what the shards hold.
 import icons { Icon }
-import ../picture/tally { credit }
 import ../picture/tints { Tint }
+import ../picture/wording { credit }
 import ../rules/mosaic { most_rounds }
 import ../rules/plane { Kind }
 import ../state/commands
