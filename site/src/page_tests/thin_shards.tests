@@ -1,9 +1,9 @@
 // The note that names the shards which the lead hides.
 import test_tabs { BrowserTab, css, wait }
-import ./map/link
-import ./map/scenes { Scene }
-import ./map/towns { long_street }
-import ./reading { finish_search, map, open_settled }
+import ../map/link
+import ../map/scenes { Scene }
+import ../map/towns { long_street }
+import ./helpers/actions { finish_search, map, open_settled }
 
 with test_tabs
 

@@ -1,11 +1,11 @@
 // The browser's Back and Forward.
 import test_tabs { BrowserTab, css, open_tab, wait }
-import ./map/link
-import ./map/point { Point }
-import ./map/scenes { Scene }
-import ./reading {
-  census, click_at, dot_position, drag_through, finish_search, map, odd_link, open_settled, summary,
-}
+import ../map/link
+import ../map/point { Point }
+import ../map/scenes { Scene }
+import ./helpers/actions { click_at, drag_through, finish_search, map, open_settled }
+import ./helpers/addresses { odd_link }
+import ./helpers/readings { census, dot_position, summary }
 
 with test_tabs
 

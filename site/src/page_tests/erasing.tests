@@ -1,7 +1,9 @@
 // What a tap and a drag with Erase each remove.
 import test_tabs { BrowserTab, css, open_blank_tab }
-import ./map/point { Point }
-import ./reading { census, click_at, drag_through, map, open_on_screen, positions, rows_link }
+import ../map/point { Point }
+import ./helpers/actions { click_at, drag_through, map, open_on_screen }
+import ./helpers/addresses { rows_link }
+import ./helpers/readings { census, positions }
 
 with test_tabs
 

@@ -1,14 +1,16 @@
 // Random work with the knife, checked against a model that knows a kept cut by its round and tint.
 import test_tabs { BrowserTab, css, open_tab }
-import ./map/town { Town }
-import ./map/towns { read_town }
-import ./picture/outline { within }
-import ./picture/tints { Tint, tint_of }
-import ./reading { credit, map, rows_link, settled_address, tried }
-import ./rules/line { Line }
-import ./rules/mosaic { rounds_possible }
-import ./rules/samples { line_at, looks_fair, sides_of }
-import ./rules/shard { Shard, Split, whole }
+import ../map/town { Town }
+import ../map/towns { read_town }
+import ../picture/outline { within }
+import ../picture/tints { Tint, tint_of }
+import ../rules/line { Line }
+import ../rules/mosaic { rounds_possible }
+import ../rules/samples { line_at, looks_fair, sides_of }
+import ../rules/shard { Shard, Split, whole }
+import ./helpers/actions { map }
+import ./helpers/addresses { rows_link }
+import ./helpers/readings { credit, settled_address, tried }
 
 with test_tabs
 

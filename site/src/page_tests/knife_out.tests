@@ -1,10 +1,11 @@
 // What the knife hides, and what puts it away.
 import test_tabs { BrowserTab, css }
-import ./map/link
-import ./map/scenes { Scene }
-import ./picture/tints { Tint }
-import ./reading { finish_search, gold, odd_link, open_settled, rows_link, summary, upright_gold }
-import ./seeing { read_picture }
+import ../map/link
+import ../map/scenes { Scene }
+import ../picture/tints { Tint }
+import ./helpers/actions { finish_search, open_settled }
+import ./helpers/addresses { odd_link, rows_link }
+import ./helpers/readings { gold, read_picture, summary, upright_gold }
 
 with test_tabs
 

@@ -1,12 +1,12 @@
 // Trying a line, judging it and keeping it.
 import test_tabs { BrowserTab, css, role }
-import ./map/point { Point }
-import ./picture/tints { Tint }
-import ./reading {
-  click_at, credit, drag_through, draw, finish_search, gold, map, open_settled, rows_link,
-  settled_address, summary, tried, upright_gold, verdict,
+import ../map/point { Point }
+import ../picture/tints { Tint }
+import ./helpers/actions { click_at, drag_through, draw, finish_search, map, open_settled }
+import ./helpers/addresses { rows_link }
+import ./helpers/readings {
+  credit, gold, read_pane, read_picture, settled_address, summary, tried, upright_gold, verdict,
 }
-import ./seeing { read_pane, read_picture }
 
 with test_tabs
 

@@ -1,6 +1,6 @@
 // The page on the narrowest screen that it's made for.
 import test_tabs { BrowserTab, css, wait }
-import ./reading { draw, open_on_screen }
+import ./helpers/actions { draw, open_on_screen }
 
 with test_tabs
 

@@ -1,12 +1,13 @@
 import test_tabs { BrowserTab, css, wait }
-import ./map/link
-import ./map/point
-import ./map/scenes { Scene }
-import ./map/towns { full_town, long_street }
-import ./picture/tints { Tint }
-import ./reading { click_at, drag_through, map, open_settled }
-import ./rules/plane { Crowd, Dot }
-import ./seeing { expect_fair, read_pane, read_picture, read_scale }
+import ../map/link
+import ../map/point
+import ../map/scenes { Scene }
+import ../map/towns { full_town, long_street }
+import ../picture/tints { Tint }
+import ../rules/plane { Crowd, Dot }
+import ./helpers/actions { click_at, drag_through, map, open_settled }
+import ./helpers/fair_picture { expect_fair }
+import ./helpers/readings { read_pane, read_picture, read_scale }
 
 with test_tabs
 

@@ -1,11 +1,12 @@
 import test_tabs { BrowserTab, css, wait }
-import ./map/link
-import ./map/point { Point }
-import ./map/scenes { Scene }
-import ./map/towns { full_town, long_street }
-import ./picture/tints { Tint }
-import ./reading { click_at, finish_search, map, numbers, open_settled, positions, summary }
-import ./seeing { expect_fair, read_pane }
+import ../map/link
+import ../map/point { Point }
+import ../map/scenes { Scene }
+import ../map/towns { full_town, long_street }
+import ../picture/tints { Tint }
+import ./helpers/actions { click_at, finish_search, map, open_settled }
+import ./helpers/fair_picture { expect_fair }
+import ./helpers/readings { numbers, positions, read_pane, summary }
 
 with test_tabs
 

@@ -1,51 +1,7 @@
-// Helpers for the page tests, which work the map and read back what it draws.
-import test_tabs { BrowserTab, becomes_true, css, open_blank_tab, open_tab, wait }
-import ./map/point { Point }
-
-// The link of "Odd numbers", without its rounds.
-pub const odd_link =
-  "/?map=3vhedjga4n8sc9f7h96l8za08tedfjfbc3mj9khpch5k-b07ha7bah6fqg7jvhskjnbewi5cv"
-
-// Four cats at y = -100 and four dogs at y = 100, each at x = -300, -100, 100 and 300.
-pub const rows_link = "/?map=5kb4b4b4gob4m8b4-5kgob4gogogom8go"
-
-pub fn map() -> Text { css("#map") }
-
-// Opens the page, and lets the first search play out.
-pub fn open_settled(address: Str = "/") -> BrowserTab {
-  tab = open_tab(address)
-  tab.set_frame_rate(10)
-  finish_search(tab)
-  tab
-}
-
-// The same, on a screen of a given size. A touch screen makes the buttons taller.
-pub fn open_on_screen(address: Str, width: Int, height: Int, is_touch: Bool = false) -> BrowserTab {
-  tab = open_blank_tab()
-  if is_touch { tab.add_touch_screen() }
-  tab.resize(width, height)
-  tab.visit(address)
-  tab.set_frame_rate(10)
-  finish_search(tab)
-  tab
-}
-
-pub fn finish_search(tab: BrowserTab) {
-  expect becomes_true(6s, () => not summary(tab).starts_with("Turning"))
-}
-
-pub fn click_at(tab: BrowserTab, x: F64, y: F64) {
-  tab.point_at(map(), x, y)
-  tab.pointer_down()
-  tab.pointer_up()
-}
-
-pub fn drag_through(tab: BrowserTab, path: [Point]) {
-  for i, stop in path {
-    tab.point_at(map(), stop.x, stop.y)
-    if i == 0 { tab.pointer_down() }
-  }
-}
+// What a test reads back from the page: its words, its address and what the map draws.
+import test_tabs { BrowserTab, css, wait }
+import ../../map/point { Point }
+import ../../picture/judge { Picture, SeenDot, SeenDrop, SeenPane }
 
 // The numbers in an attribute, whatever is between them.
 pub fn numbers(tab: BrowserTab, selector: Str, attribute: Str) -> List<F64> {
@@ -115,12 +71,6 @@ pub fn settled_address(tab: BrowserTab) -> Text {
   tab.address()
 }
 
-// Drags from one spot to another, and lets go.
-pub fn draw(tab: BrowserTab, x1: Int, y1: Int, x2: Int, y2: Int) {
-  drag_through(tab, [Point { x: F64(x1), y: F64(y1) }, Point { x: F64(x2), y: F64(y2) }])
-  tab.pointer_up()
-}
-
 // The two ends of the line that's being tried, or nothing if there's none.
 pub fn tried(tab: BrowserTab) -> List<Int> {
   if tab.count(css(".tried")) == 0 { return [] }
@@ -128,3 +78,52 @@ pub fn tried(tab: BrowserTab) -> List<Int> {
 }
 
 pub fn verdict(tab: BrowserTab) -> Text { tab.texts(css(".verdict")).join("") }
+
+pub fn read_picture(tab: BrowserTab) -> Picture {
+  var dots = List.filled_by(tab.count(css(".dots > *")), i => SeenDot {
+    at: dot_position(tab, i + 1),
+    is_cat: tab.count(css(".dots > .cat:nth-child({i + 1})")) == 1,
+    drops: [],
+  })
+
+  for n in 1..=tab.count(css(".pointers > *")) {
+    group = ".pointers > :nth-child({n})"
+    [x, y, ..] = numbers(tab, group, "style") else panic("the drops have no place")
+    under = dots.find_where(dot => dot.at == Point { x, y }) else panic("the drops have no dot")
+    for m in 1..=tab.count(css("{group} > .pointer")) {
+      dots[under].drops.push(read_drop(tab, "{group} > .pointer:nth-child({m})"))
+    }
+  }
+
+  Picture { dots, panes: List.filled_by(tab.count(css(".pane")), i => read_pane(tab, i + 1)) }
+}
+
+fn read_drop(tab: BrowserTab, drop: Str) -> SeenDrop {
+  SeenDrop {
+    degrees: numbers(tab, drop, "transform")[0],
+    color: fill(tab, drop),
+    is_exact: tab.count(css("{drop}.exact")) == 1,
+  }
+}
+
+pub fn read_pane(tab: BrowserTab, n: Int) -> SeenPane {
+  pane = ".panes > :nth-child({n})"
+  [x, y, degrees, scale] = numbers(tab, pane, "style") else panic("the pane has no place")
+  corners =
+    numbers(tab, "{pane} .glass", "points").chunks(2).map(at => Point { x: at[0], y: at[1] })
+  SeenPane {
+    corners: corners.map(corner => corner.turned(degrees) * scale + Point { x, y }),
+    color: fill(tab, "{pane} .glass"),
+  }
+}
+
+fn fill(tab: BrowserTab, selector: Str) -> Text {
+  tab.attribute(css(selector), "fill") else panic("{selector} has no fill")
+}
+
+// How large the dots are drawn, which has to be the same for all of them and for the panes.
+pub fn read_scale(tab: BrowserTab) -> F64 {
+  scale = numbers(tab, ".panes > :first-child", "style")[3]
+  expect tab.count(css(".placed:not([style*='scale({scale})'])")) == 0
+  scale
+}

@@ -1,5 +1,5 @@
 import test_tabs { css }
-import ./reading { finish_search, open_settled }
+import ./helpers/actions { finish_search, open_settled }
 
 with test_tabs
 

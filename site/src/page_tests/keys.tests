@@ -1,12 +1,12 @@
 import test_tabs { css, role }
-import ./map/link
-import ./map/point { Point }
-import ./map/scenes { Scene }
-import ./map/towns { full_town }
-import ./reading {
-  census, click_at, dot_position, drag_through, finish_search, map, open_on_screen, open_settled,
-  positions, settled_address, summary,
+import ../map/link
+import ../map/point { Point }
+import ../map/scenes { Scene }
+import ../map/towns { full_town }
+import ./helpers/actions {
+  click_at, drag_through, finish_search, map, open_on_screen, open_settled,
 }
+import ./helpers/readings { census, dot_position, positions, settled_address, summary }
 
 with test_tabs
 

@@ -1,14 +1,14 @@
 import sim
 import test_tabs { BrowserTab, css, open_tab, wait }
-import ./map/link
-import ./map/point { Point }
-import ./map/scenes { Scene }
-import ./map/town { Town }
-import ./reading {
-  census, click_at, drag_through, finish_search, map, odd_link, open_settled, rows_link, summary,
-}
-import ./rules/mosaic { Rounds }
-import ./rules/plane { Coordinate, Kind }
+import ../map/link
+import ../map/point { Point }
+import ../map/scenes { Scene }
+import ../map/town { Town }
+import ../rules/mosaic { Rounds }
+import ../rules/plane { Coordinate, Kind }
+import ./helpers/actions { click_at, drag_through, finish_search, map, open_settled }
+import ./helpers/addresses { odd_link, rows_link }
+import ./helpers/readings { census, summary }
 
 with test_tabs
 

@@ -1,12 +1,12 @@
 import test_tabs { BrowserTab, css, wait }
-import ./map/link
-import ./map/point { Point }
-import ./map/scenes { Scene }
-import ./map/town { Town }
-import ./map/towns { read_town }
-import ./reading { click_at, drag_through, finish_search, open_settled }
-import ./rules/plane { Crowd, Dot, Kind }
-import ./seeing { expect_fair }
+import ../map/link
+import ../map/point { Point }
+import ../map/scenes { Scene }
+import ../map/town { Town }
+import ../map/towns { read_town }
+import ../rules/plane { Crowd, Dot, Kind }
+import ./helpers/actions { click_at, drag_through, finish_search, open_settled }
+import ./helpers/fair_picture { expect_fair }
 
 with test_tabs
 

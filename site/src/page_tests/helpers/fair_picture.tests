@@ -1,59 +1,10 @@
-// Reads the whole picture back from the page, and holds it to the brief's rules.
+// Holds the whole picture, as it's read back from the page, to the brief's rules.
 import test_tabs { BrowserTab, css }
-import ./map/point { Point }
-import ./picture/judge { Picture, SeenDot, SeenDrop, SeenPane, blur, expect_even }
-import ./picture/tints { Tint }
-import ./reading { dot_position, has_grid, numbers, summary }
-import ./rules/plane { Crowd }
-
-pub fn read_picture(tab: BrowserTab) -> Picture {
-  var dots = List.filled_by(tab.count(css(".dots > *")), i => SeenDot {
-    at: dot_position(tab, i + 1),
-    is_cat: tab.count(css(".dots > .cat:nth-child({i + 1})")) == 1,
-    drops: [],
-  })
-
-  for n in 1..=tab.count(css(".pointers > *")) {
-    group = ".pointers > :nth-child({n})"
-    [x, y, ..] = numbers(tab, group, "style") else panic("the drops have no place")
-    under = dots.find_where(dot => dot.at == Point { x, y }) else panic("the drops have no dot")
-    for m in 1..=tab.count(css("{group} > .pointer")) {
-      dots[under].drops.push(read_drop(tab, "{group} > .pointer:nth-child({m})"))
-    }
-  }
-
-  Picture { dots, panes: List.filled_by(tab.count(css(".pane")), i => read_pane(tab, i + 1)) }
-}
-
-fn read_drop(tab: BrowserTab, drop: Str) -> SeenDrop {
-  SeenDrop {
-    degrees: numbers(tab, drop, "transform")[0],
-    color: fill(tab, drop),
-    is_exact: tab.count(css("{drop}.exact")) == 1,
-  }
-}
-
-pub fn read_pane(tab: BrowserTab, n: Int) -> SeenPane {
-  pane = ".panes > :nth-child({n})"
-  [x, y, degrees, scale] = numbers(tab, pane, "style") else panic("the pane has no place")
-  corners =
-    numbers(tab, "{pane} .glass", "points").chunks(2).map(at => Point { x: at[0], y: at[1] })
-  SeenPane {
-    corners: corners.map(corner => corner.turned(degrees) * scale + Point { x, y }),
-    color: fill(tab, "{pane} .glass"),
-  }
-}
-
-fn fill(tab: BrowserTab, selector: Str) -> Text {
-  tab.attribute(css(selector), "fill") else panic("{selector} has no fill")
-}
-
-// How large the dots are drawn, which has to be the same for all of them and for the panes.
-pub fn read_scale(tab: BrowserTab) -> F64 {
-  scale = numbers(tab, ".panes > :first-child", "style")[3]
-  expect tab.count(css(".placed:not([style*='scale({scale})'])")) == 0
-  scale
-}
+import ../../map/point { Point }
+import ../../picture/judge { Picture, blur, expect_even }
+import ../../picture/tints { Tint }
+import ../../rules/plane { Crowd }
+import ./readings { has_grid, numbers, read_picture, read_scale, summary }
 
 // Checks a page whose blades are at rest, in any layout. It gives the pane that has each dot.
 pub fn expect_fair(tab: BrowserTab, crowd: Crowd) -> ignorable List<Int> {

@@ -1,5 +1,6 @@
 import test_tabs { css }
-import ./reading { click_at, finish_search, numbers, open_settled, summary }
+import ./helpers/actions { click_at, finish_search, open_settled }
+import ./helpers/readings { numbers, summary }
 
 with test_tabs
 

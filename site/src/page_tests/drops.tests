@@ -1,14 +1,15 @@
 // Which drops and arrowheads show while a blade turns.
 import test_tabs { BrowserTab, css, open_tab, wait }
-import ./map/link
-import ./map/point { Point }
-import ./map/scenes
-import ./map/town { Town }
-import ./map/towns { long_street }
-import ./picture/tints { Tint }
-import ./reading { odd_link, open_settled }
-import ./rules/mosaic { Rounds }
-import ./rules/plane { Kind }
+import ../map/link
+import ../map/point { Point }
+import ../map/scenes
+import ../map/town { Town }
+import ../map/towns { long_street }
+import ../picture/tints { Tint }
+import ../rules/mosaic { Rounds }
+import ../rules/plane { Kind }
+import ./helpers/actions { open_settled }
+import ./helpers/addresses { odd_link }
 
 with test_tabs
 

@@ -1,6 +1,7 @@
 import test_tabs { BrowserTab, css }
-import ./map/scenes { Scene }
-import ./reading { dot_position, finish_search, numbers, open_settled, summary, verdict }
+import ../map/scenes { Scene }
+import ./helpers/actions { finish_search, open_settled }
+import ./helpers/readings { dot_position, numbers, summary, verdict }
 
 with test_tabs
 

@@ -1,6 +1,7 @@
 import test_tabs { css, open_blank_tab, open_tab, wait }
-import ./map/point { Point }
-import ./reading { dot_position, drag_through, finish_search, numbers, summary }
+import ../map/point { Point }
+import ./helpers/actions { drag_through, finish_search }
+import ./helpers/readings { dot_position, numbers, summary }
 
 with test_tabs
 

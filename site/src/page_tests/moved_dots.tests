@@ -1,7 +1,8 @@
 // The warning about a link whose dots can't be where it puts them.
 import test_tabs { BrowserTab, css, open_tab, wait }
-import ./map/point { Point }
-import ./reading { dot_position, open_settled, positions, settled_address }
+import ../map/point { Point }
+import ./helpers/actions { open_settled }
+import ./helpers/readings { dot_position, positions, settled_address }
 
 with test_tabs
 

@@ -1,15 +1,14 @@
 // What the page does with cuts that are already kept. knife.tests has the making of them.
-import test_tabs { BrowserTab, css, wait }
-import ./map/link
-import ./map/point { Point }
-import ./map/scenes { Scene }
-import ./map/towns { read_town }
-import ./picture/tints { Tint }
-import ./reading {
-  census, credit, drag_through, finish_search, gold, map, open_settled, rows_link, settled_address,
-  summary, upright_gold,
-}
-import ./seeing { expect_fair }
+import test_tabs { BrowserTab, css }
+import ../map/link
+import ../map/point { Point }
+import ../map/scenes { Scene }
+import ../map/towns { read_town }
+import ../picture/tints { Tint }
+import ./helpers/actions { drag_through, finish_search, map, open_settled }
+import ./helpers/addresses { rows_link }
+import ./helpers/fair_picture { expect_fair }
+import ./helpers/readings { census, credit, gold, settled_address, summary, upright_gold }
 
 with test_tabs
 

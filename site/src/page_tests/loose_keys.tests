@@ -1,9 +1,9 @@
 // What the keys do while the shards are apart or lined up.
 import test_tabs { BrowserTab, css, wait }
-import ./map/point { Point }
-import ./reading {
-  finish_search, map, odd_link, open_on_screen, positions, rows_link, settled_address,
-}
+import ../map/point { Point }
+import ./helpers/actions { finish_search, map, open_on_screen }
+import ./helpers/addresses { odd_link, rows_link }
+import ./helpers/readings { positions, settled_address }
 
 with test_tabs
 

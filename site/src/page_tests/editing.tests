@@ -1,9 +1,7 @@
 import test_tabs { css }
-import ./map/point { Point }
-import ./reading {
-  census, click_at, dot_position, drag_through, map, open_on_screen, open_settled, positions,
-  summary,
-}
+import ../map/point { Point }
+import ./helpers/actions { click_at, drag_through, map, open_on_screen, open_settled }
+import ./helpers/readings { census, dot_position, positions, summary }
 
 with test_tabs
 

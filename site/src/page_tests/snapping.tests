@@ -1,14 +1,16 @@
 // The grid, and the button that snaps the dots to it.
 import test_tabs { BrowserTab, css, role }
-import ./map/link
-import ./map/point { Point }
-import ./map/towns { full_town }
-import ./picture/tints { Tint }
-import ./reading {
-  census, click_at, credit, dot_position, drag_through, draw, finish_search, gold, has_grid, map,
-  open_settled, rows_link, settled_address, summary, tried, upright_gold,
+import ../map/link
+import ../map/point { Point }
+import ../map/towns { full_town }
+import ../picture/tints { Tint }
+import ./helpers/actions { click_at, drag_through, draw, finish_search, map, open_settled }
+import ./helpers/addresses { rows_link }
+import ./helpers/fair_picture { expect_fair }
+import ./helpers/readings {
+  census, credit, dot_position, gold, has_grid, read_picture, settled_address, summary, tried,
+  upright_gold,
 }
-import ./seeing { expect_fair, read_picture }
 
 with test_tabs
 

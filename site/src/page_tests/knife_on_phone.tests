@@ -1,8 +1,10 @@
 // The verdict is in sight of whoever drags the line, on a screen of 390 by 660.
 import test_tabs { BrowserTab, css, wait }
-import ./map/link
-import ./map/towns { full_town, long_street }
-import ./reading { draw, map, open_on_screen, rows_link, verdict }
+import ../map/link
+import ../map/towns { full_town, long_street }
+import ./helpers/actions { draw, map, open_on_screen }
+import ./helpers/addresses { rows_link }
+import ./helpers/readings { verdict }
 
 with test_tabs
 
