@@ -1,7 +1,7 @@
 import test_tabs { BrowserTab, css }
 import ../map/scenes { Scene }
 import ./helpers/actions { finish_search, open_settled }
-import ./helpers/readings { dot_position, numbers, summary, verdict }
+import ./helpers/readings { dot_position, numbers, slider, summary, verdict }
 
 with test_tabs
 
@@ -116,10 +116,6 @@ fn slide_to(tab: BrowserTab, value: Int) -> F64 {
   before = watched_degrees(tab)
   tab.type("Turn the blade", "{value}")
   (watched_degrees(tab) - before + 180.0).floor_mod(360.0) - 180.0
-}
-
-fn slider(tab: BrowserTab) -> Int {
-  tab.value("Turn the blade").to_int() else panic("the slider has no value")
 }
 
 test "a blade that settled before its first try keeps its sides when it's turned by hand" {

@@ -1,6 +1,5 @@
 // Which drops and arrowheads show while a blade turns.
 import test_tabs { BrowserTab, css, open_tab, wait }
-import ../map/link
 import ../map/point { Point }
 import ../map/scenes
 import ../map/town { Town }
@@ -9,7 +8,8 @@ import ../picture/tints { Tint }
 import ../rules/mosaic { Rounds }
 import ../rules/plane { Kind }
 import ./helpers/actions { open_settled }
-import ./helpers/addresses { odd_link }
+import ./helpers/addresses { address_of, odd_link }
+import ./helpers/readings { slider }
 
 with test_tabs
 
@@ -76,12 +76,12 @@ type Piece = Int where 0 <= it < 16
 type Offset = Int where 1 <= it <= 180
 
 fn expect_only_own_marks_hidden(town: Town, rounds: Rounds, piece: Piece, offset: Offset) {
-  tab = open_tab("/?map={link.write(town)}&rounds={rounds}")
+  tab = open_tab(address_of(town, rounds))
   tab.press("escape")
   before = marks(tab)
   for _ in 0..piece % tab.count(css(".blade")) { tab.click("Next piece") }
   own = tab.texts(css(".sides span"))
-  on_cut = tab.value("Turn the blade").to_int() else panic("the slider has no value")
+  on_cut = slider(tab)
   tab.type("Turn the blade", "{(on_cut + offset) % 181}")
   expect marks(tab) == before.filter(mark => not own.has(mark.tint.name))
   tab.type("Turn the blade", "{on_cut}")

@@ -1,6 +1,7 @@
 import test_tabs { css }
 import ../map/point { Point }
 import ./helpers/actions { click_at, drag_through, map, open_on_screen, open_settled }
+import ./helpers/addresses { empty_map }
 import ./helpers/readings { census, dot_position, positions, summary }
 
 with test_tabs
@@ -98,7 +99,7 @@ test "a full map says that it has no room for another cat, and still takes a dog
 }
 
 test "a click just past the rim adds a cat on it, but a stroke paints none past it" {
-  tab = open_on_screen("/?map=-&rounds=1", 1280, 900)
+  tab = open_on_screen(empty_map, 1280, 900)
   tab.click("Cats")
   click_at(tab, 0.0, 455.0)
   expect positions(tab).is_empty()

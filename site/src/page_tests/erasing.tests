@@ -2,7 +2,7 @@
 import test_tabs { BrowserTab, css, open_blank_tab }
 import ../map/point { Point }
 import ./helpers/actions { click_at, drag_through, map, open_on_screen }
-import ./helpers/addresses { rows_link }
+import ./helpers/addresses { one_cat, rows }
 import ./helpers/readings { census, positions }
 
 with test_tabs
@@ -111,7 +111,7 @@ test "exactly 10 pixels is still a tap, and a drag that comes back is still a dr
 }
 
 test "a tap that begins out of reach erases nothing, even if it slips into reach" {
-  tab = open_on_screen("/?map=dwdw-&rounds=1", 1280, 900)
+  tab = open_on_screen(one_cat, 1280, 900)
   tab.click("Erase")
   drag_through(tab, [Point { x: 25.0 }, Point { x: 25.0 - 9.0 * pixel(tab) }])
   tab.pointer_up()
@@ -119,7 +119,7 @@ test "a tap that begins out of reach erases nothing, even if it slips into reach
 }
 
 test "Escape takes back a drag with Erase, which erases no more while the button is still down" {
-  tab = open_on_screen("{rows_link}&rounds=1", 1280, 900)
+  tab = open_on_screen(rows, 1280, 900)
   tab.click("Erase")
   homes = positions(tab)
   drag_through(tab, [Point { x: -300.0, y: -100.0 }, Point { x: -100.0, y: -100.0 }])
@@ -131,7 +131,7 @@ test "Escape takes back a drag with Erase, which erases no more while the button
 }
 
 test "on a phone, a finger reaches a dot from further away than a mouse does" {
-  tab = open_on_screen("/?map=dwdw-&rounds=1", 390, 844, is_touch: true)
+  tab = open_on_screen(one_cat, 390, 844, is_touch: true)
   tab.click("Erase")
   tab.finger_down(map(), 70.0, 0.0)
   tab.finger_up()

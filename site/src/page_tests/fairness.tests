@@ -1,11 +1,11 @@
 import test_tabs { BrowserTab, css, wait }
-import ../map/link
 import ../map/point
 import ../map/scenes { Scene }
 import ../map/towns { full_town, long_street }
 import ../picture/tints { Tint }
 import ../rules/plane { Crowd, Dot }
 import ./helpers/actions { click_at, drag_through, map, open_settled }
+import ./helpers/addresses { address_of }
 import ./helpers/fair_picture { expect_fair }
 import ./helpers/readings { read_pane, read_picture, read_scale }
 
@@ -42,7 +42,7 @@ test "every round of every scene is drawn fairly, and divides the panes of the r
 
 test "in every round of every scene, Apart only slides the shards, at three quarters of their size or more" {
   set_time_limit(2m)
-  tab = open_settled("/?map={link.write(each(Scene.all).town())}&rounds=5")
+  tab = open_settled(address_of(each(Scene.all).town(), 5))
   loop {
     whole = read_picture(tab)
     tab.click("Apart")
@@ -56,14 +56,14 @@ test "in every round of every scene, Apart only slides the shards, at three quar
 test "a full map and a long street are drawn fairly in 32 shards" {
   set_time_limit(2m)
   town = each(full_town(), long_street(3), long_street(0))
-  expect_fair_in_each_layout(open_settled("/?map={link.write(town)}&rounds=5"), town.crowd)
+  expect_fair_in_each_layout(open_settled(address_of(town, 5)), town.crowd)
 }
 
 test "the picture keeps up with each edit, even in the middle of a drag" {
   set_time_limit(2m)
   (scene, rounds) = each((Scene.odd, 1), (Scene.odd, 4), (Scene.street, 3), (Scene.siege, 5))
   var crowd = scene.town().crowd
-  tab = open_settled("/?map={link.write(scene.town())}&rounds={rounds}")
+  tab = open_settled(address_of(scene.town(), rounds))
 
   // None of these scenes has a dot near the places that are used here.
   drag_through(tab, [point.of_dot(crowd.cats[0])])
@@ -99,7 +99,7 @@ test "the drops are in sight, whole or apart" {
 }
 
 test "at 32 shards, the card names each cut's sides in the colors of its two panes" {
-  tab = open_settled("/?map={link.write(Scene.siege.town())}&rounds=5")
+  tab = open_settled(address_of(Scene.siege.town(), 5))
   for piece in 0..16 {
     named = tab.texts(css(".sides span")).filter_map(name => Tint.from_name(name))
     panes = [read_pane(tab, 2 * piece + 1), read_pane(tab, 2 * piece + 2)]

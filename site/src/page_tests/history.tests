@@ -1,11 +1,10 @@
 // The browser's Back and Forward.
 import test_tabs { BrowserTab, css, open_tab, wait }
-import ../map/link
 import ../map/point { Point }
 import ../map/scenes { Scene }
 import ./helpers/actions { click_at, drag_through, finish_search, map, open_settled }
-import ./helpers/addresses { odd_link }
-import ./helpers/readings { census, dot_position, summary }
+import ./helpers/addresses { address_of, odd_link, one_cat }
+import ./helpers/readings { census, dot_position, is_pressed, summary }
 
 with test_tabs
 
@@ -42,7 +41,7 @@ test "each new scene is one step, and an edit, a cut or the same scene again is 
   tab.back()
   finish_search(tab)
   expect summary(tab) == "2 shards, each with 24 cats and 16 dogs"
-  expect tab.attribute("Lopsided town", "aria-pressed") == "true" and tab.address() == "/"
+  expect is_pressed(tab, "Lopsided town") and tab.address() == "/"
 }
 
 test "Undo takes back a Back, and the address follows" {
@@ -53,7 +52,7 @@ test "Undo takes back a Back, and the address follows" {
   tab.click("Undo")
   expect census(tab) == (64, 32)
   wait(301ms)
-  expect tab.address() == "/?map={link.write(Scene.spiral.town())}&rounds=1"
+  expect tab.address() == address_of(Scene.spiral.town(), 1)
 }
 
 test "a Back that changes only the cuts leaves nothing more to undo" {
@@ -81,7 +80,7 @@ test "an edit that Back outruns is written over no other map, and Undo has it" {
 }
 
 test "Back ends a drag, which Undo can still bring back" {
-  tab = open_settled("/?map=dwdw-&rounds=1")
+  tab = open_settled(one_cat)
   tab.click("Odd numbers")
   drag_through(tab, [dot_position(tab, 1), Point { y: 410.0 }])
   tab.back()

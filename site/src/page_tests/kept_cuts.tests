@@ -1,12 +1,10 @@
 // What the page does with cuts that are already kept. knife.tests has the making of them.
 import test_tabs { BrowserTab, css }
-import ../map/link
 import ../map/point { Point }
 import ../map/scenes { Scene }
-import ../map/towns { read_town }
 import ../picture/tints { Tint }
 import ./helpers/actions { drag_through, finish_search, map, open_settled }
-import ./helpers/addresses { rows_link }
+import ./helpers/addresses { address_of, empty_map, rows, rows_link, town_at }
 import ./helpers/fair_picture { expect_fair }
 import ./helpers/readings { census, credit, gold, settled_address, summary, upright_gold }
 
@@ -91,7 +89,7 @@ test "a cut that's set aside can be forgotten too" {
   tab = open_settled("{rows_link}-1jg5kjgm8&rounds=1")
   expect tab.is_visible("Your cut isn't fair for these dots.")
   tab.click("Forget my cut")
-  expect credit(tab) == "" and settled_address(tab) == "{rows_link}&rounds=1"
+  expect credit(tab) == "" and settled_address(tab) == rows
 }
 
 test "a new map drops the kept cuts, and Back or Undo restores them" {
@@ -100,9 +98,7 @@ test "a new map drops the kept cuts, and Back or Undo restores them" {
   button = each("Spiral", "Surprise me", "Clear")
   tab.click(button)
   expect gold(tab).is_empty() and credit(tab) == "" and tab.address().split('-').list().size == 2
-  if button == "Spiral" {
-    expect tab.address() == "/?map={link.write(Scene.spiral.town())}&rounds=2"
-  }
+  if button == "Spiral" { expect tab.address() == address_of(Scene.spiral.town(), 2) }
 
   if each(true, false) { tab.back() } else { tab.click("Undo") }
   expect census(tab) == (4, 4) and tab.count(css(".pane")) == 4 and upright_gold(tab) == [0, 200]
@@ -111,11 +107,11 @@ test "a new map drops the kept cuts, and Back or Undo restores them" {
 test "Clear drops the kept cuts of a map that has no dots" {
   tab = open_settled("/?map=--1dw5kdwm8&rounds=1")
   tab.click("Clear")
-  expect tab.address() == "/?map=-&rounds=1" and tab.is_disabled("Clear")
+  expect tab.address() == empty_map and tab.is_disabled("Clear")
 }
 
 test "kept cuts are drawn as fairly as any, with their gold, in later rounds and every layout" {
-  crowd = (read_town(rows_link.cut('=').1 else "") else panic("it's well formed")).crowd
+  crowd = town_at(rows).crowd
   tab = open_settled("{two_kept}&rounds={each(2, 3)}")
   owners = expect_fair(tab, crowd)
   expect tab.is_visible(css(".gilding.over")) and not tab.is_visible(css(".gilding.under"))

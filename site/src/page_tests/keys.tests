@@ -1,22 +1,24 @@
 import test_tabs { css, role }
-import ../map/link
 import ../map/point { Point }
 import ../map/scenes { Scene }
 import ../map/towns { full_town }
 import ./helpers/actions {
   click_at, drag_through, finish_search, map, open_on_screen, open_settled,
 }
-import ./helpers/readings { census, dot_position, positions, settled_address, summary }
+import ./helpers/addresses { address_of, empty_map, one_cat }
+import ./helpers/readings {
+  announcement, census, dot_position, positions, settled_address, summary,
+}
 
 with test_tabs
 
 test "a map can be built with the keys alone" {
-  tab = open_settled("/?map=-&rounds=1")
+  tab = open_settled(empty_map)
   tab.press_in(map(), "c")
   tab.press("shift+left")
   tab.press("up")
   expect dot_position(tab, 1) == Point { x: -50.0, y: -8.0 }
-  expect tab.texts(css("#chosen-dot")) == ["The chosen dot is a cat at -50, 8."]
+  expect announcement(tab) == "The chosen dot is a cat at -50, 8."
   tab.press("d")
   tab.press("d")
   expect summary(tab) == "2 shards, each with 0 or 1 cat and 1 dog"
@@ -28,7 +30,7 @@ test "a map can be built with the keys alone" {
 }
 
 test "an arrow that's held down is one step to undo" {
-  tab = open_settled("/?map=dwdw-&rounds=1")
+  tab = open_settled(one_cat)
   tab.focus(map())
   tab.key_down("right")
   for _ in 0..3 { tab.key_repeat("right") }
@@ -60,7 +62,7 @@ test "the shortcuts cut, lay out and mend" {
 }
 
 test "Undo in the middle of a drag takes back that drag, and ends it" {
-  tab = open_settled("/?map=dwdw-&rounds=1")
+  tab = open_settled(one_cat)
   drag_through(tab, [Point {}, Point { x: 100.0 }])
   tab.press("ctrl+z")
   tab.point_at(map(), 200.0, 0.0)
@@ -83,7 +85,7 @@ test "P chooses the dot before, and the keys do nothing on an empty map" {
   expect dot_position(tab, 3) == Point { x: -167.0, y: -159.0 } and dot_position(tab, 1) == Point {}
   for _ in 0..3 { tab.press("delete") }
   for key in ["delete", "n", "left"] { tab.press(key) }
-  expect tab.texts(css("#chosen-dot")) == ["There are no dots."]
+  expect announcement(tab) == "There are no dots."
   tab.press("ctrl+z")
   expect tab.count(css(".dot")) == 1
 }
@@ -97,7 +99,7 @@ test "R replays the search, and ? opens the help" {
 }
 
 test "a held arrow can be undone even if its first press was blocked" {
-  tab = open_settled("/?map={link.write(Scene.rivals.town())}&rounds=1")
+  tab = open_settled(address_of(Scene.rivals.town(), 1))
   home = dot_position(tab, 1)
   tab.focus(map())
   tab.key_down("right")
@@ -114,7 +116,7 @@ test "a held arrow can be undone even if its first press was blocked" {
 
 test "Undo brings back a full map that a held Delete has emptied" {
   set_time_limit(2m)
-  tab = open_settled("/?map={link.write(full_town())}&rounds=1")
+  tab = open_settled(address_of(full_town(), 1))
   tab.focus(map())
   tab.key_down("delete")
   for _ in 1..256 { tab.key_repeat("delete") }
@@ -152,7 +154,7 @@ test "any held key is one step of its own to undo and redo, however it began" {
 
 test "Undo goes back 200 changes, and no further" {
   set_time_limit(2m)
-  tab = open_settled("/?map=dwdw-&rounds=1")
+  tab = open_settled(one_cat)
   tab.press("tab")
   for press in 0..201 {
     tab.press(if press % 2 == 0 { "right" } else { "left" })
@@ -164,11 +166,11 @@ test "Undo goes back 200 changes, and no further" {
   }
 
   expect tab.is_disabled("Undo")
-  expect tab.texts(css("#chosen-dot")) == ["The chosen dot is a cat at 8, 0."]
+  expect announcement(tab) == "The chosen dot is a cat at 8, 0."
 }
 
 test "a key that's pressed with Ctrl, Meta or Alt changes no dot" {
-  tab = open_on_screen("/?map=dwdw-&rounds=1", 1280, 900)
+  tab = open_on_screen(one_cat, 1280, 900)
   tab.press("tab")
   for key in ["ctrl+c", "meta+c", "alt+d", "ctrl+delete", "ctrl+right"] {
     tab.press(key)

@@ -3,14 +3,13 @@ import test_tabs { BrowserTab, css, role }
 import ../map/point { Point }
 import ../picture/tints { Tint }
 import ./helpers/actions { click_at, drag_through, draw, finish_search, map, open_settled }
-import ./helpers/addresses { rows_link }
+import ./helpers/addresses { empty_map, rows, rows_link }
 import ./helpers/readings {
-  credit, gold, read_pane, read_picture, settled_address, summary, tried, upright_gold, verdict,
+  announcement, credit, gold, is_pressed, read_pane, read_picture, settled_address, summary, tried,
+  upright_gold, verdict,
 }
 
 with test_tabs
-
-const rows = "{rows_link}&rounds=1"
 
 fn open_with_knife(address: Str = rows) -> BrowserTab {
   tab = open_settled(address)
@@ -86,7 +85,7 @@ test "ends snap to dots, and a kept cut deals those out, as one step for Undo" {
     == ["ruby", "sapphire", "2 cats", "1 cat", "1 dog", "2 dogs"]
   expect tab.texts(css(".on-line")) == ["1 on the line", "1 on the line"]
   tab.click("Keep this cut")
-  expect tried(tab) == [] and tab.attribute("Knife", "aria-pressed") == "true"
+  expect tried(tab) == [] and is_pressed(tab, "Knife")
   tab.click("Move")
   expect tab.attribute(css(".for-cat .pointer.exact"), "fill") == "{Tint.sapphire.color}"
   expect tab.attribute(css(".for-dog .pointer.exact"), "fill") == "{Tint.ruby.color}"
@@ -212,13 +211,13 @@ test "a finger has a longer reach, a second is ignored, and a canceled drag is t
 test "a cut can be found and kept with the keys alone, and they change no dot" {
   tab = open_settled(rows)
   for key in ["k", "c", "d", "delete", "space", "enter"] { tab.press(key) }
-  expect tab.texts(css("#chosen-dot")) == ["There's no line yet."]
+  expect announcement(tab) == "There's no line yet."
   for key in ["shift+right", "up", "enter"] { tab.press(key) }
   expect tried(tab) == [0, 0, 50, -8] and settled_address(tab) == rows and tab.is_disabled("Undo")
 
   for key in ["n", "n", "space", "p", "p"] { tab.press(key) }
   expect tried(tab) == [-100, -100, 100, 100]
-  expect tab.texts(css("#chosen-dot")) == ["The line's first end is at -100, 100."]
+  expect announcement(tab) == "The line's first end is at -100, 100."
   tab.press("enter")
   expect settled_address(tab) == "{rows_link}-1b4b4gogo&rounds=1"
 }
@@ -247,7 +246,7 @@ test "an arrow takes an end clear of a dot and snaps it back, and N and P go rou
 }
 
 test "on an empty map, any line is fair" {
-  tab = open_with_knife("/?map=-&rounds=1")
+  tab = open_with_knife(empty_map)
   for key in ["n", "down", "enter"] { tab.press_in(map(), key) }
   expect upright_gold(tab) == [0]
 }

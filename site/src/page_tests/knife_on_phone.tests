@@ -1,9 +1,9 @@
 // The verdict is in sight of whoever drags the line, on a screen of 390 by 660.
 import test_tabs { BrowserTab, css, wait }
-import ../map/link
 import ../map/towns { full_town, long_street }
+import ../rules/samples { line_at }
 import ./helpers/actions { draw, map, open_on_screen }
-import ./helpers/addresses { rows_link }
+import ./helpers/addresses { address_of, rows, rows_link }
 import ./helpers/readings { verdict }
 
 with test_tabs
@@ -32,7 +32,7 @@ fn expect_in_sight(tab: BrowserTab) {
 
 test "the map, the verdict and Keep fit together, and stay put as the verdict changes" {
   set_time_limit(2m)
-  tab = open_on_phone("{rows_link}&rounds=1", is_touch: each(true, false))
+  tab = open_on_phone(rows, is_touch: each(true, false))
   (place, keep) = (tab.bounding_box(map()), tab.bounding_box("Keep this cut"))
   expect place.y < 7.0
   expect_in_sight(tab)
@@ -52,7 +52,10 @@ test "the map, the verdict and Keep fit together, and stay put as the verdict ch
 
 test "they fit with a choice of pieces, a kept cut that's set aside and a full map" {
   set_time_limit(2m)
-  tab = open_on_phone("/?map={link.write(full_town())}-1jg5kjgm8g00000101&rounds=5")
+  var town = full_town()
+  town.keep(1, line_at(200, -300, 200, 300))
+  town.keep(16, line_at(-500, -500, -499, -499))
+  tab = open_on_phone(address_of(town, 5))
   draw(tab, -400, 0, 400, 0)
   expect tab.is_visible("Next piece") and tab.is_visible("Forget my cut")
   expect_in_sight(tab)
@@ -60,7 +63,7 @@ test "they fit with a choice of pieces, a kept cut that's set aside and a full m
 
 test "they fit with the longest kind of verdict, which deals out both kinds both ways" {
   set_time_limit(2m)
-  tab = open_on_phone("/?map={link.write(long_street(0x5_5555_5555))}&rounds=1")
+  tab = open_on_phone(address_of(long_street(0x5_5555_5555), 1))
   draw(tab, -240, -70, 240, 70)
   tab.click("Keep this cut")
   expect verdict(tab)
@@ -70,7 +73,7 @@ test "they fit with the longest kind of verdict, which deals out both kinds both
 
 test "picking up the knife by its key, which focuses the map, leaves them in sight" {
   set_time_limit(2m)
-  tab = open_on_phone("{rows_link}&rounds=1")
+  tab = open_on_phone(rows)
   for key in ["2", "k"] { tab.press(key) }
   wait(1s)
   expect tab.is_focused(map())

@@ -1,18 +1,15 @@
 // What the knife hides, and what puts it away.
 import test_tabs { BrowserTab, css }
-import ../map/link
 import ../map/scenes { Scene }
 import ../picture/tints { Tint }
 import ./helpers/actions { finish_search, open_settled }
-import ./helpers/addresses { odd_link, rows_link }
-import ./helpers/readings { gold, read_picture, summary, upright_gold }
+import ./helpers/addresses { address_of, odd_link, rows_link }
+import ./helpers/readings { gold, is_pressed, read_picture, summary, thin_note, upright_gold }
 
 with test_tabs
 
-fn is_knife_out(tab: BrowserTab) -> Bool { tab.attribute("Knife", "aria-pressed") == "true" }
-
 fn expect_no_answer(tab: BrowserTab) {
-  expect is_knife_out(tab) and tab.count(css("#map.layout-whole")) == 1
+  expect is_pressed(tab, "Knife") and tab.count(css("#map.layout-whole")) == 1
   expect tab.count(css(".blade, .chart, .count")) == 0 and not tab.is_visible("Replay")
   expect not summary(tab).starts_with("Turning")
 }
@@ -20,11 +17,11 @@ fn expect_no_answer(tab: BrowserTab) {
 test "the knife shows just the picture of the round before, drops and all" {
   set_time_limit(2m)
   (scene, rounds) = each((Scene.odd, 1), (Scene.odd, 3), (Scene.street, 2))
-  tab = open_settled("/?map={link.write(scene.town())}&rounds={rounds}")
-  (before, note) = (read_picture(tab), tab.texts(css(".too-thin")))
+  tab = open_settled(address_of(scene.town(), rounds))
+  (before, note) = (read_picture(tab), thin_note(tab))
   for control in ["Lined up", "Cut again", "Knife"] { tab.click(control) }
   expect_no_answer(tab)
-  expect read_picture(tab) == before and tab.texts(css(".too-thin")) == note
+  expect read_picture(tab) == before and thin_note(tab) == note
 }
 
 test "in the first round it shows one pane, and counts what there is to halve" {
@@ -67,7 +64,9 @@ test "another tool or layout puts it away" {
   tab.click("Knife")
   way = each("Move", "Erase", "Apart", "Lined up", "Clear", "2")
   if way == "2" { tab.press(way) } else { tab.click(way) }
-  expect not is_knife_out(tab) and tab.count(css(".pane")) == 2 and tab.count(css(".chart")) == 1
+  expect not is_pressed(tab, "Knife")
+    and tab.count(css(".pane")) == 2
+    and tab.count(css(".chart")) == 1
 }
 
 test "kept cuts still show, and Show me searches only the other pieces" {
@@ -77,7 +76,7 @@ test "kept cuts still show, and Show me searches only the other pieces" {
   expect tab.texts(css(".count")) == ["1 cat", "1 cat", "1 dog", "1 dog"]
   before = gold(tab)
   tab.click("Show me")
-  expect tab.attribute("Move", "aria-pressed") == "true" and summary(tab) == "Turning the blade…"
+  expect is_pressed(tab, "Move") and summary(tab) == "Turning the blade…"
   expect tab.count(css(".blade.turning:not(.watched)")) == 1 and gold(tab) == before
   finish_search(tab)
   expect tab.count(css(".pane")) == 4

@@ -1,47 +1,26 @@
 import test_tabs { BrowserTab, css, wait }
-import ../map/link
-import ../map/point { Point }
 import ../map/scenes { Scene }
 import ../map/towns { full_town, long_street }
 import ../picture/tints { Tint }
 import ./helpers/actions { click_at, finish_search, map, open_settled }
+import ./helpers/addresses { address_of }
 import ./helpers/fair_picture { expect_fair }
-import ./helpers/readings { numbers, positions, read_pane, summary }
+import ./helpers/readings { is_pressed, numbers, positions, read_pane, summary }
 
 with test_tabs
-
-// The corners of the nth pane of glass, where they're drawn, in a layout that doesn't turn it.
-fn corners(tab: BrowserTab, n: Int) -> List<Point> {
-  pane = ".panes > :nth-child({n})"
-  [x, y, _, scale] = numbers(tab, pane, "style") else panic("the pane has no place")
-  flat = numbers(tab, "{pane} .glass", "points")
-  List.filled_by(
-    flat.size / 2,
-    i => Point { x: flat[2 * i], y: flat[2 * i + 1] } * scale + Point { x, y },
-  )
-}
-
-fn is_inside(at: Point, polygon: [Point]) -> Bool {
-  for i, from in polygon {
-    side = polygon[(i + 1) % polygon.size] - from
-    if side.x * (at.y - from.y) < side.y * (at.x - from.x) { return false }
-  }
-
-  true
-}
 
 test "each of sixteen panes is drawn round three cats and two dogs, whole or apart" {
   tab = open_settled()
   for _ in 0..3 { tab.click("Cut again") }
   tab.click(each("Whole", "Apart"))
   dots = positions(tab)
-  panes = List.filled_by(16, i => corners(tab, i + 1))
+  panes = List.filled_by(16, i => read_pane(tab, i + 1))
   for pane in panes {
-    expect dots[..48].count(at => is_inside(at, pane)) == 3
-    expect dots[48..].count(at => is_inside(at, pane)) == 2
+    expect dots[..48].count(at => pane.touches(at)) == 3
+    expect dots[48..].count(at => pane.touches(at)) == 2
   }
 
-  expect dots.all(at => panes.count(pane => is_inside(at, pane)) == 1)
+  expect dots.all(at => panes.count(pane => pane.touches(at)) == 1)
 }
 
 test "two hairlines on the same street drift apart" {
@@ -49,7 +28,7 @@ test "two hairlines on the same street drift apart" {
   tab.click("One street")
   tab.click("Cut again")
   tab.click("Apart")
-  (first, last) = (corners(tab, 1), corners(tab, 4))
+  (first, last) = (read_pane(tab, 1).corners, read_pane(tab, 4).corners)
   expect first.size == 2 and last.size == 2
   expect first.all(end => last.all(other => (end - other).length() > 15.0))
 }
@@ -58,9 +37,9 @@ test "two hairlines on the same street drift apart" {
 const crowded_links: List<Text> = [
   "/?map=esmqcko0ad9deaidc6h2egk449eca1i2funx94ivd2ijg6hk948zgjnxksfudclxg4etchdnl7izf8is9ci5kt7ye79vktablifim4dafjfjh5jzcccnf7cvjhg3gkc1fmdfm9dz-ajekb7i19tgldccve8hlaiixd4gnb9fqdnh7d8euauh9b1f2e3dwbiei7xed8pap8yg06o7zcyhc7vf26vcb86bliiaciw999jcw7g84dadlcyb5acaw9tbp9mb0beabecf0be8pcgec997mb4dmdxfkaa8law7hbqf7ctbvb5c1dyd7afdq91bgdgc6a8g09oa2&rounds=5",
   "/?map=9gdwdwf078f0dwdwbof0csdwakdw8cdw9gf078dw-f0f0csf0bodwf0dwg4dw8cf0&rounds=4",
-  "/?map={link.write(Scene.rivals.town())}&rounds=4",
-  "/?map={link.write(Scene.rivals.town())}&rounds=5",
-  "/?map={link.write(Scene.lopsided.town())}&rounds=5",
+  address_of(Scene.rivals.town(), 4),
+  address_of(Scene.rivals.town(), 5),
+  address_of(Scene.lopsided.town(), 5),
 ]
 
 test "Apart draws no face over another, and leaves the shares as they were" {
@@ -108,7 +87,7 @@ test "shards drift away from each other, and a click on them brings every dot ho
   tab.click("Apart")
   for i, at in positions(tab) { expect at != homes[i] }
   click_at(tab, 0.0, 410.0)
-  expect tab.attribute("Whole", "aria-pressed") == "true"
+  expect is_pressed(tab, "Whole")
   expect positions(tab) == homes and tab.count(css(".dot")) == 80
 }
 
@@ -123,7 +102,7 @@ test "a line-up closes for the next search, and then opens with the new shards" 
 }
 
 fn line_up_on_a_phone() -> BrowserTab {
-  tab = open_settled("/?map={link.write(Scene.lopsided.town())}&rounds=5")
+  tab = open_settled(address_of(Scene.lopsided.town(), 5))
   tab.resize(390, 844)
   tab.click("Lined up")
   wait(2s)
@@ -160,7 +139,7 @@ fn expect_legible(tab: BrowserTab) {
 test "no caption is under 10 pixels high or outside its card, at any size or number of shards" {
   set_time_limit(2m)
   town = each(Scene.lopsided.town(), full_town(), long_street(3))
-  tab = open_settled("/?map={link.write(town)}&rounds=5")
+  tab = open_settled(address_of(town, 5))
   tab.click("Lined up")
   for _ in 0..5 {
     for (width, height) in [(320, 568), (390, 844), (1000, 640), (1280, 660), (1400, 900)] {
@@ -184,7 +163,7 @@ test "a tall line-up scrolls to its last card, and a tap gathers it but a swipe 
   last = tab.bounding_box(css(".share:last-child rect"))
   expect last.y + last.height <= tab.bounding_box(css(".view")).y + view.height
   tab.tap(css(".share:last-child rect"))
-  expect tab.attribute("Whole", "aria-pressed") == "true"
+  expect is_pressed(tab, "Whole")
   expect tab.bounding_box(map()) == tab.bounding_box(css(".view"))
 }
 
@@ -196,6 +175,6 @@ test "of two fingers on a tall line-up, only the later can tap it, and only if i
     }
 
     for finger in lifted { tab.finger_up(finger: finger) }
-    expect tab.attribute(layout, "aria-pressed") == "true"
+    expect is_pressed(tab, layout)
   }
 }

@@ -2,8 +2,8 @@
 import test_tabs { BrowserTab, css, wait }
 import ../map/point { Point }
 import ./helpers/actions { finish_search, map, open_on_screen }
-import ./helpers/addresses { odd_link, rows_link }
-import ./helpers/readings { positions, settled_address }
+import ./helpers/addresses { odd_link, one_cat, rows }
+import ./helpers/readings { announcement, is_pressed, positions, settled_address }
 
 with test_tabs
 
@@ -11,10 +11,6 @@ with test_tabs
 fn scrolled(tab: BrowserTab) -> F64 {
   wait(300ms)
   tab.bounding_box(css(".view")).y - tab.bounding_box(map()).y
-}
-
-fn is_chosen(tab: BrowserTab, layout: Str) -> Bool {
-  tab.attribute(layout, "aria-pressed") == "true"
 }
 
 test "Down and Up scroll a tall line-up to its ends, and move no cat" {
@@ -28,7 +24,7 @@ test "Down and Up scroll a tall line-up to its ends, and move no cat" {
   tab.focus(map())
   view = tab.bounding_box(css(".view"))
   tab.press("up")
-  expect is_chosen(tab, "Lined up") and scrolled(tab) == 0.0
+  expect is_pressed(tab, "Lined up") and scrolled(tab) == 0.0
   tab.press("down")
   expect scrolled(tab) > 0.0
   tab.press("up")
@@ -38,18 +34,18 @@ test "Down and Up scroll a tall line-up to its ends, and move no cat" {
   for _ in 0..40 { tab.key_repeat("down") }
   tab.key_up("down")
   expect scrolled(tab).is_near(tab.bounding_box(map()).height - view.height, 1.0)
-  expect is_chosen(tab, "Lined up") and tab.bounding_box(css(".view")) == view
+  expect is_pressed(tab, "Lined up") and tab.bounding_box(css(".view")) == view
   expect settled_address(tab) == address and tab.is_disabled("Undo")
   tab.click("Whole")
   expect positions(tab).has(Point { x: -325.0, y: -29.0 })
 }
 
 test "Delete only gathers loose shards, and the next one removes a cat" {
-  tab = open_on_screen("{rows_link}&rounds=1", 1280, 900)
+  tab = open_on_screen(rows, 1280, 900)
   homes = positions(tab)
   tab.click("Apart")
   tab.press_in(map(), "delete")
-  expect is_chosen(tab, "Whole") and positions(tab) == homes and tab.is_disabled("Undo")
+  expect is_pressed(tab, "Whole") and positions(tab) == homes and tab.is_disabled("Undo")
   tab.press("delete")
   expect homes[0] == Point { x: -300.0, y: -100.0 } and positions(tab) == homes[1..]
 }
@@ -65,7 +61,7 @@ const editing_keys: List<Text> = ["left", "right", "up", "down", "c", "d", "dele
 test "no key that's pressed on loose shards changes a dot, with or without Shift, however long it's held" {
   set_time_limit(2m)
   (loose, has_shift) = (each(Loose.all), each(false, true))
-  address = if loose == :scrolling { "{odd_link}&rounds=4" } else { "{rows_link}&rounds=1" }
+  address = if loose == :scrolling { "{odd_link}&rounds=4" } else { rows }
   tab = open_on_screen(address, loose.width, loose.height)
   if has_shift { tab.key_down("shift") }
   for key in editing_keys + ["n", "p"] {
@@ -77,14 +73,14 @@ test "no key that's pressed on loose shards changes a dot, with or without Shift
     for _ in 0..2 { tab.key_repeat(key) }
     tab.key_up(key)
     only_scrolls = loose == :scrolling and (key == "up" or key == "down")
-    expect is_chosen(tab, if only_scrolls { loose.button } else { "Whole" })
+    expect is_pressed(tab, if only_scrolls { loose.button } else { "Whole" })
     if only_scrolls and key == "down" { expect scrolled(tab) > 0.0 }
     expect settled_address(tab) == address and tab.is_disabled("Undo")
   }
 }
 
 test "once that key is let go, it edits again, and repeats" {
-  tab = open_on_screen("/?map=dwdw-&rounds=1", 1280, 900)
+  tab = open_on_screen(one_cat, 1280, 900)
   tab.click("Apart")
   tab.focus(map())
   for _ in 0..2 {
@@ -97,8 +93,8 @@ test "once that key is let go, it edits again, and repeats" {
 }
 
 test "N still chooses the next dot as it gathers the shards" {
-  tab = open_on_screen("{rows_link}&rounds=1", 1280, 900)
+  tab = open_on_screen(rows, 1280, 900)
   tab.click(each("Apart", "Lined up"))
   tab.press_in(map(), "n")
-  expect tab.texts(css("#chosen-dot")) == ["The chosen dot is a cat at -100, 100."]
+  expect announcement(tab) == "The chosen dot is a cat at -100, 100."
 }

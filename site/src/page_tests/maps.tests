@@ -1,12 +1,13 @@
 import test_tabs { css }
 import ./helpers/actions { click_at, finish_search, open_settled }
-import ./helpers/readings { numbers, summary }
+import ./helpers/addresses { empty_map }
+import ./helpers/readings { is_pressed, numbers, summary }
 
 with test_tabs
 
 test "a scene replaces the map, and Undo brings the old one back" {
   tab = open_settled()
-  expect tab.attribute("Lopsided town", "aria-pressed") == "true"
+  expect is_pressed(tab, "Lopsided town")
   tab.click("Odd numbers")
   expect tab.attribute("Lopsided town", "aria-pressed") == "false"
   finish_search(tab)
@@ -71,7 +72,7 @@ test "the number of shards outlives Clear, though the address doesn't have it" {
   tab = open_settled()
   for _ in 0..4 { tab.click("Cut again") }
   tab.click("Clear")
-  expect tab.address() == "/?map=-&rounds=1"
+  expect tab.address() == empty_map
   tab.click("Spiral")
   finish_search(tab)
   expect summary(tab) == "32 shards, each with 2 cats and 1 dog"

@@ -1,7 +1,6 @@
 // Random work with the knife, checked against a model that knows a kept cut by its round and tint.
 import test_tabs { BrowserTab, css, open_tab }
 import ../map/town { Town }
-import ../map/towns { read_town }
 import ../picture/outline { within }
 import ../picture/tints { Tint, tint_of }
 import ../rules/line { Line }
@@ -9,7 +8,7 @@ import ../rules/mosaic { rounds_possible }
 import ../rules/samples { line_at, looks_fair, sides_of }
 import ../rules/shard { Shard, Split, whole }
 import ./helpers/actions { map }
-import ./helpers/addresses { rows_link }
+import ./helpers/addresses { rows, rows_link, town_at }
 import ./helpers/readings { credit, settled_address, tried }
 
 with test_tabs
@@ -143,8 +142,7 @@ fn expect_steps_modeled(steps: [Step]) {
   tab = open_tab("{rows_link}&rounds=2")
   tab.set_frame_rate(4)
   tab.press("escape")
-  town = read_town(rows_link.cut('=').1 else "") else panic("the link is well formed")
-  var model = Model { now: Work { town } }
+  var model = Model { now: Work { town: town_at(rows) } }
   for step in steps + [Step.reload] {
     take_step(tab, edit model, step)
     tab.press("escape")

@@ -1,25 +1,21 @@
-import test_tabs { BrowserTab, css, wait }
-import ../map/link
+import test_tabs { BrowserTab, css }
 import ../map/point { Point }
 import ../map/scenes { Scene }
 import ../map/town { Town }
-import ../map/towns { read_town }
 import ../rules/plane { Crowd, Dot, Kind }
 import ./helpers/actions { click_at, drag_through, finish_search, open_settled }
+import ./helpers/addresses { address_of, town_at }
 import ./helpers/fair_picture { expect_fair }
+import ./helpers/readings { is_pressed, settled_address }
 
 with test_tabs
 
 // The address is written from the town and not from the shards, so it shows up a lost dot.
-fn crowd_in_address(tab: BrowserTab) -> Crowd {
-  wait(400ms)
-  (_, some(query)) = tab.address().cut_text("map=") else panic("the address has no map")
-  (read_town(query.cut('&').0) else panic("the address is damaged")).crowd
-}
+fn crowd_in_address(tab: BrowserTab) -> Crowd { town_at(settled_address(tab)).crowd }
 
 test "whatever someone does at random, the picture is fair once the blades come to rest" {
   set_time_limit(3m)
-  tab = open_settled("/?map={link.write(Scene.odd.town())}&rounds=4")
+  tab = open_settled(address_of(Scene.odd.town(), 4))
   for _ in 0..25 {
     tab.run_random_steps(4)
     finish_search(tab)
@@ -27,7 +23,7 @@ test "whatever someone does at random, the picture is fair once the blades come 
     if tab.is_visible("Back to the cut") { tab.click("Back to the cut") }
 
     // The knife hides the last round's cuts, so there's no judging them while it's out.
-    if tab.attribute("Knife", "aria-pressed") == "true" { tab.click("Move") }
+    if is_pressed(tab, "Knife") { tab.click("Move") }
     expect_fair(tab, crowd_in_address(tab))
   }
 }
@@ -118,7 +114,7 @@ test "after each edit, cut and Undo, the picture is fair and has just the dots t
     town.add(:dog, Point { x: F64(x), y: F64(y) } * 140.0)
   }
 
-  tab = open_settled("/?map={link.write(town)}&rounds=3")
+  tab = open_settled(address_of(town, 3))
   var model = Model { now: town.crowd }
   for step in steps {
     take_step(tab, edit model, step)

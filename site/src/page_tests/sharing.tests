@@ -7,8 +7,8 @@ import ../map/town { Town }
 import ../rules/mosaic { Rounds }
 import ../rules/plane { Coordinate, Kind }
 import ./helpers/actions { click_at, drag_through, finish_search, map, open_settled }
-import ./helpers/addresses { odd_link, rows_link }
-import ./helpers/readings { census, summary }
+import ./helpers/addresses { address_of, empty_map, odd_link, one_cat, rows_link }
+import ./helpers/readings { census, is_pressed, summary }
 
 with test_tabs
 
@@ -23,7 +23,7 @@ test "the map and its cuts outlast a reload" {
   tab.reload()
   finish_search(tab)
   expect summary(tab) == "4 shards, each with 2 or 3 cats and 1 or 2 dogs"
-  expect tab.attribute("Odd numbers", "aria-pressed") == "true" and tab.is_disabled("Undo")
+  expect is_pressed(tab, "Odd numbers") and tab.is_disabled("Undo")
 }
 
 test "Share copies a link to the map as it is at that moment" {
@@ -32,7 +32,7 @@ test "Share copies a link to the map as it is at that moment" {
   click_at(tab, 0.0, 0.0)
   tab.click("Share")
   link = tab.copied() else ""
-  expect link.starts_with("http") and link.ends_with("/?map=dwdw-&rounds=1")
+  expect link.starts_with("http") and link.ends_with(one_cat)
   expect tab.is_visible("A link to this map is copied.")
 }
 
@@ -70,7 +70,7 @@ test "any link that the page writes opens with all its dots, and is damaged if i
   set_time_limit(2m)
   var town = Town()
   for (kind, x, y) in dots { town.add(kind, Point { x: F64(x), y: F64(y) }) }
-  tab = open_tab("/?map={link.write(town)}&rounds={rounds}")
+  tab = open_tab(address_of(town, rounds))
   tab.click("Share")
   written = tab.address()
   tab.reload()
@@ -80,7 +80,7 @@ test "any link that the page writes opens with all its dots, and is damaged if i
 }
 
 test "a whole link has no warning, even if its map is empty" {
-  (address, dots) = each(("{odd_link}&rounds=1", (11, 7)), ("/?map=-&rounds=1", (0, 0)))
+  (address, dots) = each(("{odd_link}&rounds=1", (11, 7)), (empty_map, (0, 0)))
   tab = open_tab(address)
   expect census(tab) == dots and not tab.is_visible(warning)
 }
@@ -111,11 +111,11 @@ test "whatever the address is, only a change to the map or its cuts rewrites it"
   expect tab.address() == address
   tab.click("Clear")
   wait(1s)
-  expect tab.address() == "/?map=-&rounds=1"
+  expect tab.address() == empty_map
 }
 
 test "a stroke outlasts a reload that comes straight after it" {
-  tab = open_settled("/?map=dwdw-&rounds=1")
+  tab = open_settled(one_cat)
   tab.click("Dogs")
   drag_through(tab, [Point { x: 100.0 }, Point { x: 200.0 }, Point { x: 300.0 }])
   tab.pointer_up()
@@ -131,7 +131,7 @@ fn cats_in_address(tab: BrowserTab) -> Int { (tab.address().cut('-').0.size - "/
 // The gaps are the milliseconds before each new cat.
 test "an edit is in the address at once after a pause, and within 300 ms at any pace" (gaps: Gaps) {
   set_time_limit(2m)
-  tab = open_settled("/?map=-&rounds=1")
+  tab = open_settled(empty_map)
   var ages = List<Int>()
   for gap in gaps {
     wait(Duration.from_ms(gap))
@@ -144,7 +144,7 @@ test "an edit is in the address at once after a pause, and within 300 ms at any 
 }
 
 test "a key that's held down doesn't change the address more often than browsers allow" {
-  tab = open_settled("/?map=-&rounds=1")
+  tab = open_settled(empty_map)
   tab.focus(map())
   tab.key_down("c")
   var addresses = Set<Text>()
@@ -164,5 +164,5 @@ test "Cut again writes over a damaged link" {
   tab.click("Cut again")
   finish_search(tab)
   expect summary(tab) == "4 shards, each with 12 cats and 8 dogs"
-  expect tab.address() == "/?map={link.write(Scene.lopsided.town())}&rounds=2"
+  expect tab.address() == address_of(Scene.lopsided.town(), 2)
 }

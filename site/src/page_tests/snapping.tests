@@ -1,39 +1,33 @@
 // The grid, and the button that snaps the dots to it.
 import test_tabs { BrowserTab, css, role }
-import ../map/link
 import ../map/point { Point }
 import ../map/towns { full_town }
 import ../picture/tints { Tint }
 import ./helpers/actions { click_at, drag_through, draw, finish_search, map, open_settled }
-import ./helpers/addresses { rows_link }
+import ./helpers/addresses { address_of, empty_map, rows }
 import ./helpers/fair_picture { expect_fair }
 import ./helpers/readings {
-  census, credit, dot_position, gold, has_grid, read_picture, settled_address, summary, tried,
-  upright_gold,
+  census, credit, gold, has_grid, is_pressed, positions, read_picture, settled_address, summary,
+  tried, upright_gold,
 }
 
 with test_tabs
 
-const rows = "{rows_link}&rounds=1"
 const snapped_rows = "/?map=64bobobog4bolobo-64g4bog4g4g4log4&rounds=1"
 
-// Where the dots are drawn, with the cats first.
-fn places(tab: BrowserTab) -> List<(Int, Int)> {
-  drawn = List.filled_by(tab.count(css(".dots > *")), i => dot_position(tab, i + 1))
-  drawn.map(at => (at.x.to_int_clamped(), at.y.to_int_clamped()))
-}
+fn at(x: Int, y: Int) -> Point { Point { x: F64(x), y: F64(y) } }
 
-fn two_rows(near: Int, far: Int) -> List<(Int, Int)> {
-  [-near, near].flat_map(y => [-far, -near, near, far].map(x => (x, y)))
+fn two_rows(near: Int, far: Int) -> List<Point> {
+  [-near, near].flat_map(y => [-far, -near, near, far].map(x => at(x, y)))
 }
 
 fn expect_rows(tab: BrowserTab) {
-  expect places(tab) == two_rows(100, 300) and settled_address(tab) == rows
+  expect positions(tab) == two_rows(100, 300) and settled_address(tab) == rows
   expect not tab.is_disabled("Snap to grid") and not has_grid(tab)
 }
 
 fn expect_snapped_rows(tab: BrowserTab) {
-  expect places(tab) == two_rows(80, 280) and settled_address(tab) == snapped_rows
+  expect positions(tab) == two_rows(80, 280) and settled_address(tab) == snapped_rows
   expect tab.is_disabled("Snap to grid") and has_grid(tab)
 }
 
@@ -59,9 +53,9 @@ test "a snap is one step for Undo, and none in the browser's history" {
 
 test "each dot goes to its nearest crossing, and keeps its place in the link" {
   tab = open_settled("/?map=efdba0fl-jgakc7l4&rounds=2")
-  expect places(tab) == [(19, -21), (-140, 61), (200, -120), (-61, 260)]
+  expect positions(tab) == [at(19, -21), at(-140, 61), at(200, -120), at(-61, 260)]
   tab.click("Snap to grid")
-  expect places(tab) == [(0, -40), (-120, 80), (200, -120), (-80, 240)]
+  expect positions(tab) == [at(0, -40), at(-120, 80), at(200, -120), at(-80, 240)]
   expect settled_address(tab) == "/?map=dwcsakg4-jgakbokk&rounds=2"
 }
 
@@ -70,13 +64,15 @@ test "shards that are apart stay apart" {
   tab = open_settled()
   for control in ["Odd numbers", "Cut again"] { tab.click(control) }
   finish_search(tab)
-  cat = places(tab).find((-59, 47)) else panic("the scene has that cat")
-  dog = places(tab).find((140, 239)) else panic("the scene has that dog")
+  cat = positions(tab).find(at(-59, 47)) else panic("the scene has that cat")
+  dog = positions(tab).find(at(140, 239)) else panic("the scene has that dog")
   for control in ["Apart", "Snap to grid"] { tab.click(control) }
   expect tab.count(css("#map.layout-apart")) == 1 and not has_grid(tab)
   expect summary(tab) == "4 shards, each with 2 or 3 cats and 1 or 2 dogs"
   tab.click("Whole")
-  expect places(tab)[cat] == (-40, 40) and places(tab)[dog] == (120, 240) and has_grid(tab)
+  expect positions(tab)[cat] == at(-40, 40)
+    and positions(tab)[dog] == at(120, 240)
+    and has_grid(tab)
 }
 
 test "the tool and the layout stay, and a turning blade comes to rest" {
@@ -87,7 +83,7 @@ test "the tool and the layout stay, and a turning blade comes to rest" {
   expect tab.count(css(".blade.turning")) == 1
   tab.click("Snap to grid")
   expect summary(tab) == "2 shards, each with 2 cats and 2 dogs"
-  for control in [tool, layout] { expect tab.attribute(control, "aria-pressed") == "true" }
+  for control in [tool, layout] { expect is_pressed(tab, control) }
 }
 
 fn keep_upright_and_snap(x: Int) -> BrowserTab {
@@ -97,7 +93,7 @@ fn keep_upright_and_snap(x: Int) -> BrowserTab {
   tab.click("Keep this cut")
   expect upright_gold(tab) == [x]
   tab.click("Snap to grid")
-  expect tab.attribute("Knife", "aria-pressed") == "true"
+  expect is_pressed(tab, "Knife")
   tab
 }
 
@@ -116,7 +112,7 @@ test "one that isn't is set aside, and one Undo brings back the dots and the gol
   expect gold(tab).is_empty()
   expect credit(tab) == "0 of 1 cuts are yours. 1 is set aside until it's fair again."
   tab.click("Undo")
-  expect places(tab) == two_rows(100, 300) and upright_gold(tab) == [90]
+  expect positions(tab) == two_rows(100, 300) and upright_gold(tab) == [90]
 }
 
 test "a drag doesn't snap, and the next snap moves only that dot" {
@@ -124,11 +120,11 @@ test "a drag doesn't snap, and the next snap moves only that dot" {
   tab.click("Snap to grid")
   draw(tab, 80, -80, 95, -130)
   var wanted = two_rows(80, 280)
-  wanted[2] = (95, -130)
-  expect places(tab) == wanted and not has_grid(tab)
+  wanted[2] = at(95, -130)
+  expect positions(tab) == wanted and not has_grid(tab)
   tab.click("Snap to grid")
-  wanted[2] = (80, -120)
-  expect places(tab) == wanted and has_grid(tab)
+  wanted[2] = at(80, -120)
+  expect positions(tab) == wanted and has_grid(tab)
   tab.click("Clear")
   expect tab.is_disabled("Snap to grid") and not has_grid(tab)
 }
@@ -140,23 +136,23 @@ test "nor do the knife's ends or new dots" {
   expect tried(tab) == [3, -203, -2, 198]
   tab.click("Dogs")
   click_at(tab, 3.0, 203.0)
-  expect places(tab).last() == some((3, 203))
+  expect positions(tab).last() == at(3, 203)
 }
 
 test "a snap in mid-drag ends the drag, and is a step of its own" {
   tab = open_settled(rows)
   drag_through(tab, [Point { x: -300.0, y: -100.0 }, Point { x: -205.0, y: -205.0 }])
-  dragged = places(tab)
+  dragged = positions(tab)
   tab.press_in("Snap to grid", "enter")
   tab.point_at(map(), -50.0, -250.0)
   tab.pointer_up()
-  expect places(tab)[0] == (-200, -200)
+  expect positions(tab)[0] == at(-200, -200)
   tab.click("Undo")
-  expect places(tab) == dragged
+  expect positions(tab) == dragged
 }
 
 test "the grid follows the dots, however they come to be on crossings" {
-  tab = open_settled("/?map=-&rounds=1")
+  tab = open_settled(empty_map)
   tab.click("Cats")
   for (x, is_ruled) in [(-40.0, true), (100.0, false)] {
     click_at(tab, x, 80.0)
@@ -193,12 +189,12 @@ test "the grid stays under a search and the knife, but only in Whole" {
 test "a full map snaps, is still cut fairly, and comes back with one Undo" {
   set_time_limit(2m)
   var town = full_town()
-  address = "/?map={link.write(town)}&rounds=5"
+  address = address_of(town, 5)
   tab = open_settled(address)
   tab.click("Snap to grid")
   town.snap()
-  expect census(tab) == (128, 128) and Set.of(places(tab)).size == 256
-  expect places(tab).all(((x, y)) => x % 40 == 0 and y % 40 == 0)
+  expect census(tab) == (128, 128) and Set.of(positions(tab).map(dot => "{dot}")).size == 256
+  expect positions(tab).all(dot => dot.x.floor_mod(40.0) == 0.0 and dot.y.floor_mod(40.0) == 0.0)
   expect_fair(tab, town.crowd)
   tab.click("Undo")
   expect settled_address(tab) == address

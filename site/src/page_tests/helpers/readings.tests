@@ -26,6 +26,20 @@ pub fn positions(tab: BrowserTab) -> List<Point> {
 
 pub fn summary(tab: BrowserTab) -> Text { tab.texts(css(".summary")).join("") }
 
+pub fn thin_note(tab: BrowserTab) -> Text { tab.texts(css(".too-thin")).join("") }
+
+// What a screen reader is told about the chosen dot, or the knife's end.
+pub fn announcement(tab: BrowserTab) -> Text { tab.texts(css("#chosen-dot")).join("") }
+
+pub fn is_pressed(tab: BrowserTab, button: Str) -> Bool {
+  tab.attribute(button, "aria-pressed") == "true"
+}
+
+// Where the chart's slider is, in degrees.
+pub fn slider(tab: BrowserTab) -> Int {
+  tab.value("Turn the blade").to_int() else panic("the slider has no value")
+}
+
 // How many cats and dogs are drawn.
 pub fn census(tab: BrowserTab) -> (Int, Int) {
   (tab.count(css(".dot.cat")), tab.count(css(".dot.dog")))
