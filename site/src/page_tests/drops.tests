@@ -1,4 +1,4 @@
-// Which drops and arrowheads show while a blade turns.
+// The drops and arrowheads that say which shard gets a dot on a line.
 import test_tabs { BrowserTab, css, open_tab, wait }
 import ../map/point { Point }
 import ../map/scenes
@@ -7,9 +7,9 @@ import ../map/towns { long_street }
 import ../picture/tints { Tint }
 import ../rules/mosaic { Rounds }
 import ../rules/plane { Kind }
-import ./helpers/actions { open_settled }
+import ./helpers/actions { clearing, click_at, finish_search, open_settled }
 import ./helpers/addresses { address_of, odd_link }
-import ./helpers/readings { slider }
+import ./helpers/readings { numbers, slider }
 
 with test_tabs
 
@@ -122,4 +122,47 @@ test "a search hides every drop until its last blade has come to rest" {
   }
 
   expect counts.size > 1 and tab.count(css("#map .pointer")) > 0
+}
+
+test "dots on the line point into the glass of the color that the card names" {
+  // A cat and a dog on a level line. The cat goes up to ruby, and the dog down to sapphire.
+  tab = open_settled("/?map=99dw-hhdw&rounds=1")
+  expect tab.has_text(css(".verdict"), "1 cat goes to ruby and 1 dog goes to sapphire")
+  expect numbers(tab, ".for-cat .pointer", "transform") == [270.0]
+  expect numbers(tab, ".for-dog .pointer", "transform") == [90.0]
+  expect tab.attribute(css(".panes > :first-child .glass"), "fill") == "#b8214f"
+  expect tab.attribute(css(".panes > :last-child .glass"), "fill") == "#1d55c4"
+  ruby = numbers(tab, ".panes > :first-child .glass", "points")
+  for corner in ruby.chunks(2) { expect corner[1] <= 0.0 }
+}
+
+test "a street of dots that are all on the line is still shared evenly" {
+  tab = open_settled()
+  tab.click("One street")
+  finish_search(tab)
+  expect tab.count(css("#map .pointer.exact")) == 14
+  tab.click("Cut again")
+  finish_search(tab)
+  tab.click("Lined up")
+  expect tab.texts(css(".holds.cat")) == ["2 cats", "2 cats", "2 cats", "2 cats"]
+  expect tab.texts(css(".holds.dog")) == ["1 dog", "2 dogs", "1 dog", "2 dogs"]
+
+  // The street passes 11 units from the middle, which moves 1.6% of the map to one side.
+  expect tab.texts(css(".area")) == ["0.0% of map", "52% of map", "48% of map", "0.0% of map"]
+}
+
+test "an odd dog out sits on the line, and is marked with the side that gets it" {
+  tab = open_settled()
+  expect tab.count(css("#map .pointer.exact")) == 0
+  tab.click("Dogs")
+  click_at(tab, clearing.x, clearing.y)
+  expect tab.count(css("#map .pointer.exact")) == 1
+  expect tab.attribute(css(".for-dog .pointer.exact"), "fill") == "#1d55c4"
+}
+
+test "the drops are in sight, whole or apart" {
+  tab = open_settled("/?map=99dw-hhdw&rounds=1")
+  tab.click(each("Whole", "Apart"))
+  wait(2s)
+  expect tab.is_visible(css(".for-cat .pointer")) and tab.is_visible(css(".for-dog .pointer"))
 }

@@ -1,13 +1,13 @@
-import test_tabs { BrowserTab, css, wait }
+// That every scene, round and layout is drawn fairly, as the judge sees it.
+import test_tabs { BrowserTab }
 import ../map/point
 import ../map/scenes { Scene }
 import ../map/towns { full_town, long_street }
-import ../picture/tints { Tint }
 import ../rules/plane { Crowd, Dot }
 import ./helpers/actions { click_at, drag_through, map, open_settled }
 import ./helpers/addresses { address_of }
 import ./helpers/fair_picture { expect_fair }
-import ./helpers/readings { read_pane, read_picture, read_scale }
+import ./helpers/readings { read_picture, read_scale }
 
 with test_tabs
 
@@ -89,22 +89,4 @@ test "the picture keeps up with each edit, even in the middle of a drag" {
   tab.click("Lined up")
   tab.click("Undo")
   expect_fair(tab, before_erasing)
-}
-
-test "the drops are in sight, whole or apart" {
-  tab = open_settled("/?map=99dw-hhdw&rounds=1")
-  tab.click(each("Whole", "Apart"))
-  wait(2s)
-  expect tab.is_visible(css(".for-cat .pointer")) and tab.is_visible(css(".for-dog .pointer"))
-}
-
-test "at 32 shards, the card names each cut's sides in the colors of its two panes" {
-  tab = open_settled(address_of(Scene.siege.town(), 5))
-  for piece in 0..16 {
-    named = tab.texts(css(".sides span")).filter_map(name => Tint.from_name(name))
-    panes = [read_pane(tab, 2 * piece + 1), read_pane(tab, 2 * piece + 2)]
-    expect named.map(tint => "{tint.color}") == panes.map(pane => pane.color)
-    expect named[0] != named[1]
-    tab.click("Next piece")
-  }
 }

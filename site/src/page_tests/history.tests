@@ -30,14 +30,14 @@ test "Back brings back a cleared map with its last edit, even after a reload" {
 test "each new scene is one step, and an edit, a cut or the same scene again is none" {
   tab = open_settled()
   tab.click("Spiral")
-  clearing = Point { x: -300.0, y: 300.0 }
-  drag_through(tab, [dot_position(tab, 1), clearing])
+  corner = Point { x: -300.0, y: 300.0 }
+  drag_through(tab, [dot_position(tab, 1), corner])
   tab.pointer_up()
   for control in ["Cut again", "The siege", "The siege"] { tab.click(control) }
   tab.back()
   finish_search(tab)
   expect summary(tab) == "4 shards, each with 16 cats and 8 dogs"
-  expect dot_position(tab, 1) == clearing
+  expect dot_position(tab, 1) == corner
   tab.back()
   finish_search(tab)
   expect summary(tab) == "2 shards, each with 24 cats and 16 dogs"

@@ -1,3 +1,4 @@
+// Apart and Lined up.
 import test_tabs { BrowserTab, css, wait }
 import ../map/scenes { Scene }
 import ../map/towns { full_town, long_street }

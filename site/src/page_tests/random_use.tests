@@ -1,3 +1,4 @@
+// Random use of the whole page, and random edits that are checked against a model.
 import test_tabs { BrowserTab, css }
 import ../map/point { Point }
 import ../map/scenes { Scene }
@@ -122,4 +123,10 @@ test "after each edit, cut and Undo, the picture is fair and has just the dots t
     expect tab.is_disabled("Undo") == model.past.is_empty()
     expect tab.is_disabled("Redo") == model.future.is_empty()
   }
+}
+
+test "nothing that someone does at random breaks the page" {
+  set_time_limit(2m)
+  tab = open_settled()
+  tab.run_random_steps(120)
 }

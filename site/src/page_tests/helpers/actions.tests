@@ -3,6 +3,9 @@ import test_tabs { BrowserTab, becomes_true, css, open_blank_tab, open_tab }
 import ../../map/point { Point }
 import ./readings { summary }
 
+// The first scene has no dots near here.
+pub const clearing = Point { x: 0.0, y: 410.0 }
+
 pub fn map() -> Text { css("#map") }
 
 // Opens the page, and lets the first search play out.

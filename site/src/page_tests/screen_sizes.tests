@@ -1,12 +1,59 @@
-// The verdict is in sight of whoever drags the line, on a screen of 390 by 660.
+// That the page fits its screen. test/widths.mjs measures it with real scroll bars too.
 import test_tabs { BrowserTab, css, wait }
 import ../map/towns { full_town, long_street }
 import ../rules/samples { line_at }
-import ./helpers/actions { draw, map, open_on_screen }
+import ./helpers/actions { draw, map, open_on_screen, open_settled }
 import ./helpers/addresses { address_of, rows, rows_link }
 import ./helpers/readings { verdict }
 
 with test_tabs
+
+fn expect_on_screen(tab: BrowserTab) {
+  wait(200ms)
+  expect not tab.overflows_horizontally(css("html"))
+  counts = tab.bounding_boxes(css(".count"))
+  expect counts.size == 4
+  for box in counts + ["Mend", "Lined up"].map(button => tab.bounding_box(button)) {
+    expect box.x >= 0.0 and box.x + box.width <= 320.0
+  }
+}
+
+test "the cards fit a touch screen 320 wide, in every round and layout and with the knife out" {
+  set_time_limit(2m)
+  tab = open_on_screen("/", 320, 640, is_touch: true)
+  for rounds in 1..=5 {
+    if rounds > 1 { tab.click("Cut again") }
+    for layout in ["Apart", "Lined up", "Whole"] {
+      tab.click(layout)
+      expect_on_screen(tab)
+    }
+
+    if rounds == 5 {
+      tab.click("Previous piece")
+      expect tab.is_visible("piece 16 of 16")
+      expect_on_screen(tab)
+    }
+
+    tab.click("Knife")
+    draw(tab, -400, 0, 400, 0)
+    expect_on_screen(tab)
+    tab.click("Move")
+  }
+}
+
+test "the page fits a phone, a tablet and a small laptop" {
+  tab = open_settled()
+  tab.click("Cut again")
+  (width, height) = each((340, 640), (768, 1024), (1000, 640))
+  tab.resize(width, height)
+  expect not tab.overflows_horizontally(css("html"))
+
+  // The pointer's place on the map is worked out from the width alone.
+  box = tab.bounding_box(css("#map"))
+  expect box.width.is_near(box.height, 0.5) and box.width > 300.0
+}
+
+// The rest keep the knife's verdict in sight of whoever drags the line, on a screen of 390 by 660.
 
 // The sticky window's top is a little above the map's.
 fn open_on_phone(address: Str, is_touch: Bool = true) -> BrowserTab {

@@ -1,7 +1,10 @@
+// The card that follows one blade: its counts, its bars, its chart and its choice of piece.
 import test_tabs { BrowserTab, css }
 import ../map/scenes { Scene }
+import ../picture/tints { Tint }
 import ./helpers/actions { finish_search, open_settled }
-import ./helpers/readings { dot_position, numbers, slider, summary, verdict }
+import ./helpers/addresses { address_of }
+import ./helpers/readings { dot_position, numbers, read_pane, slider, summary, verdict }
 
 with test_tabs
 
@@ -150,5 +153,16 @@ test "in every piece of every scene, the blade turns from its cut just as far as
 
     if tab.is_disabled("Cut again") { break }
     tab.click("Cut again")
+  }
+}
+
+test "at 32 shards, the card names each cut's sides in the colors of its two panes" {
+  tab = open_settled(address_of(Scene.siege.town(), 5))
+  for piece in 0..16 {
+    named = tab.texts(css(".sides span")).filter_map(name => Tint.from_name(name))
+    panes = [read_pane(tab, 2 * piece + 1), read_pane(tab, 2 * piece + 2)]
+    expect named.map(tint => "{tint.color}") == panes.map(pane => pane.color)
+    expect named[0] != named[1]
+    tab.click("Next piece")
   }
 }

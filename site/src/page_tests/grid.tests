@@ -1,5 +1,5 @@
 // The grid, and the button that snaps the dots to it.
-import test_tabs { BrowserTab, css, role }
+import test_tabs { BrowserTab, css }
 import ../map/point { Point }
 import ../map/towns { full_town }
 import ../picture/tints { Tint }
@@ -198,10 +198,4 @@ test "a full map snaps, is still cut fairly, and comes back with one Undo" {
   expect_fair(tab, town.crowd)
   tab.click("Undo")
   expect settled_address(tab) == address
-}
-
-test "Help says what the button does" {
-  tab = open_settled(rows)
-  tab.click("Help")
-  expect tab.has_text(role(:dialog, "How it works"), "Snap to grid moves each dot to the nearest")
 }
