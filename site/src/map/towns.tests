@@ -1,5 +1,7 @@
 // Maps for the tests.
+import ../rules/mosaic { cut_up, rounds_possible }
 import ../rules/plane { Kind }
+import ../rules/samples { line_at, looks_fair }
 import ./link
 import ./point { Point }
 import ./town { Town }
@@ -28,4 +30,23 @@ pub fn full_town() -> Town {
   }
 
   town
+}
+
+// Keeps a fair line through two of its dots in about half of the pieces, as the bits of `picks`
+// say.
+pub fn keep_some(edit map: Town, picks: u32) {
+  for rounds in 1..=rounds_possible(map.crowd.size()) {
+    splits = cut_up(map.crowd, rounds, kept: map.kept).splits
+    for at, split in splits {
+      slot = splits.size + at
+      if (picks >> slot) & 1 == 1 { continue }
+      dots = split.piece.crowd.cats + split.piece.crowd.dogs
+      lines = dots.flat_map(a => dots.filter(b => b != a).map(b => line_at(a.x, a.y, b.x, b.y)))
+      fair = lines.filter(line => looks_fair(line, split.piece.crowd))
+
+      // So the keys, which can put each end on any dot, can always find a cut.
+      expect dots.size < 2 or not fair.is_empty()
+      if not fair.is_empty() { map.keep(slot, fair[Int(picks) % fair.size]) }
+    }
+  }
 }

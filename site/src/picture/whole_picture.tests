@@ -1,35 +1,17 @@
-import ../map/scenes { Scene }
-import ../map/towns { long_street }
+// The judge looks at generated maps, whole and apart, and has to find each dot in its own shard.
+import ../map/point { Point }
+import ../map/scenes
 import ../map/town { Town }
+import ../map/towns { keep_some, long_street }
 import ../rules/mosaic { Rounds, cut_up, rounds_possible }
 import ../rules/plane { Kind }
-import ../rules/samples { line_at, looks_fair }
-import ../rules/shard { Shard }
+import ./assembly { picture_of }
 import ./drift { drifted }
 import ./hidden { hidden_tints }
-import ./judge { Picture, SeenDot, SeenDrop, SeenPane, expect_even }
+import ./judge { expect_even }
 import ./outline { within }
-import ./tints { tint_of }
+import ./placement { Placement }
 import ./tokens { tokens_of }
-
-// Puts the parts together as the views do, which is quick enough to try on thousands of maps.
-fn picture_of(shards: [Shard], places: [Placement]) -> Picture {
-  Picture {
-    panes: List.filled_by(shards.size, i => SeenPane {
-      corners: within(shards[i].edges).corners.map(corner => places[i].apply(corner)),
-      color: tint_of(shards[i].edges).name,
-    }),
-    dots: tokens_of(shards).map(token => SeenDot {
-      at: places[token.shard].apply(point.of_dot(token.dot)),
-      is_cat: token.kind == :cat,
-      drops: token.pointers.map(pointer => SeenDrop {
-        degrees: pointer.degrees,
-        color: token.tint.name,
-        is_exact: pointer.is_exactly_on,
-      }),
-    }),
-  }
-}
 
 fn expect_shown_truly(map: Town, rounds: Rounds) {
   shards = cut_up(map.crowd, min(rounds, rounds_possible(map.crowd.size())), kept: map.kept).shards
@@ -93,25 +75,6 @@ test "so is each dot of a street, where most shards are hairlines" (kinds: u64, 
   expect_shown_truly(long_street(kinds), rounds)
 }
 
-// Keeps a fair line through two of its dots in about half of the pieces, as the bits of `picks`
-// say.
-fn keep_some(edit map: Town, picks: u32) {
-  for rounds in 1..=rounds_possible(map.crowd.size()) {
-    splits = cut_up(map.crowd, rounds, kept: map.kept).splits
-    for at, split in splits {
-      slot = splits.size + at
-      if (picks >> slot) & 1 == 1 { continue }
-      dots = split.piece.crowd.cats + split.piece.crowd.dogs
-      lines = dots.flat_map(a => dots.filter(b => b != a).map(b => line_at(a.x, a.y, b.x, b.y)))
-      fair = lines.filter(line => looks_fair(line, split.piece.crowd))
-
-      // So the keys, which can put each end on any dot, can always find a cut.
-      expect dots.size < 2 or not fair.is_empty()
-      if not fair.is_empty() { map.keep(slot, fair[Int(picks) % fair.size]) }
-    }
-  }
-}
-
 test "so is each dot when cuts are kept, and when an edit has set some aside" (
   dots: List<(Kind, Block, Block)>,
   rounds: Rounds,
@@ -127,25 +90,4 @@ test "so is each dot when cuts are kept, and when an edit has set some aside" (
 // With sixteen tints, two shards that touched the same dot here were both orchid.
 test "a drop tells apart two of 32 shards that lie along the first cut" {
   expect_shown_truly(long_street(each(1, 3)), 5)
-}
-
-test "whichever cuts are kept, a scene drifts apart at three quarters of its size or more" (
-  scene: Scene,
-  picks: u32,
-) {
-  var map = scene.town()
-  keep_some(edit map, picks)
-  for rounds in 1..=rounds_possible(map.crowd.size()) {
-    shards = cut_up(map.crowd, rounds, kept: map.kept).shards
-    places = drifted(shards)
-    expect places.all(place => place.scale == places[0].scale) and places[0].scale >= 0.75
-    picture_of(shards, places).expect_roomy(places[0].scale)
-  }
-}
-
-test "an empty map comes apart, even if its kept cut misses the glass" {
-  var map = Town()
-  map.keep(1, line_at(each(0, 500), -500, 500, 500))
-  shards = cut_up(map.crowd, 1, kept: map.kept).shards
-  picture_of(shards, drifted(shards)).expect_roomy(drifted(shards)[0].scale)
 }
