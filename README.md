@@ -24,7 +24,7 @@ To use a town of your own, press **Clear**, and click on the map with **Cats** a
 
 - A **dot** is one cat or dog, and its **face** is the little drawing of it. Places are measured in **units** from the map's center, and the whole picture is 1,000 units wide.
 - A **piece** is a part of the map that gets cut in two. A **round** is one cut through every piece, and the **shards** are the halves that the last round leaves. Together they make the **window**.
-- A shard is drawn as colored glass, and is named by its **tint**, such as ruby. The **lead** is the dark strip round it, as in stained glass. A **hairline** is a shard with no area.
+- A shard is drawn as colored glass, and is named by its **tint**, which is one of 32 such as ruby. The **lead** is the dark strip round it, as in stained glass. A **hairline** is a shard with no area.
 - The three **layouts** are Whole, Apart and Lined up. In the last two, the shards are **loose**.
 - A **drop** is the teardrop behind a dot that's on a cut. It points to the shard that gets the dot.
 - A **try** is a line that you draw with the knife. If you keep it, it's a **kept cut**, and any other cut is the page's.
@@ -70,7 +70,7 @@ The proofs end at the map, the list of shards, the list of dots to draw and thos
 - **Cutting.** Tests check that cutting again moves no earlier cut, and that just the allowed rounds are offered. A cut is eased toward the angle with the most room, which is tested, though it's proved to still halve both. The blade's motion, its card and its chart are only tested.
 - **The knife.** While it's out, rules 5 and 7 rely on unproved code that joins up the shards whose cut is hidden. Tests check what it hides, where its ends go, what the card says and which piece a cut is kept for, partly against a model.
 - **The grid and Apart.** Tests check the ties that rule 15 leaves open, and how the page uses a snap. They also check that the search for Apart's slides ends, and that the page scales and draws the slides truly.
-- **Links and Back.** Apart from rule 13, these are only tested. A claim in `app.stet` just stops other code from replacing the map, and random steps are checked against what was seen at each.
+- **Links and Back.** Apart from rule 13, these are only tested. Tests check that a link which the page wrote opens whole, and counts as damaged if it's cut short anywhere after `map=`. They take random steps through the history too. A claim in `app.stet` just stops other code from replacing the map.
 
 ## Known limits
 
@@ -131,7 +131,7 @@ These add to the proved rules above.
 - A try is a line through two ends, and either can be dragged again. Ends have whole coordinates from -500 to 500, so they can lie on the frame. One snaps to a dot of the piece from as far as Move picks a dot up. Equal ends make no line, so a click away from the ends takes a try away.
 - A try changes no dot or address. It goes when it's kept, when the knife is put away, and when the piece changes, to another or in its dots or edges.
 - If a try isn't fair, the card says how many dots are too many, and names the side by its tint and its direction.
-- With the knife out, the keys change no dot, and R plays no search. The arrows move an end, from the middle of the piece if there's no line yet, and far enough to get clear of a dot that it's on. N and P put it on the next or previous dot of the piece from left to right, Space changes ends, and Enter keeps the cut.
+- With the knife out, the keys on the map change no dot, and R plays no search. The arrows move an end, from the middle of the piece if there's no line yet, and far enough to get clear of a dot that it's on. N and P put it on the next or previous dot of the piece from left to right, Space changes ends, and Enter keeps the cut.
 - "Keep this cut" makes a fair try that piece's cut, and its left half keeps the piece's tint. A kept cut has gold lead, which is a gold rim on a loose shard, and no search or chart.
 - A kept cut never moves. While it isn't fair, it's set aside and the page's cut stands in. A note counts those that are used and those that are set aside, in the rounds shown. "Forget my cut" returns the piece to the page, whether its cut is used or set aside.
 - Kept cuts are part of the map, so Clear, a scene and a surprise drop them. A round that's mended, or no longer allowed, remembers them.
@@ -150,7 +150,7 @@ These add to the proved rules above.
 - A link is damaged if its dots or kept cuts can't be read, or its rounds are missing or empty. It gets a warning and the usual town.
 - A link's dots that are too close or off the map are put as near as there's room, in the link's order, and a warning counts those that were moved. A damaged link gets only its own warning, and a link that the page wrote gets none.
 - Either warning comes and goes with its address. That address is left alone until the map or its rounds change, or Share is pressed.
-- Clear, a scene and a surprise are each one step in the browser's history, unless they leave the map as it was, and nothing else adds a step. The earlier step keeps its last edit and its number of shards.
+- Clear, a scene and a surprise are each one step in the browser's history, unless they leave the map as it was, and nothing else adds a step. So Back returns to the map that they replaced, with its last edit and its number of shards.
 - An address that Back or Forward reaches shows what it would if opened afresh, in Whole and with the Move tool.
 
 ## The code
