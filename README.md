@@ -162,7 +162,7 @@ These add to the proved rules above.
 | site/src/picture | Shapes, colors and wording, which shards are too thin to show, the blade's motion, the drift apart and the line-up |
 | site/src/state | The vars, and what changes them. Input comes in by `hand`, `keyboard` and `commands`, `editor` has the map, `display` has the layout, and `shown` says what's drawn |
 | site/src/views | The markup. Its styles are in site/styles |
-| site/src/page_tests | The tests that open the page, in a file for each feature. Other tests are beside the code that they test |
+| site/src/page_tests | The tests that open the page, in a file for each feature. `app.tests` has the example above, and other tests are beside the code that they test |
 | site/src/page_tests/helpers | The `addresses` that they open, the `actions` that they take, their `readings` of the page, and the check for a `fair_picture` |
 | test | Scripts that look at the built site in Chromium |
 

@@ -1,8 +1,8 @@
-// The example in README.md, step by step.
+// The example in README.md, step by step. The other tests of the page are in page_tests/.
 import test_tabs
-import ./helpers/actions { finish_search, open_settled }
-import ./helpers/addresses { rows }
-import ./helpers/readings { credit, summary, verdict }
+import ./page_tests/helpers/actions { finish_search, open_settled }
+import ./page_tests/helpers/addresses { rows }
+import ./page_tests/helpers/readings { credit, summary, verdict }
 
 with test_tabs
 
